@@ -1,0 +1,36 @@
+// Reads a field from a plan that's drawn in text.
+import ./field { Field, Square }
+import ./grid { Spot }
+
+// Headlands are worn lower than the cropland, so a shallow hollow can still drain across them.
+pub const headland_depth = 2
+
+// A field before its first year, and the gate where the ox comes in.
+pub type Plot { pub readonly field: Field, pub readonly gate: Spot }
+  claim @field.is_open(@gate)
+
+// In a plan, a digit is cropland of that depth, `.` is grass, `>` is the gate, and the rest is
+// hedge. The plan's corner is the grid's. Returns none if it has no gate, or doesn't fit.
+pub fn Plot.read(plan: Str) -> Plot? {
+  var squares = List.filled(grid.area, Square { ground: :hedge, depth: 0 })
+  var gate: Spot? = none
+  for row, line in plan.lines() {
+    for column, mark in line.bytes {
+      spot = Spot { column: try grid.Column.of(column), row: try grid.Row.of(row) }
+      squares[spot.index()] = square_for(mark)
+      if mark == '>' { gate = spot }
+    }
+  }
+
+  field = try Field.of(squares)
+  entrance = try gate
+  if field.is_open(entrance) { Plot { field, gate: entrance } } else { none }
+}
+
+fn square_for(mark: u8) -> Square {
+  match mark {
+    '0'..='9' => Square { ground: :stubble, depth: mark - '0' }
+    '.' | '>' => Square { ground: :grass, depth: headland_depth }
+    else => Square { ground: :hedge, depth: 0 }
+  }
+}
