@@ -1,6 +1,8 @@
 import ./field { Field }
 import ./grid { Spot }
+import ./notation
 import ./plan { Plot }
+import ./routine { Card, Routine }
 
 // Makes a plot from its rows, and puts a hedge round them.
 pub fn plot_of(rows: [Str]) -> Plot {
@@ -15,4 +17,16 @@ pub fn depths(field: Field) -> Text {
     .map(row => row.filter(it => it.ground != :hedge).map(it => "{it.depth}").join(""))
     .filter(row => not row.is_empty())
     .join(" ")
+}
+
+pub fn routine_of(text: Str) -> Routine { notation.read(text) else panic("the routine is faulty") }
+
+// Builds a routine from generated cards, each of which goes in at a generated place.
+pub fn routine_from(picks: [(u8, Card)]) -> Routine {
+  var built = Routine.empty()
+  for (place, card) in picks {
+    if built.with_card(Int(place) % (built.lines.size + 1), card) is some(longer) { built = longer }
+  }
+
+  built
 }

@@ -1,0 +1,51 @@
+// A routine as one line of text, such as "lower until.grass.ahead walk end". A check that's negated
+// is written as in "if.no.hedge.right".
+import ./field { Ground }
+import ./ox { Check, Look, Order }
+import ./routine { Card, Line, Routine }
+
+pub fn write(routine: Routine) -> Text { routine.lines.map(line => card_word(line.card)).join(" ") }
+
+fn card_word(card: Card) -> Text {
+  match card {
+    :order(order) => order.name
+    :until(check) => "until.{check_words(check)}"
+    :when(check) => "if.{check_words(check)}"
+    :repeat => "repeat"
+    :end => "end"
+  }
+}
+
+fn check_words(check: Check) -> Text {
+  negation = if check.is_negated { "no." } else { "" }
+  "{negation}{check.ground.name}.{check.look.name}"
+}
+
+pub fn read(text: Str) -> Routine? {
+  var lines = List<Line>()
+  for word in text.words() {
+    lines.push(Line { id: lines.size, card: try read_card(word) })
+  }
+
+  Routine.of(lines)
+}
+
+fn read_card(word: Str) -> Card? {
+  match word.cut('.') {
+    ("repeat", none) => Card.repeat
+    ("end", none) => Card.end
+    (name, none) => Card.order(try Order.from_name(name))
+    ("until", some(check)) => Card.until(try read_check(check))
+    ("if", some(check)) => Card.when(try read_check(check))
+    else => none
+  }
+}
+
+fn read_check(words: Str) -> Check? {
+  (ground, look) = (words.strip_prefix("no.") else words).cut('.')
+  Check {
+    ground: try Ground.from_name(ground),
+    look: try Look.from_name(try look),
+    is_negated: words.starts_with("no."),
+  }
+}

@@ -1,0 +1,16 @@
+import ./helpers { routine_from, routine_of }
+
+test "a routine reads back as it was written" (picks: List<(u8, Card)>) {
+  routine = routine_from(picks)
+  expect routine_of(write(routine)).lines.map(it => it.card) == routine.lines.map(it => it.card)
+}
+
+test "a check names its ground and its direction" {
+  expect read_card("if.no.hedge.ahead_left")
+    == Card.when(Check { ground: :hedge, look: :ahead_left, is_negated: true })
+}
+
+test "faulty text is refused" {
+  expect read(each("gallop", "walk.on", "repeat walk", "end repeat")) is none
+  expect read(each("until.grass end", "if.cow.left end", "if.hedge.far_ahead end")) is none
+}

@@ -1,0 +1,119 @@
+// A routine is a column of cards. A card that opens a block holds the cards down to its `end`.
+import ./ox { Check, Order }
+
+pub const max_lines = 60
+
+pub type Card = order(Order) | until(Check) | when(Check) | repeat | end
+
+// How many blocks a card opens, where closing one counts as minus one.
+pub fn Card.nesting(self) -> Int {
+  match self {
+    :until(_) | :when(_) | :repeat => 1
+    :end => -1
+    :order(_) => 0
+  }
+}
+
+pub fn Card.check(self) -> Check? {
+  match self {
+    :until(check) | :when(check) => check
+    else => none
+  }
+}
+
+// A card keeps its id wherever it's moved.
+pub data Line { key id: Int, card: Card }
+
+fn open_blocks(lines: [Line]) -> Int { lines.sum(line => line.card.nesting()) }
+
+pub type Routine { pub readonly lines: List<Line> }
+  claim @lines.size <= max_lines
+  claim every later in 0..@lines.size {
+    every earlier in 0..later { @lines[earlier].id != @lines[later].id }
+  }
+  // No block ends before it has begun, and every block ends.
+  claim every at in 0..@lines.size { open_blocks(@lines[..at]) >= 0 }
+  claim open_blocks(@lines) == 0
+
+pub fn Routine.empty() -> Routine { Routine { lines: [] } }
+
+// Every edit proposes new lines, and this decides whether they make a routine.
+pub fn Routine.of(take lines: List<Line>) -> Routine? {
+  claim if result is some(routine) { routine.lines == lines }
+
+  if lines.size > max_lines or open_blocks(lines) != 0 { return none }
+  for at, line in lines {
+    if open_blocks(lines[..at]) < 0 or lines[..at].any(other => other.id == line.id) { return none }
+  }
+
+  Routine { lines }
+}
+
+// An `end` only marks where a block stops, so it isn't counted as a card.
+pub fn Routine.card_count(self) -> Size { @lines.count(line => line.card != :end) }
+
+pub fn Routine.position_of(self, id: Int) -> Size? { @lines.find_where(line => line.id == id) }
+
+// How many blocks are open just above this position.
+pub fn Routine.depth_at(self, at: Size) -> Int { open_blocks(@lines[..at]) }
+
+// The position of the other end of a block. A plain order is its own partner.
+pub fn Routine.partner(self, at: Size) -> Size {
+  require at < @lines.size
+  claim result < @lines.size
+
+  direction = @lines[at].card.nesting()
+  var other = at, depth = direction
+  while depth != 0 {
+    other += direction
+    depth += @lines[other].card.nesting()
+  }
+
+  other
+}
+
+// The methods below return none if the result wouldn't be a routine, or the card has gone.
+
+// A card that opens a block comes with its `end`.
+pub fn Routine.with_card(self, at: Size, card: Card) -> Routine? {
+  require at <= @lines.size
+
+  var lines = @lines
+  if card.nesting() > 0 { lines.insert(at, Line { id: unused_id(lines), card: :end }) }
+  lines.insert(at, Line { id: unused_id(lines), card })
+  Routine.of(lines)
+}
+
+fn unused_id(lines: [Line]) -> Int {
+  var id = 0
+  while lines.any(line => line.id == id) { id += 1 }
+  id
+}
+
+// A block's `end` goes with it, but the cards inside it stay.
+pub fn Routine.without(self, id: Int) -> Routine? {
+  partner_id = @lines[@partner(try @position_of(id))].id
+  Routine.of(@lines.filter(line => line.id != id and line.id != partner_id))
+}
+
+pub fn Routine.with_check(self, id: Int, check: Check) -> Routine? {
+  at = try @position_of(id)
+  var lines = @lines
+  lines[at].card = match lines[at].card {
+    :until(_) => :until(check)
+    :when(_) => :when(check)
+    else => return none
+  }
+
+  Routine.of(lines)
+}
+
+// Puts a card above the one called `before`, or last. A card that opens a block takes the whole
+// block along, while an `end` moves alone, to take cards in or let them out.
+pub fn Routine.with_move(self, id: Int, before: Int?) -> Routine? {
+  first = try @position_of(id)
+  past = max(first, @partner(first)) + 1
+  rest = @lines[..first] + @lines[past..]
+  gap = if before is some(next) { try rest.find_where(line => line.id == next) } else { rest.size }
+  Routine.of(rest[..gap] + @lines[first..past] + rest[gap..])
+}
