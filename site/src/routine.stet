@@ -61,15 +61,33 @@ pub fn Routine.depth_at(self, at: Size) -> Int { open_blocks(@lines[..at]) }
 pub fn Routine.partner(self, at: Size) -> Size {
   require at < @lines.size
   claim result < @lines.size
+  claim never panics
 
-  direction = @lines[at].card.nesting()
-  var other = at, depth = direction
-  while depth != 0 {
-    other += direction
-    depth += @lines[other].card.nesting()
+  if @lines[at].card == :end { @beginning_of(at) } else { @end_of(at) }
+}
+
+fn Routine.end_of(self, beginning: Size) -> Size {
+  require beginning < @lines.size
+
+  var depth = 0
+  for at in beginning..@lines.size {
+    invariant depth == open_blocks(@lines[..at]) - open_blocks(@lines[..beginning])
+    invariant at == beginning or depth > 0
+
+    depth += @lines[at].card.nesting()
+    if depth <= 0 { return at }
   }
 
-  other
+  panic("every block ends")
+}
+
+fn Routine.beginning_of(self, end: Size) -> Size {
+  outside = @depth_at(end + 1)
+  for at in reverse 0..=end {
+    if @depth_at(at) <= outside { return at }
+  }
+
+  panic("every block begins")
 }
 
 // The methods below return none if the result wouldn't be a routine, or the card has gone.
