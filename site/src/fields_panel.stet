@@ -1,0 +1,29 @@
+// The farm's fields: one large, and all of them small, as tabs.
+import widgets/tabs
+import ./desk
+import ./field_map { FieldMap }
+import ./harvest { Harvest }
+
+pub view FieldsPanel() {
+  <div class="fields">
+    <tabs.Panel id="fields" class="big-map"><Picture number={desk.field_number}/></tabs.Panel>
+    <tabs.Tabs
+      id="fields"
+      aria-label="Fields"
+      items={List.filled_by(desk.farm.fields.size, i => i)}
+      selected={desk.field_number}
+      on.select={desk.show_field(value)}
+    >
+      view label(number) {
+        <Picture number={number}/>
+        <span class="field-name">{desk.farm.fields[number].name}</span>
+      }
+    </tabs.Tabs>
+  </div>
+}
+
+view Picture(number: Size) {
+  live outline = desk.farm.fields[number].plot.field
+
+  <FieldMap outline={@outline} land={Harvest.of(@outline)} stage={:planning} aria-hidden="true"/>
+}
