@@ -31,7 +31,13 @@ h2, h3 { font-family: var(--font-heading) }
 .masthead nav button[aria-current] { background: #f8f0d8; color: #2f4526 }
 .masthead :focus-visible { outline-color: var(--gold) }
 
-main { display: grid; gap: 12px; max-width: 1500px; margin: auto; padding: 16px 20px 32px }
+main {
+  display: grid; grid-template: "editor brief" auto "editor stage" auto "editor report" 1fr / 410px minmax(0, 1fr);
+  gap: 12px 20px; max-width: 1560px; margin: auto; padding: 16px 20px;
+}
+.brief { grid-area: brief }
+.stage { grid-area: stage; display: grid; gap: 10px }
+.editor { grid-area: editor; position: sticky; top: 16px; height: calc(100dvh - 90px) }
 
 .brief { display: flex; align-items: center; justify-content: space-between; gap: 8px 24px }
 .brief h2 { font-size: 1.5rem }

@@ -1,4 +1,7 @@
+import widgets/toasts
+import widgets/tooltips
 import ./desk
+import ./editor { Editor }
 import ./farms
 import ./fields_panel { FieldsPanel }
 
@@ -10,8 +13,11 @@ view Page() {
     </header>
     <main>
       <Brief/>
-      <FieldsPanel/>
+      <div class="stage"><FieldsPanel/></div>
+      <Editor/>
     </main>
+    <toasts.ToastList/>
+    <tooltips.Tooltips/>
   </div>
 }
 

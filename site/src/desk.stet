@@ -1,11 +1,109 @@
-// What the player is working on: which farm, and which of its fields.
+// What the player is working on. Each farm's routine is saved in the browser as it's changed.
+import json { Json }
+import storage
+import extra/undo
 import ./farms
+import ./ox { Check }
+import ./routine { Card, Routine }
 
-pub var farm_number: Size = 0
+data Saved { routines: Map<Text, Routine> = Map() }
+Saved is Json
+
+var history = undo.History<Routine>.new()
+
+// Undo would erase another tab's work, so the history is dropped when one makes a change.
+live saved = storage.slot("ox.routines", Saved {}, on.outside_change: forget_history())
+
+// Each tab has its own farm, and comes back to it after a reload.
+live last_farm = storage.slot("ox.farm", 0, area: :session)
+
 pub var field_number: Size = 0
 
-pub live farm = farms.all[@farm_number]
+// The id of the card that new cards go under. With none, they go at the bottom.
+pub var cursor: Int? = none
 
-pub fn go_to_farm(number: Size) { (@farm_number, @field_number) = (number, 0) }
+pub live farm_number: Size = @last_farm.value.clamp(0, farms.all.size - 1)
+pub live farm = farms.all[@farm_number]
+pub live routine: Routine = @saved.value.routines.get(@farm.id) else @farm.starter
+pub live can_undo = @history.can_undo()
+pub live can_redo = @history.can_redo()
+
+// The position that a new card will have.
+pub live gap: Size = gap_under(@routine, @cursor) else @routine.lines.size
+
+fn gap_under(cards: Routine, id: Int?) -> Size? { (try cards.position_of(try id)) + 1 }
+
+pub fn go_to_farm(number: Size) {
+  if number == @farm_number { return }
+  @last_farm.set(number)
+  @field_number = 0
+  forget_history()
+}
 
 pub fn show_field(number: Size) { @field_number = number }
+
+pub fn put_cursor_under(id: Int) { @cursor = id }
+
+// Returns false if the routine is full.
+pub fn add(card: Card) -> Bool {
+  at = @gap
+  longer = @routine.with_card(at, card) else return false
+  change_to(longer)
+  @cursor = longer.lines[at].id
+  true
+}
+
+// The cursor moves up to the card above, so that a new card takes the place of the old one.
+pub fn remove(id: Int) {
+  at = @routine.position_of(id) else return
+  shorter = @routine.without(id) else return
+  if @cursor is some(held) and shorter.position_of(held) is none {
+    @cursor = if at > 0 { @routine.lines[at - 1].id } else { none }
+  }
+
+  change_to(shorter)
+}
+
+pub fn set_check(id: Int, check: Check) { change_to(@routine.with_check(id, check) else return) }
+
+// Returns false if the move would break up a block.
+pub fn move(id: Int, before: Int?) -> Bool {
+  change_to(@routine.with_move(id, before) else return false)
+  true
+}
+
+pub fn replace_routine(other: Routine) {
+  change_to(other)
+  @cursor = none
+}
+
+pub fn undo_change() {
+  var earlier = copy @routine
+  if @history.undo(edit earlier) { restore(earlier) }
+}
+
+pub fn redo_change() {
+  var later = copy @routine
+  if @history.redo(edit later) { restore(later) }
+}
+
+fn restore(other: Routine) {
+  if gap_under(other, @cursor) is none { @cursor = none }
+  save(other)
+}
+
+fn change_to(changed: Routine) {
+  if changed == @routine { return }
+  @history.record(@routine)
+  save(changed)
+}
+
+fn save(changed: Routine) {
+  id = @farm.id
+  @saved.change(it => it.routines[id] = changed)
+}
+
+fn forget_history() {
+  @history.clear()
+  @cursor = none
+}

@@ -6,7 +6,7 @@
 .stalks { stroke: #8a6a2f99; stroke-width: 1.3 }
 .tuft { fill: none; stroke: #4f733377; stroke-width: 1.2 }
 .shadow { fill: #1d0f0547 }
-.shore { fill: none; stroke: #c4e6f5; stroke-width: 35 }
+.shore { fill: #c4e6f5; stroke: #c4e6f5; stroke-width: 35 }
 .pool { fill: #5aa5d1; stroke: #5aa5d1; stroke-width: 31 }
 .shore, .pool { opacity: .75 }
 .shore, .pool, .marks { pointer-events: none }

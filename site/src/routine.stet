@@ -1,4 +1,5 @@
 // A routine is a column of cards. A card that opens a block holds the cards down to its `end`.
+import json { Json }
 import ./ox { Check, Order }
 
 pub const max_lines = 60
@@ -28,12 +29,16 @@ fn open_blocks(lines: [Line]) -> Int { lines.sum(line => line.card.nesting()) }
 
 pub type Routine { pub readonly lines: List<Line> }
   claim @lines.size <= max_lines
+  // allow(slow-guard): a routine is short.
   claim every later in 0..@lines.size {
     every earlier in 0..later { @lines[earlier].id != @lines[later].id }
   }
   // No block ends before it has begun, and every block ends.
+  // allow(slow-guard): a routine is short.
   claim every at in 0..@lines.size { open_blocks(@lines[..at]) >= 0 }
   claim open_blocks(@lines) == 0
+
+pub Routine is Json
 
 pub fn Routine.empty() -> Routine { Routine { lines: [] } }
 
@@ -82,9 +87,15 @@ fn Routine.end_of(self, beginning: Size) -> Size {
 }
 
 fn Routine.beginning_of(self, end: Size) -> Size {
-  outside = @depth_at(end + 1)
+  require end < @lines.size
+
+  var depth = 0
   for at in reverse 0..=end {
-    if @depth_at(at) <= outside { return at }
+    invariant depth == open_blocks(@lines[..end + 1]) - open_blocks(@lines[..at + 1])
+    invariant at == end or depth < 0
+
+    depth += @lines[at].card.nesting()
+    if depth >= 0 { return at }
   }
 
   panic("every block begins")

@@ -1,0 +1,182 @@
+// The deck of cards, and the routine that's built from them.
+import icons { Icon }
+import extra/sortable { Sortable }
+import widgets/toasts
+import ./desk
+import ./field { Ground }
+import ./ox { Check, Look }
+import ./routine { Card, Line, Routine, max_lines }
+import ./words
+
+const deck: List<Card> = [
+  :order(:left),
+  :order(:walk),
+  :order(:right),
+  :order(:lower),
+  :order(:back),
+  :order(:lift),
+  :until(Check { ground: :grass, look: :ahead }),
+  :when(Check { ground: :hedge, look: :ahead }),
+  :repeat,
+]
+
+pub view Editor() {
+  <section class="editor" aria-label="Routine">
+    <div class="deck" role="group" aria-label="Cards to add">
+      for i, card in deck key i { <DeckCard card={card}/> }
+    </div>
+    <Toolbar/>
+    if desk.routine.lines.is_empty() {
+      <p class="no-cards">"The ox has no orders yet. Press a card above to give him one."</p>
+    }
+    <Sortable
+      class="routine"
+      key={desk.farm.id}
+      items={desk.routine.lines}
+      id={line => line.id}
+      name={line => words.card_words(line.card)}
+      label="The routine’s cards"
+      on.move={move(value.id, value.before)}
+    >
+      view row(line) { <RoutineRow line={line}/> }
+    </Sortable>
+  </section>
+}
+
+fn move(id: Int, before: Int?) {
+  if not desk.move(id, before) {
+    toasts.show("That can’t go there. A block has to begin above its End.", kind: :warning)
+  }
+}
+
+view DeckCard(card: Card) {
+  fn add() {
+    if not desk.add(card) {
+      toasts.show("There’s no room: a routine can have {max_lines} lines.", kind: :warning)
+    }
+  }
+
+  <button
+    class="plain order-card {suit(card)}"
+    aria-label="Add {words.card_title(card)}"
+    data-tip={words.card_help(card)}
+    on.click={add()}
+  >
+    <CardIcon card={card}/>
+    {words.card_title(card)}
+  </button>
+}
+
+table suit(card: Card) -> Literal {
+  :order(:lower) or :order(:lift) => "plow"
+  :order(_)                       => "pace"
+  else                            => "block"
+}
+
+view CardIcon(card: Card) {
+  match card {
+    :order(:walk) => <Icon name={icons.arrow_up}/>
+    :order(:left) => <Icon name={icons.corner_up_left}/>
+    :order(:right) => <Icon name={icons.corner_up_right}/>
+    :order(:back) => <Icon name={icons.arrow_down}/>
+    :order(:lower) => <Icon name={icons.arrow_down_to_line}/>
+    :order(:lift) => <Icon name={icons.arrow_up_from_line}/>
+    :until(_) => <Icon name={icons.repeat}/>
+    :when(_) => <Icon name={icons.eye}/>
+    :repeat => <Icon name={icons.infinity}/>
+    :end => {}
+  }
+}
+
+view Toolbar() {
+  <header class="toolbar">
+    <h3>"Routine"</h3>
+    <span class="card-count">{desk.routine.card_count().with_noun("card", "cards")}</span>
+    <Tool label="Undo" disabled={not desk.can_undo} on.click={desk.undo_change()}>
+      <Icon name={icons.undo_2}/>
+    </Tool>
+    <Tool label="Redo" disabled={not desk.can_redo} on.click={desk.redo_change()}>
+      <Icon name={icons.redo_2}/>
+    </Tool>
+    <Tool
+      label="Clear the routine"
+      disabled={desk.routine.lines.is_empty()}
+      on.click={desk.replace_routine(Routine.empty())}
+    >
+      <Icon name={icons.trash_2}/>
+    </Tool>
+  </header>
+}
+
+view Tool(label: Str, children: view(), ...button) {
+  <button class="ghost icon small" aria-label={label} data-tip={label} ...>children()</button>
+}
+
+view RoutineRow(line: Line) {
+  live at: Size = desk.routine.position_of(line.id) else 0
+  live depth_below = desk.routine.depth_at(min(@at + 1, desk.routine.lines.size))
+  live depth = @depth_below - max(line.card.nesting(), 0)
+  live title = "{words.card_title(line.card)}, line {@at + 1}"
+
+  <div class="line" style.--depth="{@depth}" style.--depth-below="{@depth_below}">
+    <span class="line-number">"{@at + 1}"</span>
+    <div
+      class="order-card {suit(line.card)}"
+      class.closing={line.card == :end}
+      on.click={desk.put_cursor_under(line.id)}
+    >
+      <CardIcon card={line.card}/>
+      <span class="title">{words.card_title(line.card)}</span>
+      if line.card.check() is some(check) {
+        <CheckFields check={check} title={@title} on.pick={desk.set_check(line.id, value)}/>
+      }
+      <span class="line-tools">
+        <button class="plain" aria-label="Add cards under {@title}">
+          <Icon name={icons.plus}/>
+        </button>
+        if line.card != :end {
+          <button
+            class="plain"
+            aria-label="Remove {@title}"
+            on.click={
+              event.stop_propagation()
+              desk.remove(line.id)
+            }
+          >
+            <Icon name={icons.x}/>
+          </button>
+        }
+      </span>
+    </div>
+    if desk.gap == @at + 1 { <div class="cursor">"new cards go here"</div> }
+  </div>
+}
+
+view CheckFields(check: Check, title: Str, on.pick: Check) {
+  fn pick_ground(choice: Str) {
+    ground = Ground.from_name(choice.strip_prefix("no ") else choice) else return
+    on.pick(Check { ..check, ground, is_negated: choice.starts_with("no ") })
+  }
+
+  <select
+    aria-label="Ground for {title}"
+    value={words.ground_words(check.ground, check.is_negated)}
+    on.change={pick_ground(value)}
+  >
+    for is_negated in [false, true] {
+      for ground in Ground.all {
+        choice = words.ground_words(ground, is_negated)
+        <option value={choice}>{choice}</option>
+      }
+    }
+  </select>
+  <select
+    aria-label="Direction for {title}"
+    value={check.look}
+    on.change={on.pick(Check { ..check, look: value })}
+  >
+    for look in Look.all {
+      <option value={look.name}>{words.look_words(look)}</option>
+    }
+  </select>
+}

@@ -1,0 +1,75 @@
+import test_tabs { BrowserTab, css, open_tab }
+
+with test_tabs
+
+fn titles(tab: BrowserTab) -> Text { tab.texts(css(".line .title")).join(", ") }
+
+test "new cards go at the bottom, and inside a block that has just been added" {
+  tab = open_tab("/")
+  for card in ["Turn right", "If", "Back up"] { tab.click("Add {card}") }
+  expect titles(tab) == "Lower plow, Until, Walk, End, Turn right, If, Back up, End"
+  expect tab.is_visible("6 cards")
+
+  tab.click("Add cards under Lower plow, line 1")
+  tab.click("Add Lift plow")
+  expect titles(tab).starts_with("Lower plow, Lift plow, Until")
+}
+
+test "a new card takes the place of one that was just removed" {
+  tab = open_tab("/")
+  tab.click("Add cards under Walk, line 3")
+  tab.click("Remove Walk, line 3")
+  tab.click("Add Back up")
+  expect titles(tab) == "Lower plow, Until, Back up, End"
+}
+
+test "removing a block and clearing can both be undone and redone" {
+  tab = open_tab("/")
+  expect tab.is_disabled("Undo")
+  tab.click("Remove Until, line 2")
+  tab.click("Clear the routine")
+  expect tab.is_visible("0 cards")
+  tab.click("Undo")
+  expect titles(tab) == "Lower plow, Walk"
+  tab.click("Undo")
+  expect titles(tab) == "Lower plow, Until, Walk, End"
+  tab.click("Redo")
+  expect titles(tab) == "Lower plow, Walk"
+}
+
+test "each farm keeps its own routine, through a reload, and Undo stays with it" {
+  tab = open_tab("/")
+  tab.click("Add Back up")
+  tab.click("Farm 2: The Balks")
+  expect tab.is_disabled("Undo") and tab.is_visible("3 cards")
+  tab.type("Ground for Until, line 2", "no furrow")
+  tab.type("Direction for Until, line 2", "ahead left")
+  tab.reload()
+  expect tab.value("Ground for Until, line 2") == "no furrow"
+  expect tab.value("Direction for Until, line 2") == "ahead_left"
+  tab.click("Farm 1: There and Back")
+  expect titles(tab) == "Lower plow, Until, Walk, End, Back up"
+}
+
+test "a card can be dragged, but an End can't be dragged above its block" {
+  tab = open_tab("/")
+  tab.drag(css(".title", text: "End"), css(".title", text: "Lower plow"))
+  expect tab.is_visible("That can’t go there. A block has to begin above its End.")
+  tab.drag(css(".title", text: "Until"), css(".toolbar h3"))
+  expect titles(tab) == "Until, Walk, End, Lower plow"
+}
+
+test "a full routine says so" {
+  tab = open_tab("/")
+  for _ in 0..29 { tab.click("Add Repeat") }
+  expect tab.count(css(".line")) == 60
+  expect tab.is_visible("There’s no room: a routine can have 60 lines.")
+}
+
+test "two tabs share a routine, and neither can undo the other's work" {
+  (one, other) = (open_tab("/"), open_tab("/"))
+  one.click("Add Back up")
+  other.click("Add Lift plow")
+  expect titles(one) == "Lower plow, Until, Walk, End, Back up, Lift plow"
+  expect one.is_disabled("Undo")
+}

@@ -1,0 +1,57 @@
+// The words that the page uses for cards and for ground.
+import ./field { Ground }
+import ./ox { Check, Look, Order }
+import ./routine { Card }
+
+pub table order_title(order: Order) -> Str {
+  :walk  => "Walk"
+  :left  => "Turn left"
+  :right => "Turn right"
+  :back  => "Back up"
+  :lower => "Lower plow"
+  :lift  => "Lift plow"
+}
+
+pub fn card_title(card: Card) -> Text {
+  match card {
+    :order(order) => order_title(order)
+    :until(_) => "Until"
+    :when(_) => "If"
+    :repeat => "Repeat"
+    :end => "End"
+  }
+}
+
+pub fn ground_words(ground: Ground, is_negated: Bool) -> Text {
+  if is_negated { "no {ground.name}" } else { ground.name }
+}
+
+pub table look_words(look: Look) -> Str {
+  :left        => "on the left"
+  :ahead_left  => "ahead left"
+  :ahead       => "ahead"
+  :ahead_right => "ahead right"
+  :right       => "on the right"
+}
+
+pub fn check_words(check: Check) -> Text {
+  "{ground_words(check.ground, check.is_negated)} {look_words(check.look)}"
+}
+
+pub fn card_words(card: Card) -> Text {
+  check = card.check() else return card_title(card)
+  "{card_title(card)} {check_words(check)}"
+}
+
+pub table card_help(card: Card) -> Str {
+  :order(:walk)  => "One square forward."
+  :order(:left)  => "A wide turn: one square forward, then one to his left."
+  :order(:right) => "A wide turn: one square forward, then one to his right."
+  :order(:back)  => "One square backward, without plowing."
+  :order(:lower) => "From now on, plow each square of cropland that he walks onto."
+  :order(:lift)  => "From now on, walk without plowing."
+  :until(_)      => "Go round the cards inside until he sees this. He looks before each round."
+  :when(_)       => "Do the cards inside once, if he sees this."
+  :repeat        => "Go round the cards inside until the hedge or the dusk stops him."
+  :end           => "The end of a block."
+}
