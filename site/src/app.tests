@@ -13,3 +13,10 @@ test "each farm shows its own fields, and the large map follows the tabs" {
   expect tab.count(css(".big-map .stubble")) == 48
   expect tab.attribute(css(".big-map .pool"), "d")?.starts_with("M80 80h40v40h-40z") == true
 }
+
+test "the trail follows the routine as it's edited" {
+  tab = open_tab("/")
+  expect tab.attribute(css(".big-map .stop"), "transform") == "translate(400 80) rotate(0)"
+  tab.click("Add Turn right")
+  expect tab.attribute(css(".big-map .stop"), "transform") == "translate(440 120) rotate(90)"
+}

@@ -2,7 +2,10 @@
 import widgets/tabs
 import ./desk
 import ./field_map { FieldMap }
+import ./figures { OxFigure, Trail }
 import ./harvest { Harvest }
+import ./motion { Stride }
+import ./season { Season }
 
 pub view FieldsPanel() {
   <div class="fields">
@@ -23,7 +26,16 @@ pub view FieldsPanel() {
 }
 
 view Picture(number: Size) {
-  live outline = desk.farm.fields[number].plot.field
+  live plot = desk.farm.fields[number].plot
+  live season = Season(@plot.field, @plot.gate, desk.routine)
 
-  <FieldMap outline={@outline} land={Harvest.of(@outline)} stage={:planning} aria-hidden="true"/>
+  <FieldMap
+    outline={@plot.field}
+    land={Harvest.of(@plot.field)}
+    stage={:planning}
+    aria-hidden="true"
+  >
+    <Trail season={@season}/>
+    <OxFigure pose={Stride.between(@season.start.ox, @season.start.ox).pose(0.0)}/>
+  </FieldMap>
 }

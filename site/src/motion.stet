@@ -1,0 +1,61 @@
+// The line that the ox follows across the picture, and where he is partway along it.
+import ./frame { center_x, center_y }
+import ./grid { Spot }
+import ./ox { Order, Ox }
+import ./season { Season }
+
+// What one order did. A turn curves toward `corner`, which for a straight pace is where it ends.
+pub data Stride { from: Ox, corner: Spot, to: Ox, degrees_turned: Int }
+
+pub fn Stride.between(from: Ox, to: Ox) -> Stride {
+  if from.heading == to.heading {
+    return Stride { from, corner: to.spot, to, degrees_turned: 0 }
+  }
+
+  degrees_turned = if to.heading == from.heading.right() { 90 } else { -90 }
+  Stride { from, corner: from.spot.step(from.heading), to, degrees_turned }
+}
+
+pub data Pose { x: F64, y: F64, degrees: F64, is_plowing: Bool }
+
+// `part` runs from 0 at the stride's start to 1 at its end.
+pub fn Stride.pose(self, part: F64) -> Pose {
+  bend = if @degrees_turned == 0 { 0.0 } else { 1.0 }
+  Pose {
+    x: along(center_x(@from.spot), center_x(@corner), center_x(@to.spot), part, bend),
+    y: along(center_y(@from.spot), center_y(@corner), center_y(@to.spot), part, bend),
+    degrees: F64(@from.heading.degrees) + F64(@degrees_turned) * part,
+    is_plowing: @to.is_plowing,
+  }
+}
+
+// A straight line, plus as much of a quadratic curve's bulge as `bend` asks for.
+fn along(start: Int, corner: Int, end: Int, part: F64, bend: F64) -> F64 {
+  bulge = F64(2 * corner - start - end) * part * (1.0 - part)
+  F64(start) + F64(end - start) * part + bend * bulge
+}
+
+// An SVG path of all the ground that he covers with the plow down, or else with it up.
+pub fn trail(season: Season, is_plowing: Bool) -> Text {
+  var team = copy season.start, pieces = Set<Text>()
+  for beat in season.beats {
+    :obeyed(order) = beat.deed else continue
+    before = team.ox
+    _ = team.obey(order)
+    if before.spot != team.ox.spot and cuts(before, order) == is_plowing {
+      pieces.add(piece_for(Stride.between(before, team.ox)))
+    }
+  }
+
+  var path = ""
+  for piece in pieces { path.add(piece) }
+  path
+}
+
+fn cuts(ox: Ox, order: Order) -> Bool { ox.is_plowing and order != :back }
+
+fn piece_for(stride: Stride) -> Text {
+  "M{point(stride.from.spot)}Q{point(stride.corner)} {point(stride.to.spot)}"
+}
+
+fn point(spot: Spot) -> Text { "{center_x(spot)} {center_y(spot)}" }

@@ -1,0 +1,14 @@
+import ./helpers { plot_of, routine_of, spot }
+
+test "halfway through a turn he has cut the corner, and is half turned" {
+  stride = Stride.between(Ox { spot: spot(1, 2) }, Ox { spot: spot(2, 1), heading: :north })
+  expect stride.pose(0.5) == Pose { x: 70.0, y: 70.0, degrees: -45.0, is_plowing: false }
+  expect stride.pose(1.0) == Pose { x: 80.0, y: 40.0, degrees: -90.0, is_plowing: false }
+}
+
+test "a trail tells plowing from walking, and backing is never plowing" {
+  plot = plot_of([">44", "444"])
+  season = Season(plot.field, plot.gate, routine_of("walk lower right back"))
+  expect trail(season, true) == "M80 40Q120 40 120 80"
+  expect trail(season, false) == "M40 40Q80 40 80 40M120 80Q120 40 120 40"
+}
