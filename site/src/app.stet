@@ -1,5 +1,6 @@
 import widgets/toasts
 import widgets/tooltips
+import ./controls { Controls }
 import ./desk
 import ./editor { Editor }
 import ./farms
@@ -13,7 +14,7 @@ view Page() {
     </header>
     <main>
       <Brief/>
-      <div class="stage"><FieldsPanel/></div>
+      <div class="stage"><FieldsPanel/><Controls/></div>
       <Editor/>
     </main>
     <toasts.ToastList/>

@@ -53,3 +53,5 @@
   margin: 3px 0 0 calc((var(--depth-below) - var(--depth)) * 14px); padding: 1px 8px;
   border: 1px dashed var(--primary-text); border-radius: 7px; color: var(--primary-text); font-size: .75rem;
 }
+
+.line[aria-current] .order-card { border-color: var(--gold); box-shadow: 0 0 0 2px var(--gold) }

@@ -5,6 +5,7 @@ import widgets/toasts
 import ./desk
 import ./field { Ground }
 import ./ox { Check, Look }
+import ./playback
 import ./routine { Card, Line, Routine, max_lines }
 import ./words
 
@@ -118,7 +119,12 @@ view RoutineRow(line: Line) {
   live depth = @depth_below - max(line.card.nesting(), 0)
   live title = "{words.card_title(line.card)}, line {@at + 1}"
 
-  <div class="line" style.--depth="{@depth}" style.--depth-below="{@depth_below}">
+  <div
+    class="line"
+    aria-current={if playback.active_line == @at { "step" }}
+    style.--depth="{@depth}"
+    style.--depth-below="{@depth_below}"
+  >
     <span class="line-number">"{@at + 1}"</span>
     <div
       class="order-card {suit(line.card)}"

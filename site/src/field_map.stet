@@ -3,10 +3,8 @@ import ./field { Field, Square }
 import ./frame { Frame, center_x, center_y, onto, open_spots, square_size }
 import ./grid { Heading, Spot }
 import ./harvest { Harvest, Patch }
+import ./playback { Stage }
 import ./scenery { Scenery }
-
-// Puddles are left out while the ox is at work, and the crop is only shown once he's done.
-pub type Stage = planning | plowing | harvest
 
 // `outline` is the field before it was ever plowed, and `land` is how it lies now.
 pub view FieldMap(outline: Field, land: Harvest, stage: Stage, children: view(), ...svg) {

@@ -20,3 +20,7 @@
 .trail .plowed { stroke: #7a3410; stroke-width: 3 }
 .trail .walked { stroke: #fff; stroke-width: 3; stroke-dasharray: 0 6.67 }
 .trail .stop { fill: #7a3410; stroke: #fff; stroke-width: 1.5 }
+
+.clod { fill: #5a3418; stroke: #e9c99a; stroke-width: 1 }
+.glance { fill: #fff4; stroke: #fff; stroke-width: 3; stroke-dasharray: 4 5 }
+.glance.yes { fill: #ffe16666; stroke: #ffe166; stroke-dasharray: none }

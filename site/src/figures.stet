@@ -1,5 +1,6 @@
 // What's drawn on top of a field: the ox, and the way that he'll go.
 import ./frame { onto }
+import ./grid { Heading, Spot }
 import ./motion { Pose }
 import ./season { Season }
 
@@ -48,5 +49,19 @@ pub view Trail(season: Season) {
         d="M9 0L-6-8v16z"
       />
     }
+  </g>
+}
+
+// A unit of soil, `part` of the way from its square to the one on the plow's right.
+pub view Clod(spot: Spot, heading: Heading, part: F64) {
+  <g transform="{onto(spot)} rotate({heading.degrees})">
+    <circle class="clod" cy={part * 40.0} r={3.0 + 12.0 * part * (1.0 - part)}/>
+  </g>
+}
+
+// Marks the square that a check is looking at.
+pub view Glance(spot: Spot, answer: Bool) {
+  <g class="glance" class.yes={answer} transform={onto(spot)}>
+    <rect x="-18" y="-18" width="36" height="36" rx="6"/>
   </g>
 }

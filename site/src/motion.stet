@@ -1,5 +1,6 @@
 // The line that the ox follows across the picture, and where he is partway along it.
-import ./frame { center_x, center_y }
+import ./field { Field }
+import ./frame { center_x, center_y, open_spots }
 import ./grid { Spot }
 import ./ox { Order, Ox }
 import ./season { Season }
@@ -25,7 +26,7 @@ pub fn Stride.pose(self, part: F64) -> Pose {
     x: along(center_x(@from.spot), center_x(@corner), center_x(@to.spot), part, bend),
     y: along(center_y(@from.spot), center_y(@corner), center_y(@to.spot), part, bend),
     degrees: F64(@from.heading.degrees) + F64(@degrees_turned) * part,
-    is_plowing: @to.is_plowing,
+    is_plowing: @from.is_plowing,
   }
 }
 
@@ -59,3 +60,8 @@ fn piece_for(stride: Stride) -> Text {
 }
 
 fn point(spot: Spot) -> Text { "{center_x(spot)} {center_y(spot)}" }
+
+// The squares that are the shallower for an order.
+pub fn throws(before: Field, after: Field) -> List<Spot> {
+  open_spots(before).filter(spot => after.at(spot).depth < before.at(spot).depth)
+}

@@ -1,7 +1,8 @@
-// The words that the page uses for cards and for ground.
+// The words that the page uses for cards, and for what the ox does with them.
 import ./field { Ground }
 import ./ox { Check, Look, Order }
 import ./routine { Card }
+import ./season { Beat, Ending, orders_in_a_day }
 
 pub table order_title(order: Order) -> Str {
   :walk  => "Walk"
@@ -54,4 +55,22 @@ pub table card_help(card: Card) -> Str {
   :when(_)       => "Do the cards inside once, if he sees this."
   :repeat        => "Go round the cards inside until the hedge or the dusk stops him."
   :end           => "The end of a block."
+}
+
+pub fn beat_words(beat: Beat) -> Text {
+  what = match beat.deed {
+    :obeyed(order) => "{order_title(order)}."
+    :checked(check, answer) => "“{check_words(check)}” is {answer}."
+  }
+
+  "Line {beat.line + 1}: {what}"
+}
+
+pub fn ending_words(ending: Ending) -> Text {
+  match ending {
+    :finished => "He stops when he runs out of cards."
+    :hedge(line) => "He stops at line {line + 1}, because the hedge is in the way."
+    :dusk => "He stops at dusk, after {orders_in_a_day} orders."
+    :stuck(line) => "He’s stuck at line {line + 1}, in a loop that gives him nothing to do."
+  }
 }

@@ -1,0 +1,7 @@
+.controls { display: flex; flex-wrap: wrap; align-items: center; gap: 8px }
+.controls .play { min-width: 112px; font-weight: 600 }
+.controls input { flex: 1 1 120px; width: auto; min-width: 0 }
+.controls select { width: auto }
+
+.commentary { display: flex; gap: 10px; padding: 6px 12px; background: #2f4526; color: #f8f0d8 }
+.commentary strong { color: #f3cf6b; white-space: nowrap }

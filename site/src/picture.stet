@@ -1,0 +1,38 @@
+// One of the farm's fields, as it is at this moment of the playback.
+import ./desk
+import ./field_map { FieldMap }
+import ./figures { Clod, Glance, OxFigure, Trail }
+import ./harvest { Harvest }
+import ./motion { Stride }
+import ./playback
+import ./timeline
+
+pub view Picture(number: Size, children: view(), ...svg) {
+  live season = playback.seasons[number]
+  live progress = timeline.progress(@season, playback.tick)
+
+  // These change once a beat, so the land isn't worked out again for every frame.
+  live done = @progress.done
+  live before = @season.team_after(@done)
+  live after = @season.team_after(min(@done + 1, @season.beats.size))
+  live field = @before.field
+  live land = Harvest.of(@field)
+  live stride = Stride.between(@before.ox, @after.ox)
+  live throws = motion.throws(@before.field, @after.field)
+
+  <FieldMap outline={desk.farm.fields[number].plot.field} land={@land} stage={playback.stage} ...>
+    if playback.stage == :planning { <Trail season={@season}/> }
+    if not playback.is_playing and timeline.beat_at(@season, playback.tick) is some(beat) {
+      if beat.deed is :checked(check, answer) {
+        <Glance spot={@before.looks_at(check.look)} answer={answer}/>
+      }
+    }
+    if @progress.part > 0.4 {
+      for spot in @throws key spot.index() {
+        <Clod spot={spot} heading={@after.field.at(spot).cut} part={(@progress.part - 0.4) / 0.6}/>
+      }
+    }
+    <OxFigure pose={@stride.pose(@progress.part)}/>
+    children()
+  </FieldMap>
+}

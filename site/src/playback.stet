@@ -1,0 +1,133 @@
+// Plays a routine through the years. All of a farm's oxen work at once, to the same clock.
+import ./desk
+import ./lease { Year }
+import ./season { Season }
+import ./timeline { ticks_per_pace }
+
+pub table Speed | label: Str | paces_per_second: Int {
+  amble         | "Amble"    | 2
+  trot          | "Trot"     | 7
+  gallop        | "Gallop"   | 25
+}
+
+// Puddles are left out while the ox is at work, and the crop is only shown once he's done.
+pub type Stage = planning | plowing | harvest
+
+// He takes the same path every year, so those after the first go by in a time lapse.
+const lapse_ms = 1300
+const harvest_pause = 1100ms
+
+// Every year of every field. It's empty until the ox is set going.
+pub var leases: List<List<Year>> = []
+pub var year: Size = 0
+pub var tick = 0
+pub var is_playing = false
+pub var speed = Speed.trot
+
+// This year's plowing in each field.
+pub live seasons: List<Season> = if @leases.is_empty() {
+  desk.farm.fields.map(it => Season(it.plot.field, it.plot.gate, desk.routine))
+} else {
+  @leases.map(years => years[@year].season)
+}
+
+// The extra pace leaves a moment to see where the slowest ox has stopped.
+pub live year_length = (@seasons.map(timeline.length).max() else 0) + ticks_per_pace
+
+pub live stage: Stage = if @leases.is_empty() {
+  :planning
+} else if @tick < @year_length {
+  :plowing
+} else {
+  :harvest
+}
+
+pub live is_over = @stage == :harvest and @year + 1 == @leases[0].size
+
+// These are about the field that's on the large map.
+pub live season = @seasons[desk.field_number]
+pub live beat = timeline.beat_at(@season, @tick)
+pub live has_stopped = @tick > timeline.length(@season)
+
+// The position of the card that he's following, or that he couldn't.
+pub live active_line: Size? = match @season.ending {
+  :hedge(line) | :stuck(line) if @has_stopped => line
+  else => @beat?.line
+}
+
+// What's been played is no longer true once the orders have changed.
+task follow_the_desk {
+  restart on desk.farm_number, desk.routine
+
+  rewind()
+}
+
+task play {
+  run while @is_playing
+
+  loop {
+    await play_to_harvest()
+    if @is_over { break }
+    await sleep(harvest_pause)
+    go_to(@year + 1, 0)
+  }
+
+  @is_playing = false
+}
+
+fn play_to_harvest() {
+  var last_frame = await Window.next_frame()
+  while @stage == :plowing {
+    now = await Window.next_frame()
+
+    // A hidden tab gets no frames, so a long gap is cut short.
+    ms = (now - last_frame).to_int_clamped(1, 250)
+    last_frame = now
+    usual = @speed.paces_per_second * ticks_per_pace * ms / 1000
+    lapse = if @year > 0 { @year_length * ms / lapse_ms } else { 0 }
+    go_to(@year, @tick + max(max(usual, lapse), 1))
+  }
+}
+
+fn go_to(new_year: Size, new_tick: Int) {
+  if @leases.is_empty() {
+    @leases = desk.farm.fields.map(it => lease.work(it.plot, desk.routine, desk.farm.years))
+  }
+
+  @year = new_year
+  @tick = new_tick.clamp(0, @year_length)
+}
+
+pub fn rewind() { (@leases, @year, @tick, @is_playing) = ([], 0, 0, false) }
+
+pub fn set_speed(chosen: Speed) { @speed = chosen }
+
+pub fn play_or_pause() {
+  if @is_playing {
+    @is_playing = false
+    return
+  }
+
+  if @stage == :planning or @is_over { go_to(0, 0) }
+  if @stage == :harvest { go_to(@year + 1, 0) }
+  @is_playing = true
+}
+
+// Finishes one card in the field that's on the large map.
+pub fn step() {
+  if @is_over { return }
+  @is_playing = false
+  if @stage == :harvest { go_to(@year + 1, 0) }
+  after_the_last = if @has_stopped { @year_length } else { @tick + 1 }
+  go_to(@year, timeline.progress(@season, @tick).beat_ends_at else after_the_last)
+}
+
+pub fn scrub_to(new_tick: Int) {
+  @is_playing = false
+  go_to(@year, new_tick)
+}
+
+pub fn show_harvest(of_year: Size) {
+  @is_playing = false
+  go_to(of_year, @year_length)
+}

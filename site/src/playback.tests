@@ -1,0 +1,81 @@
+import test_tabs { BrowserTab, css, open_tab, wait }
+
+with test_tabs
+
+fn commentary(tab: BrowserTab) -> Text { tab.texts(css(".commentary > *")).join(": ") }
+fn furrows(tab: BrowserTab) -> Int { tab.count(css(".big-map .furrow")) }
+
+fn open_slowly() -> BrowserTab {
+  tab = open_tab("/")
+  tab.set_frame_rate(10)
+  tab
+}
+
+test "Step follows one card at a time, and shows what a check looks at" {
+  tab = open_tab("/")
+  expect commentary(tab) == "The plan: He stops when he runs out of cards."
+  tab.click("Step")
+  expect commentary(tab) == "Year 1 of 2: Line 1: Lower plow."
+  tab.click("Step")
+  expect commentary(tab) == "Year 1 of 2: Line 2: “grass ahead” is false."
+  expect tab.attribute(css(".big-map .glance"), "transform") == "translate(80 80)"
+  expect furrows(tab) == 0
+  tab.click("Step")
+  expect tab.texts(css(".line[aria-current] .title")) == ["Walk"] and furrows(tab) == 1
+  expect tab.attribute(css(".big-map .ox"), "transform") == "translate(80.0 80.0) rotate(0)"
+}
+
+test "stepping goes on through the harvest and into the next year" {
+  tab = open_tab("/")
+  for _ in 0..20 { tab.click("Step") }
+  expect commentary(tab) == "Year 1 of 2: Line 2: “grass ahead” is true."
+  tab.click("Step")
+  expect commentary(tab) == "Year 1 of 2: He stops when he runs out of cards."
+  tab.click("Step")
+  expect commentary(tab).starts_with("Harvest 1 of 2")
+  tab.click("Step")
+  expect commentary(tab) == "Year 2 of 2: Line 1: Lower plow." and furrows(tab) == 0
+}
+
+test "Plow plays every year, can be paused, and can be played again" {
+  tab = open_slowly()
+  tab.click("Plow")
+  wait(1s)
+  tab.click("Pause")
+  paused_at = furrows(tab)
+  wait(5s)
+  expect 0 < paused_at < 9 and furrows(tab) == paused_at
+
+  tab.click("Go on")
+  wait(10s)
+  expect commentary(tab).starts_with("Harvest 2 of 2") and tab.is_disabled("Step")
+  tab.click("Plow")
+  expect commentary(tab).starts_with("Year 1 of 2")
+}
+
+test "a change of orders or of farm stops the ox, and takes him back to the gate" {
+  tab = open_slowly()
+  tab.click("Plow")
+  wait(1s)
+  tab.click(each("Add Back up", "Farm 8: The Long Lease"))
+  wait(5s)
+  expect commentary(tab).starts_with("The plan") and furrows(tab) == 0 and tab.is_visible("Plow")
+}
+
+test "the card that the hedge stopped is pointed out" {
+  tab = open_tab("/")
+  for _ in 0..3 { tab.click("Add Walk") }
+  tab.click("Harvest")
+  expect commentary(tab) == "Harvest 2 of 2: He stops at line 7, because the hedge is in the way."
+  expect tab.texts(css(".line[aria-current] .line-number")) == ["7"]
+}
+
+test "the slider moves through the year, both ways" {
+  tab = open_tab("/")
+  tab.type("Time of year", "620")
+  expect furrows(tab) == 5
+  tab.type("Time of year", "310")
+  expect furrows(tab) == 2
+  tab.click("Back to the gate")
+  expect commentary(tab).starts_with("The plan")
+}
