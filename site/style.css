@@ -37,6 +37,14 @@ main {
 }
 .brief { grid-area: brief }
 .stage { grid-area: stage; display: grid; gap: 10px }
+.report {
+  grid-area: report; display: grid; grid-template-columns: minmax(0, 3fr) minmax(0, 2fr);
+  align-items: start; gap: 12px;
+}
+.panel {
+  display: grid; grid-template-columns: minmax(0, 1fr); gap: 8px; padding: 12px;
+  border: 1px solid var(--rule); border-radius: 12px; background: var(--panel);
+}
 .editor { grid-area: editor; position: sticky; top: 16px; height: calc(100dvh - 90px) }
 
 .brief { display: flex; align-items: center; justify-content: space-between; gap: 8px 24px }
@@ -58,4 +66,5 @@ main {
 }
 .fields [role=tab][aria-selected=true] { border-color: var(--primary) }
 .fields [role=tab] svg { grid-column: 1 / -1; width: 100%; height: auto }
+.field-crop { font-weight: 700 }
 .fields [role=tab] span { padding: 2px 7px; overflow: hidden; text-overflow: ellipsis }

@@ -5,6 +5,8 @@ import ./desk
 import ./editor { Editor }
 import ./farms
 import ./fields_panel { FieldsPanel }
+import ./report { Report }
+import ./ribbons { Goals, Pips }
 
 view Page() {
   <div class="page">
@@ -16,6 +18,7 @@ view Page() {
       <Brief/>
       <div class="stage"><FieldsPanel/><Controls/></div>
       <Editor/>
+      <div class="report"><Report/></div>
     </main>
     <toasts.ToastList/>
     <tooltips.Tooltips/>
@@ -28,10 +31,12 @@ view FarmPicker() {
       <button
         class="plain"
         aria-label="Farm {number + 1}: {farm.name}"
+        data-tip={farm.name}
         aria-current={if number == desk.farm_number { "true" }}
         on.click={desk.go_to_farm(number)}
       >
         "{number + 1}"
+        <Pips farm={farm}/>
       </button>
     }
   </nav>
@@ -43,5 +48,6 @@ view Brief() {
       <h2>{desk.farm.name} <small>"{desk.farm.years} years"</small></h2>
       <p>{desk.farm.story}</p>
     </div>
+    <Goals farm={desk.farm}/>
   </section>
 }

@@ -4,4 +4,5 @@
 .controls select { width: auto }
 
 .commentary { display: flex; gap: 10px; padding: 6px 12px; background: #2f4526; color: #f8f0d8 }
+.commentary em { margin-left: auto; font-style: normal; font-weight: 700; white-space: nowrap }
 .commentary strong { color: #f3cf6b; white-space: nowrap }

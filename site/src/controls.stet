@@ -58,6 +58,7 @@ pub view Commentary() {
   <p class="commentary" aria-live={if playback.is_playing { "off" } else { "polite" }}>
     <strong>{@heading}</strong>
     <span>{@remark}</span>
+    if playback.is_over { <em>{words.verdict_words(playback.ribbons_earned)}</em> }
   </p>
 }
 
@@ -71,6 +72,8 @@ live remark: Text = if playback.beat is some(beat) {
   words.beat_words(beat)
 } else if playback.stage == :planning or playback.has_stopped {
   words.ending_words(playback.season.ending)
+} else if playback.tick > 0 {
+  "He looks about him."
 } else {
   "He’s at the gate."
 }

@@ -3,6 +3,7 @@ import widgets/tabs
 import ./controls { Commentary }
 import ./desk
 import ./picture { Picture }
+import ./playback
 
 pub view FieldsPanel() {
   <div class="fields">
@@ -20,6 +21,9 @@ pub view FieldsPanel() {
       view label(number) {
         <Picture number={number} aria-hidden="true"/>
         <span class="field-name">{desk.farm.fields[number].name}</span>
+        if playback.stage == :harvest and playback.percents.get(number) is some(percent) {
+          <span class="field-crop" class.danger={percent < desk.farm.rent}>"{percent}%"</span>
+        }
       }
     </tabs.Tabs>
   </div>

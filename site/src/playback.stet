@@ -1,7 +1,10 @@
 // Plays a routine through the years. All of a farm's oxen work at once, to the same clock.
 import ./desk
+import ./farm { Ribbons }
+import ./harvest { Harvest }
 import ./lease { Year }
-import ./season { Season }
+import ./ribbons
+import ./season { Beat, Season }
 import ./timeline { ticks_per_pace }
 
 pub table Speed | label: Str | paces_per_second: Int {
@@ -24,6 +27,9 @@ pub var tick = 0
 pub var is_playing = false
 pub var speed = Speed.trot
 
+// How many years' harvests have been reached so far.
+var years_seen: Size = 0
+
 // This year's plowing in each field.
 pub live seasons: List<Season> = if @leases.is_empty() {
   desk.farm.fields.map(it => Season(it.plot.field, it.plot.gate, desk.routine))
@@ -44,10 +50,26 @@ pub live stage: Stage = if @leases.is_empty() {
 
 pub live is_over = @stage == :harvest and @year + 1 == @leases[0].size
 
+// While a later year is being plowed, the ledger still shows the one before it.
+pub live last_reaped_year = if @stage == :harvest { @year } else { @year - 1 }
+pub live harvests: List<Harvest> = @leases.filter_map(it => it.get(@last_reaped_year)?.harvest)
+pub live percents = @harvests.map(harvest => harvest.percent())
+pub live ribbons_earned: Ribbons = desk.farm.ribbons_for(@percents, desk.routine.card_count())
+
+pub live poorest_by_year = List.filled_by(@years_seen, year => {
+  @leases.map(years => years[year].harvest.percent()).min() else 0
+})
+
 // These are about the field that's on the large map.
 pub live season = @seasons[desk.field_number]
-pub live beat = timeline.beat_at(@season, @tick)
 pub live has_stopped = @tick > timeline.length(@season)
+
+// At speed, the checks would only be a flicker.
+pub live beat: Beat? = if @is_playing {
+  timeline.order_at(@season, @tick)
+} else {
+  timeline.beat_at(@season, @tick)
+}
 
 // The position of the card that he's following, or that he couldn't.
 pub live active_line: Size? = match @season.ending {
@@ -96,9 +118,13 @@ fn go_to(new_year: Size, new_tick: Int) {
 
   @year = new_year
   @tick = new_tick.clamp(0, @year_length)
+  @years_seen = max(@years_seen, @last_reaped_year + 1)
+  if @is_over { ribbons.record(desk.farm, @ribbons_earned) }
 }
 
-pub fn rewind() { (@leases, @year, @tick, @is_playing) = ([], 0, 0, false) }
+pub fn rewind() {
+  (@leases, @year, @tick, @years_seen, @is_playing) = ([], 0, 0, 0, false)
+}
 
 pub fn set_speed(chosen: Speed) { @speed = chosen }
 

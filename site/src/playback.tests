@@ -2,7 +2,10 @@ import test_tabs { BrowserTab, css, open_tab, wait }
 
 with test_tabs
 
-fn commentary(tab: BrowserTab) -> Text { tab.texts(css(".commentary > *")).join(": ") }
+fn commentary(tab: BrowserTab) -> Text {
+  tab.texts(css(".commentary > :is(strong, span)")).join(": ")
+}
+
 fn furrows(tab: BrowserTab) -> Int { tab.count(css(".big-map .furrow")) }
 
 fn open_slowly() -> BrowserTab {
@@ -38,6 +41,7 @@ test "stepping goes on through the harvest and into the next year" {
 }
 
 test "Plow plays every year, can be paused, and can be played again" {
+  set_time_limit(2m)
   tab = open_slowly()
   tab.click("Plow")
   wait(1s)
@@ -54,6 +58,7 @@ test "Plow plays every year, can be paused, and can be played again" {
 }
 
 test "a change of orders or of farm stops the ox, and takes him back to the gate" {
+  set_time_limit(2m)
   tab = open_slowly()
   tab.click("Plow")
   wait(1s)

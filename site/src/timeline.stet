@@ -35,3 +35,8 @@ pub fn beat_at(season: Season, tick: Int) -> Beat? {
   if tick <= 0 { return none }
   season.beats.get(progress(season, tick - 1).done)
 }
+
+// The order that's under way, or that the checks now being made will lead to.
+pub fn order_at(season: Season, tick: Int) -> Beat? {
+  season.beats[progress(season, tick).done..].first_where(beat => beat.deed is :obeyed(_))
+}

@@ -1,4 +1,5 @@
 // The words that the page uses for cards, and for what the ox does with them.
+import ./farm { Ribbons }
 import ./field { Ground }
 import ./ox { Check, Look, Order }
 import ./routine { Card }
@@ -73,4 +74,11 @@ pub fn ending_words(ending: Ending) -> Text {
     :dusk => "He stops at dusk, after {orders_in_a_day} orders."
     :stuck(line) => "He’s stuck at line {line + 1}, in a loop that gives him nothing to do."
   }
+}
+
+pub table verdict_words(ribbons: Ribbons) -> Str {
+  0    => "The rent is short."
+  1    => "The rent is paid."
+  2    => "A prize crop!"
+  else => "All three ribbons!"
 }

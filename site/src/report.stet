@@ -1,0 +1,129 @@
+// The harvest in figures: the verdict, each year's crop, and what went wrong in each field.
+import fields
+import icons { Icon }
+import extra/data_table
+import ./desk
+import ./farm { Farm, Ribbons }
+import ./farms
+import ./harvest { Harvest }
+import ./playback
+import ./words
+
+pub view Report() {
+  <section class="panel harvest" aria-label="Harvest">
+    <Years/>
+    if playback.is_over { <Verdict/> }
+    if playback.harvests.is_empty() {
+      <p class="muted">
+        "One routine works all three fields for {desk.farm.years} years. The last harvest is the one "
+        "that counts, and it’s judged by the poorest field."
+      </p>
+    } else {
+      <Ledger/>
+    }
+  </section>
+}
+
+view Verdict() {
+  live ribbons = playback.ribbons_earned
+  live next = desk.farm_number + 1
+
+  <div class="verdict" class.paid={@ribbons > 0} role="status">
+    <p>
+      <strong>{words.verdict_words(@ribbons)}</strong>
+      <span>{advice(desk.farm, @ribbons, playback.percents, desk.routine.card_count())}</span>
+    </p>
+    if @ribbons > 0 and @next < farms.all.size {
+      <button on.click={desk.go_to_farm(@next)}>
+        "Next farm" <Icon name={icons.arrow_right}/>
+      </button>
+    }
+  </div>
+}
+
+fn advice(farm: Farm, ribbons: Ribbons, percents: [Int], card_count: Size) -> Text {
+  lowest = percents.min() else return ""
+  poorest = farm.fields[percents.find(lowest) else 0].name
+  match ribbons {
+    0 => "{poorest} gave {lowest}%, and every field has to give {farm.rent}%."
+    1 => "{poorest} gave {lowest}%, and the prize takes {farm.prize}%."
+    2 => "It took {card_count} cards. Can you do it in {farm.par}?"
+    else => "A prize crop in every field, with {card_count} cards."
+  }
+}
+
+// A year's figure is kept back until its harvest has been reached.
+view Years() {
+  <div class="years" role="group" aria-label="Harvests">
+    for year in 0..desk.farm.years {
+      percent = playback.poorest_by_year.get(year)
+      <button
+        class="plain"
+        aria-label="Harvest of year {year + 1}"
+        aria-pressed={playback.stage != :planning and year == playback.year}
+        style.--percent="{percent else 0}%"
+        on.click={playback.show_harvest(year)}
+      >
+        <small>"Year {year + 1}"</small>
+        <strong>
+          if percent is some(known) { "{known}%" } else { "·" }
+        </strong>
+      </button>
+    }
+  </div>
+}
+
+pub data Entry {
+  name: Text,
+  percent: Int,
+  sheaves: Text,
+  missed: Int,
+  thin: Int,
+  puddled: Int,
+  trampled: Int,
+}
+
+pub Entry is fields.Fields
+
+fn entry_for(name: Str, harvest: Harvest) -> Entry {
+  Entry {
+    name,
+    percent: harvest.percent(),
+    sheaves: "{harvest.sheaves()} of {harvest.most_sheaves()}",
+    missed: harvest.patches.count(patch => patch.is_missed()),
+    thin: harvest.patches.count(patch => patch.is_thin()),
+    puddled: harvest.patches.count(patch => patch.is_puddled()),
+    trampled: harvest.patches.count(patch => patch.is_trampled()),
+  }
+}
+
+fn figure_column(field: Str, label: Str) -> data_table.Column {
+  data_table.column(field, label, sortable: false, numeric: true)
+}
+
+view Ledger() {
+  live entries = List.filled_by(playback.harvests.size, i => {
+    entry_for(desk.farm.fields[i].name, playback.harvests[i])
+  })
+
+  live columns = [
+    data_table.column("name", "Year {playback.last_reaped_year + 1}", sortable: false),
+    figure_column("percent", "Crop"),
+    figure_column("sheaves", "Sheaves"),
+    figure_column("missed", "Missed"),
+    figure_column("thin", "Thin"),
+    figure_column("puddled", "Puddled"),
+    figure_column("trampled", "Trampled"),
+  ]
+  live table = data_table.table(@entries, entry => entry.name, @columns)
+
+  <data_table.Table table={@table} label="Ledger" class="ledger" cards={false}>
+    view cell(entry, field) {
+      if field == "percent" {
+        <strong class.danger={entry.percent < desk.farm.rent}>"{entry.percent}%"</strong>
+      } else {
+        "{@table.cell_text(entry, field)}"
+      }
+    }
+  </data_table.Table>
+}

@@ -1,0 +1,76 @@
+import test_tabs { BrowserTab, css, open_tab }
+
+with test_tabs
+
+fn ledger(tab: BrowserTab) -> List<Text> {
+  tab.texts(css(".ledger tbody :is(th, td)")).chunks(7).map(row => row.join(" | "))
+}
+
+fn verdict(tab: BrowserTab) -> Text { tab.texts(css(".verdict p > *")).join(" ") }
+fn ribbons_won(tab: BrowserTab) -> Int { tab.count(css(".goals .won")) }
+
+fn solve_the_first_farm(tab: BrowserTab) {
+  for card in ["Turn right", "Turn right", "Until", "Walk"] { tab.click("Add {card}") }
+}
+
+test "half a job leaves the rent short, and the map and the ledger show what was missed" {
+  tab = open_tab("/")
+  tab.click("Harvest")
+  expect ledger(tab) == [
+    "Home Piece | 50% | 36 of 72 | 9 | 0 | 0 | 0",
+    "The Pightle | 60% | 24 of 40 | 4 | 0 | 0 | 0",
+    "Long Tongue | 45% | 40 of 88 | 12 | 0 | 0 | 0",
+  ]
+  expect verdict(tab) == "The rent is short. Long Tongue gave 45%, and every field has to give 90%."
+  expect tab.texts(css(".field-crop")) == ["50%", "60%", "45%"]
+  expect tab.count(css(".big-map .missed")) == 9 and tab.count(css(".big-map .ear")) == 36
+  expect ribbons_won(tab) == 0 and not tab.is_visible("Next farm")
+}
+
+test "the years add up, into thin soil and then puddles" {
+  // In Great Flat, three strips of ten are plowed and lose a unit a year. At a depth of 1 they're
+  // below the headland. In Stair Field he only plows the first, which drains to the hedge.
+  tab = open_tab("/")
+  tab.click("Farm 4: Broad Acre")
+  tab.click("Harvest of year 2")
+  expect ledger(tab)[0] == "Great Flat | 25% | 60 of 240 | 30 | 30 | 0 | 0"
+  expect tab.texts(css(".years strong")) == ["16%", "11%", "·", "·"]
+  expect tab.count(css(".verdict")) == 0
+  tab.click("Harvest of year 3")
+  expect ledger(tab)[0] == "Great Flat | 4% | 10 of 240 | 30 | 30 | 20 | 0"
+}
+
+test "backing over the crop shows as trampling" {
+  tab = open_tab("/")
+  tab.click("Add Back up")
+  tab.click("Add Back up")
+  tab.click("Harvest")
+  expect ledger(tab)[0] == "Home Piece | 47% | 34 of 72 | 9 | 0 | 0 | 2"
+  expect tab.count(css(".big-map .hoofprints")) == 2
+}
+
+test "ribbons are won at the last harvest, and are kept" {
+  tab = open_tab("/")
+  solve_the_first_farm(tab)
+  tab.click("Harvest of year 1")
+  expect ribbons_won(tab) == 0
+  tab.click("Harvest")
+  expect verdict(tab) == "All three ribbons! A prize crop in every field, with 7 cards."
+
+  tab.click("Add Lift plow")
+  tab.click("Harvest")
+  tab.reload()
+  expect ribbons_won(tab) == 3 and tab.count(css(".pips .won")) == 3
+}
+
+test "a long routine wins the prize but not the last ribbon, and opens the way on" {
+  tab = open_tab("/")
+  solve_the_first_farm(tab)
+  tab.click("Add Lower plow")
+  tab.click("Harvest")
+  expect verdict(tab) == "A prize crop! It took 8 cards. Can you do it in 7?"
+  expect ribbons_won(tab) == 2
+  tab.click("Next farm")
+  expect tab.has_text(css(".brief"), "The Balks") and ribbons_won(tab) == 0
+  expect tab.count(css(".verdict")) == 0 and ledger(tab).is_empty()
+}

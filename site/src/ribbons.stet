@@ -1,0 +1,40 @@
+// The most ribbons that each farm has ever won in this browser.
+import icons { Icon }
+import json { Json }
+import storage
+import ./farm { Farm, Ribbons }
+
+data Won { by_farm: Map<Text, Ribbons> = Map() }
+Won is Json
+
+live won = storage.slot("ox.ribbons", Won {})
+
+pub fn best_for(farm: Farm) -> Ribbons { @won.value.by_farm.get(farm.id) else 0 }
+
+pub fn record(farm: Farm, count: Ribbons) {
+  if count <= best_for(farm) { return }
+  @won.change(it => it.by_farm[farm.id] = max(count, it.by_farm.get(farm.id) else 0))
+}
+
+pub view Goals(farm: Farm) {
+  <ul class="goals" aria-label="Ribbons">
+    <Goal title="Pay the rent" is_won={best_for(farm) >= 1}>"{farm.rent}% in each field"</Goal>
+    <Goal title="Prize crop" is_won={best_for(farm) >= 2}>"{farm.prize}% in each field"</Goal>
+    <Goal title="Few words" is_won={best_for(farm) >= 3}>"the prize in {farm.par} cards"</Goal>
+  </ul>
+}
+
+view Goal(title: Str, is_won: Bool, children: view()) {
+  <li class.won={is_won}>
+    <Icon name={icons.award}/>
+    <strong>{title}</strong>
+    <small>children()</small>
+    if is_won { <span class="sr-only">"Won"</span> }
+  </li>
+}
+
+pub view Pips(farm: Farm) {
+  <span class="pips" aria-hidden="true">
+    for i in 0..3 { <span class.won={i < best_for(farm)}></span> }
+  </span>
+}
