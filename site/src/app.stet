@@ -7,6 +7,7 @@ import ./farms
 import ./fields_panel { FieldsPanel }
 import ./report { Report }
 import ./ribbons { Goals, Pips }
+import ./survey { Survey }
 
 view Page() {
   <div class="page">
@@ -18,7 +19,7 @@ view Page() {
       <Brief/>
       <div class="stage"><FieldsPanel/><Controls/></div>
       <Editor/>
-      <div class="report"><Report/></div>
+      <div class="report"><Report/><Survey/></div>
     </main>
     <toasts.ToastList/>
     <tooltips.Tooltips/>

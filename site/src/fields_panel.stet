@@ -4,11 +4,20 @@ import ./controls { Commentary }
 import ./desk
 import ./picture { Picture }
 import ./playback
+import ./survey
 
 pub view FieldsPanel() {
   <div class="fields">
     <tabs.Panel id="fields" class="big-map">
-      <Picture number={desk.field_number} role="img" aria-label="Map of the field"/>
+      <Picture
+        number={desk.field_number}
+        role="application"
+        aria-label="Map of the field. The arrow keys survey its squares."
+        tabindex="0"
+        on.keydown={survey.move_by_key(event)}
+      >
+        <survey.Pegs/>
+      </Picture>
       <Commentary/>
     </tabs.Panel>
     <tabs.Tabs

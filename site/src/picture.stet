@@ -21,6 +21,7 @@ pub view Picture(number: Size, children: view(), ...svg) {
   live throws = motion.throws(@before.field, @after.field)
 
   <FieldMap outline={desk.farm.fields[number].plot.field} land={@land} stage={playback.stage} ...>
+    children()
     if playback.stage == :planning { <Trail season={@season}/> }
     if not playback.is_playing and timeline.beat_at(@season, playback.tick) is some(beat) {
       if beat.deed is :checked(check, answer) {
@@ -33,6 +34,5 @@ pub view Picture(number: Size, children: view(), ...svg) {
       }
     }
     <OxFigure pose={@stride.pose(@progress.part)}/>
-    children()
   </FieldMap>
 }

@@ -1,0 +1,44 @@
+import test_tabs { BrowserTab, css, open_tab }
+
+with test_tabs
+
+fn section(tab: BrowserTab) -> Text { tab.texts(css(".section .depth")).join(" ") }
+fn note(tab: BrowserTab) -> Text { tab.texts(css(".square-note")).join("") }
+
+test "the cut shows ridges and hollows growing, while the total stays the same" {
+  tab = open_tab("/")
+  tab.click("Farm 4: Broad Acre")
+  expect section(tab) == "0 4 4 4 4 4 4 0"
+  expect tab.is_visible("264 units of soil, 240 of them on the cropland.")
+
+  // He goes east on strips 1 and 5 and west on strip 3, so strip 2 is fed from both sides.
+  tab.click("Harvest of year 3")
+  expect section(tab) == "0 1 10 1 4 1 7 0" and tab.count(css(".section .water")) == 2
+  expect tab.is_visible("264 units of soil, 240 of them on the cropland.")
+}
+
+test "soil that's thrown onto the grass is still counted" {
+  // Home Piece has 18 squares that are 6 deep, and 34 of grass that are 2 deep.
+  tab = open_tab("/")
+  expect tab.is_visible("176 units of soil, 108 of them on the cropland.")
+  tab.click("Harvest")
+  expect tab.is_visible("176 units of soil, 90 of them on the cropland.")
+}
+
+test "the keys and the pointer choose a square, and the note explains its crop" {
+  tab = open_tab("/")
+  tab.click("Farm 4: Broad Acre")
+  tab.click("Harvest of year 3")
+  expect note(tab) == "Furrow, 1 deep: 1 sheaf."
+  for key in ["up", "down"] { tab.press_in(css(".big-map .map"), key) }
+  expect note(tab) == "Missed, 10 deep: 0 sheaves."
+  tab.hover(css(".peg[transform='translate(120 120)']"))
+  expect note(tab) == "Furrow, 1 deep, under a puddle: 0 sheaves."
+}
+
+test "depths can be shown on the map" {
+  tab = open_tab("/")
+  tab.click("Farm 5: The Deep Side")
+  tab.click("Depths on map")
+  expect tab.texts(css(".peg text"))[..16].join("") == "2999999999999224"
+}
