@@ -8,11 +8,14 @@
   --paper: light-dark(#f5eddb, #1f1b15);
   --panel: light-dark(#fffaee, #2a251d);
   --rule: light-dark(#dccfb0, #463e30);
+  --secondary: light-dark(#e9dcbd, #3d3528);
   --gold: #e0a820;
 }
 
 html, body { background: var(--paper) }
 h1, h2, h3, p { margin: 0 }
+dialog { background: var(--panel); color: var(--foreground) }
+dialog h2 { margin-bottom: 12px; font-size: 1.4rem }
 h2, h3 { font-family: var(--font-heading) }
 
 /* The frame of the page */
@@ -21,7 +24,11 @@ h2, h3 { font-family: var(--font-heading) }
   display: flex; flex-wrap: wrap; align-items: center; gap: 8px 24px;
   padding: 8px 20px; background: #2f4526; color: #f8f0d8;
 }
-.masthead h1 { font-size: 1.45rem; color: inherit }
+.masthead hgroup { display: grid; gap: 0 }
+.masthead h1 { font-size: 1.45rem; line-height: 1.1; color: inherit }
+.masthead hgroup p { margin: 0; color: #cfdcb4; font-size: .8rem }
+.masthead-tools > button { color: inherit }
+.masthead-tools > button:hover { background: #ffffff22 }
 .masthead nav { display: flex; gap: 4px; margin-inline: auto }
 .masthead nav button {
   display: grid; place-content: center; justify-items: center; gap: 3px;
@@ -29,7 +36,7 @@ h2, h3 { font-family: var(--font-heading) }
 }
 .masthead nav button:hover { background: #ffffff22 }
 .masthead nav button[aria-current] { background: #f8f0d8; color: #2f4526 }
-.masthead :focus-visible { outline-color: var(--gold) }
+.masthead :is(nav, .masthead-tools) > :focus-visible { outline-color: var(--gold) }
 
 main {
   display: grid; grid-template: "editor brief" auto "editor stage" auto "editor report" 1fr / 410px minmax(0, 1fr);
@@ -48,7 +55,7 @@ main {
 .editor { grid-area: editor; position: sticky; top: 16px; height: calc(100dvh - 90px) }
 
 .brief { display: flex; align-items: center; justify-content: space-between; gap: 8px 24px }
-.brief h2 { font-size: 1.5rem }
+.brief > div > h2 { font-size: 1.5rem }
 .brief h2 small { margin-left: 10px; font: 500 .85rem var(--font-sans); color: var(--muted-foreground) }
 
 /* The large map, and the small ones that are its tabs */

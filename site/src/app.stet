@@ -5,15 +5,21 @@ import ./desk
 import ./editor { Editor }
 import ./farms
 import ./fields_panel { FieldsPanel }
+import ./guide { HintButton, RulesButton }
+import ./keys
 import ./report { Report }
 import ./ribbons { Goals, Pips }
 import ./survey { Survey }
 
 view Page() {
-  <div class="page">
+  <div class="page" on.keydown={keys.press(event)}>
     <header class="masthead">
-      <h1>"Orders for the Ox"</h1>
+      <hgroup>
+        <h1>"Orders for the Ox"</h1>
+        <p>"Every furrow throws its soil to the right, and the years add up."</p>
+      </hgroup>
       <FarmPicker/>
+      <div class="masthead-tools"><RulesButton/></div>
     </header>
     <main>
       <Brief/>
@@ -47,7 +53,7 @@ view Brief() {
   <section class="brief">
     <div>
       <h2>{desk.farm.name} <small>"{desk.farm.years} years"</small></h2>
-      <p>{desk.farm.story}</p>
+      <div class="story">"{desk.farm.story} " <HintButton/></div>
     </div>
     <Goals farm={desk.farm}/>
   </section>

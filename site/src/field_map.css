@@ -1,4 +1,5 @@
 .map { display: block; width: 100%; background: #b9c98a; stroke-linecap: round; stroke-linejoin: round }
+.swatch { width: 22px; border-radius: 4px }
 .soil, .grain { shape-rendering: crispEdges }
 .stubble .soil, .grass .soil { stroke: #6b4a2226; stroke-width: 1 }
 .groove { stroke: #1d0f0559; stroke-width: 4; stroke-linecap: butt }

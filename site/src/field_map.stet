@@ -135,3 +135,14 @@ view Crop(patch: Patch) {
     }
   }
 }
+
+// One square by itself, for the key to the map.
+pub view Swatch(patch: Patch, stage: Stage) {
+  live origin = Spot { column: 0, row: 0 }
+
+  <svg class="map swatch" viewBox="-20 -20 40 40" aria-hidden="true">
+    <Tile spot={@origin} square={patch.square} north_wall={0} west_wall={0}/>
+    if patch.water > 0 { <path class="pool" d="M0 0h0"/> }
+    <Marks spot={@origin} patch={patch} stage={stage}/>
+  </svg>
+}

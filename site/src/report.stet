@@ -5,6 +5,7 @@ import extra/data_table
 import ./desk
 import ./farm { Farm, Ribbons }
 import ./farms
+import ./guide { MapKey }
 import ./harvest { Harvest }
 import ./playback
 import ./words
@@ -21,6 +22,7 @@ pub view Report() {
     } else {
       <Ledger/>
     }
+    <MapKey stage={if playback.harvests.is_empty() { :planning } else { :harvest }}/>
   </section>
 }
 

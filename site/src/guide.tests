@@ -1,0 +1,48 @@
+import test_tabs { css, open_tab }
+import ./farms
+
+with test_tabs
+
+test "the old plowman's routine pays the rent on every farm, as he says" {
+  set_time_limit(2m)
+  tab = open_tab("/")
+  for number, farm in farms.all {
+    tab.click("Farm {number + 1}: {farm.name}")
+    tab.click("Ask the old plowman")
+    expect tab.is_visible("“{farm.hint}”")
+    tab.click("Borrow his routine")
+    tab.click("Harvest")
+    expect tab.count(css(".verdict.paid")) == 1
+    expect tab.is_visible("Next farm") == (number < 7)
+  }
+}
+
+test "Undo brings back the routine that his replaced" {
+  tab = open_tab("/")
+  tab.click("Ask the old plowman")
+  tab.click("Borrow his routine")
+  expect tab.is_visible("7 cards")
+  tab.press("ctrl+z")
+  expect tab.is_visible("3 cards")
+}
+
+test "the keys that the rules list work, but not behind the rules" {
+  tab = open_tab("/")
+  tab.click("How to play")
+  expect tab.is_visible("Follow one card")
+  tab.press("s")
+  tab.click("To the fields")
+  expect tab.is_visible("The plan")
+  tab.press("s")
+  expect tab.is_visible("Line 1: Lower plow.")
+  tab.press("p")
+  expect tab.is_visible("Pause")
+  tab.press("h")
+  expect tab.is_visible("Harvest 2 of 2")
+}
+
+test "a letter that's typed to choose a card's ground isn't taken as a shortcut" {
+  tab = open_tab("/")
+  tab.press_in("Direction for Until, line 2", "h")
+  expect tab.is_visible("The plan")
+}

@@ -1,0 +1,27 @@
+// The keyboard's shortcuts.
+import widgets/shortcuts { Command }
+import ./desk
+import ./playback
+
+pub type Shortcut = play | step | harvest | undo | redo
+
+pub const commands: List<Command<Shortcut>> = [
+  Command { id: :play, label: "Plow, or pause", keys: "p" },
+  Command { id: :step, label: "Follow one card", keys: "s" },
+  Command { id: :harvest, label: "Skip to the last harvest", keys: "h" },
+  Command { id: :undo, label: "Undo", keys: "mod+z" },
+  Command { id: :redo, label: "Redo", keys: "mod+shift+z" },
+]
+
+var listener = shortcuts.Listener()
+
+pub fn press(event: KeyEvent) {
+  shortcut = @listener.press(event, commands) else return
+  match shortcut {
+    :play => playback.play_or_pause()
+    :step => playback.step()
+    :harvest => playback.show_harvest(desk.farm.years - 1)
+    :undo => desk.undo_change()
+    :redo => desk.redo_change()
+  }
+}
