@@ -1,3 +1,4 @@
+import widgets/dialog
 import widgets/toasts
 import widgets/tooltips
 import ./controls { Controls }
@@ -9,6 +10,7 @@ import ./guide { HintButton, RulesButton }
 import ./keys
 import ./report { Report }
 import ./ribbons { Goals, Pips }
+import ./sharing { ShareButton }
 import ./survey { Survey }
 
 view Page() {
@@ -19,7 +21,7 @@ view Page() {
         <p>"Every furrow throws its soil to the right, and the years add up."</p>
       </hgroup>
       <FarmPicker/>
-      <div class="masthead-tools"><RulesButton/></div>
+      <div class="masthead-tools"><ShareButton/><RulesButton/></div>
     </header>
     <main>
       <Brief/>
@@ -27,6 +29,7 @@ view Page() {
       <Editor/>
       <div class="report"><Report/><Survey/></div>
     </main>
+    <dialog.ConfirmDialog/>
     <toasts.ToastList/>
     <tooltips.Tooltips/>
   </div>

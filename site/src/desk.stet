@@ -25,6 +25,7 @@ pub var cursor: Int? = none
 pub live farm_number: Size = @last_farm.value.clamp(0, farms.all.size - 1)
 pub live farm = farms.all[@farm_number]
 pub live routine: Routine = @saved.value.routines.get(@farm.id) else @farm.starter
+pub live has_own_routine = @saved.value.routines.has(@farm.id)
 pub live can_undo = @history.can_undo()
 pub live can_redo = @history.can_redo()
 

@@ -1,0 +1,38 @@
+import test_tabs { css, open_tab }
+
+with test_tabs
+
+const link = "/?farm=balks&orders=repeat+if.no.hedge.ahead+walk+end+end"
+
+test "a copied link opens the same farm and routine for a friend" {
+  tab = open_tab("/")
+  tab.click("Farm 2: The Balks")
+  tab.click("Add Turn left")
+  tab.click("Copy a link to this routine")
+  copied = tab.copied() else ""
+  query = copied.cut('?').1 else ""
+  expect query == "farm=balks&orders=lower+until.grass.ahead+walk+end+left"
+
+  friend = open_tab("/?{query}", browser: "friend")
+  expect friend.has_text(css(".brief"), "The Balks")
+  expect friend.texts(css(".line .title")) == ["Lower plow", "Until", "Walk", "End", "Turn left"]
+  expect not friend.address().contains("farm")
+}
+
+test "a link asks before it replaces the player's own work" {
+  tab = open_tab("/")
+  tab.click("Farm 2: The Balks")
+  tab.click("Clear the routine")
+  tab.visit(link)
+  tab.click("Cancel")
+  expect tab.is_visible("0 cards")
+  tab.visit(link)
+  tab.click("Use it")
+  expect tab.texts(css(".line .title")) == ["Repeat", "If", "Walk", "End", "End"]
+}
+
+test "a damaged link changes nothing" {
+  tab = open_tab(each("/?farm=balks&orders=repeat+walk", "/?farm=moon&orders=walk"))
+  expect tab.is_visible("That link doesn’t hold a routine that the ox can read.")
+  expect tab.has_text(css(".brief"), "There and Back") and tab.is_visible("3 cards")
+}
