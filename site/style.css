@@ -75,3 +75,31 @@ main {
 .fields [role=tab] svg { grid-column: 1 / -1; width: 100%; height: auto }
 .field-crop { font-weight: 700 }
 .fields [role=tab] span { padding: 2px 7px; overflow: hidden; text-overflow: ellipsis }
+
+@media (max-width: 1240px) {
+  main { grid-template-columns: 370px minmax(0, 1fr) }
+  .brief { flex-wrap: wrap }
+  .report { grid-template-columns: minmax(0, 1fr) }
+}
+
+/* In one column, the large map stays at the top, so that the trail can be seen while editing. */
+@media (max-width: 860px) {
+  html { scroll-padding-top: calc(min(60vw, 36dvh) + 60px) }
+  .masthead { gap: 6px; justify-content: space-between; padding: 8px 12px }
+  .masthead h1 { font-size: 1.2rem }
+  .masthead hgroup p { display: none }
+  .masthead-tools > button { padding-inline: 8px }
+  .masthead nav { order: 1; width: 100%; gap: 0 }
+  .masthead nav button { flex: 1 }
+
+  main { display: flex; flex-direction: column; gap: 10px; padding: 12px }
+  .stage, .fields { display: contents }
+  .fields .big-map { position: sticky; top: 0; z-index: 5; align-self: stretch }
+  .big-map > svg { max-height: 36dvh }
+  .fields [role=tablist] { grid-template-columns: repeat(3, minmax(0, 1fr)) }
+  .editor { position: static; height: auto; max-height: 60dvh; min-height: 340px }
+}
+
+@media (prefers-reduced-motion: reduce) {
+  *, ::before, ::after { animation: none !important; transition: none !important }
+}

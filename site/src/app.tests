@@ -20,3 +20,30 @@ test "the trail follows the routine as it's edited" {
   tab.click("Add Turn right")
   expect tab.attribute(css(".big-map .stop"), "transform") == "translate(440 120) rotate(90)"
 }
+
+test "the page fits a phone, with the longest cards and the widest ledger" {
+  tab = open_tab(
+    "/?farm=long-lease&orders=repeat+repeat+until.no.stubble.ahead_right+walk+end+back+end+end"
+  )
+  tab.resize(360, 740)
+  tab.click("Harvest")
+  expect tab.is_visible("The rent is short.")
+  expect not tab.overflows_horizontally(css("html"))
+  expect not tab.overflows_horizontally(css(".routine"))
+  expect not tab.overflows_horizontally(css(".ledger"))
+}
+
+test "in a long routine, a new card is scrolled into view" {
+  tab = open_tab("/?farm=balks&orders={"walk+".repeat(40)}")
+  tab.resize(1280, 720)
+  tab.click("Add Back up")
+  (cursor, list) = (tab.bounding_box(css(".cursor")), tab.bounding_box(css(".routine")))
+  expect cursor.overlaps(list)
+}
+
+test "pressing things at random breaks nothing" {
+  set_time_limit(2m)
+  tab = open_tab("/")
+  tab.set_frame_rate(4)
+  tab.run_random_steps(80)
+}

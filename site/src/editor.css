@@ -30,24 +30,25 @@
   background: repeating-linear-gradient(90deg, #0000 0 3px, #82a9c4 3px 7px, #0000 7px 14px)
     0 0 / calc(var(--depth) * 14px) 100% no-repeat;
 }
-.line .order-card { position: relative; cursor: pointer }
+.line .order-card { flex-wrap: wrap; gap: 2px 5px; padding-block: 1px; cursor: pointer }
+.line:has(.closing) .line-number { top: 4px }
 .line-number {
   position: absolute; top: 8px; left: -20px; width: 16px;
   color: var(--muted-foreground); font-size: .7rem; text-align: end;
 }
-.line .closing { width: 104px; min-height: 22px; font-size: .8rem; font-weight: 400 }
+.line .closing { width: 84px; min-height: 22px; font-size: .8rem; font-weight: 400 }
 .line select {
   width: auto; min-width: 0; height: 24px; min-height: 0; padding: 0 24px 0 6px; field-sizing: content;
   background-color: var(--panel); font-size: .85rem; font-weight: 400;
 }
 
-.line-tools { display: flex; margin: 0 -6px 0 auto; border-radius: 5px; background: var(--face) }
+.line-tools { display: flex; margin: 0 -6px 0 auto }
 .line-tools button { display: grid; place-items: center; width: 24px; height: 22px; border-radius: 5px }
 .line-tools button:hover { background: #8884 }
-@media (hover: hover) {
-  .line-tools { position: absolute; right: 8px }
-  .line:not(:hover, :focus-within) .line-tools { opacity: 0 }
-}
+.line:not(:hover, :focus-within) .line-tools { opacity: .45 }
+
+/* A pointer can press the card itself, so this button only shows for the keyboard. */
+.line-tools .add-under:not(:focus-visible) { width: 1px; opacity: 0 }
 
 .cursor {
   margin: 3px 0 0 calc((var(--depth-below) - var(--depth)) * 14px); padding: 1px 8px;
@@ -55,3 +56,7 @@
 }
 
 .line[aria-current] .order-card { border-color: var(--gold); box-shadow: 0 0 0 2px var(--gold) }
+
+@media (max-width: 1240px) {
+  .deck .order-card { gap: 4px; font-size: .85rem }
+}

@@ -51,10 +51,15 @@ fn move(id: Int, before: Int?) {
 }
 
 view DeckCard(card: Card) {
-  fn add() {
+  action add() {
+    overlap if running
+
     if not desk.add(card) {
       toasts.show("There’s no room: a routine can have {max_lines} lines.", kind: :warning)
     }
+
+    await next_draw()
+    Window.scroll_into_view("cursor")
   }
 
   <button
@@ -137,7 +142,7 @@ view RoutineRow(line: Line) {
         <CheckFields check={check} title={@title} on.pick={desk.set_check(line.id, value)}/>
       }
       <span class="line-tools">
-        <button class="plain" aria-label="Add cards under {@title}">
+        <button class="plain add-under" aria-label="Add cards under {@title}">
           <Icon name={icons.plus}/>
         </button>
         if line.card != :end {
@@ -154,7 +159,7 @@ view RoutineRow(line: Line) {
         }
       </span>
     </div>
-    if desk.gap == @at + 1 { <div class="cursor">"new cards go here"</div> }
+    if desk.gap == @at + 1 { <div id="cursor" class="cursor">"new cards go here"</div> }
   </div>
 }
 

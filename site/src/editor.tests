@@ -10,14 +10,14 @@ test "new cards go at the bottom, and inside a block that has just been added" {
   expect titles(tab) == "Lower plow, Until, Walk, End, Turn right, If, Back up, End"
   expect tab.is_visible("6 cards")
 
-  tab.click("Add cards under Lower plow, line 1")
+  tab.press_in("Add cards under Lower plow, line 1", "enter")
   tab.click("Add Lift plow")
   expect titles(tab).starts_with("Lower plow, Lift plow, Until")
 }
 
 test "a new card takes the place of one that was just removed" {
   tab = open_tab("/")
-  tab.click("Add cards under Walk, line 3")
+  tab.click(css(".title", text: "Walk"))
   tab.click("Remove Walk, line 3")
   tab.click("Add Back up")
   expect titles(tab) == "Lower plow, Until, Back up, End"

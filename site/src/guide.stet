@@ -55,8 +55,9 @@ view Rules() {
     <section>
       <h3>"The cards"</h3>
       <p>
-        "Press a card to add it, and drag it to move it. Drag an End to take more cards into its "
-        "block. The line on the map shows where the ox will go, and is dotted where he isn’t plowing."
+        "Press a card to add it. In the routine, press one to add under it, or drag it to move it. "
+        "Drag an End to take more cards into its "
+        "block. The line on the map shows where the ox will go, and is dotted where the plow is up."
       </p>
       <p>"Until and If look at one square next to him. Left and right are his, and not yours."</p>
     </section>

@@ -18,3 +18,9 @@
 
 .ledger { --row-background: var(--panel); border: 0; background: none }
 .ledger :global(:is(th, td)) { height: 28px; padding: 2px 6px; background: none; white-space: nowrap }
+
+@media (max-width: 860px) {
+  .years { gap: 2px; font-size: .75rem }
+  .ledger :global(:is(th, td)) { padding-inline: 3px; font-size: .72rem }
+  .ledger :global(:is(th, td):nth-child(3)) { display: none }
+}

@@ -10,3 +10,10 @@
 .pips .won { background: var(--gold) }
 
 @keyframes pin { from { scale: 2.2; rotate: -25deg; opacity: 0 } }
+
+@media (max-width: 860px) {
+  .goals { flex: 1 1 100%; justify-content: space-between; gap: 4px }
+  .goals li { gap: 0 1px }
+  .goals :global(svg) { width: 22px }
+  .goals small { font-size: .68rem }
+}

@@ -11,7 +11,7 @@ header label { display: flex; align-items: center; gap: 6px; font-size: .8rem; f
   font-size: 12px; font-weight: 700;
 }
 
-.section { width: 100%; border-radius: 8px; background: linear-gradient(#cfe6f2, #f3f1dc) }
+.section { width: 100%; max-width: 480px; justify-self: center; border-radius: 8px; background: linear-gradient(#cfe6f2, #f3f1dc) }
 .section rect { shape-rendering: crispEdges }
 .rock { fill: #625e58 }
 .earth { fill: #87572f }
