@@ -9,6 +9,7 @@
   --panel: light-dark(#fffaee, #2a251d);
   --rule: light-dark(#dccfb0, #463e30);
   --secondary: light-dark(#e9dcbd, #3d3528);
+  --muted-foreground: light-dark(#5e5443, #bdb29c);
   --gold: #e0a820;
 }
 

@@ -47,6 +47,9 @@ pub fn Harvest.of(field: Field) -> Harvest {
     patch.square == field.squares[i]
       and patch.sheaves == sheaves_from(patch.square, patch.water > 0)
   }
+  claim every i, patch in result.patches {
+    (patch.water > 0) == (water.levels(field)[i] > field.squares[i].depth)
+  }
 
   levels = water.levels(field)
   Harvest { patches: List.filled_by(levels.size, i => patch_of(field.squares[i], levels[i])) }

@@ -62,6 +62,18 @@ pub fn Team.obey(edit self, order: Order) -> Bool {
   claim if result and order == :right { @ox.spot == (old self).looks_at(:ahead_right) }
   claim if result and order == :left { @ox.spot == (old self).looks_at(:ahead_left) }
 
+  // Only the hedge stops him, and a plow that's walked onto cropland throws its soil to his right.
+  spec ahead = (old self).looks_at(:ahead)
+  spec beside = (old self).looks_at(:ahead_right)
+  spec before = old @field
+  claim if order == :walk { result == before.is_open(ahead) }
+  claim if order == :right { result == (before.is_open(ahead) and before.is_open(beside)) }
+  claim if order == :walk and old @ox.is_plowing and before.at(ahead).is_cropland() {
+    thrown = min(before.at(ahead).depth, 1)
+    @field.at(ahead).depth == before.at(ahead).depth - thrown
+      and @field.at(beside).depth == before.at(beside).depth + thrown
+  }
+
   match order {
     :walk => return @walk()
     :left => return @turn(@ox.heading.left())

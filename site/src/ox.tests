@@ -1,3 +1,4 @@
+import ./field { Square }
 import ./helpers { depths, plot_of, spot }
 
 fn team_after(rows: [Str], orders: [Order]) -> Team {
@@ -51,4 +52,62 @@ test "left and right are the ox's own" {
   expect team.answer(Check { ground: :hedge, look: :left })
   expect not team.answer(Check { ground: :hedge, look: :left, is_negated: true })
   expect not team.answer(Check { ground: :hedge, look: :right })
+}
+
+// A plain model of the rules, on coordinates, that shares no code with the ox or the field.
+data Model {
+  x: Int,
+  y: Int,
+  dx: Int = 1,
+  dy: Int = 0,
+  is_down: Bool = false,
+  squares: List<Square>,
+}
+
+fn Model.is_hedge(self, x: Int, y: Int) -> Bool { @squares[y * 16 + x].ground == :hedge }
+
+fn Model.pace(edit self, sign: Int) {
+  (@x, @y) = (@x + sign * @dx, @y + sign * @dy)
+  here = @y * 16 + @x
+  if @squares[here].ground == :furrow { @squares[here].tramplings += 1 }
+  if sign < 0 or not @is_down or @squares[here].ground == :grass { return }
+  @squares[here].ground = :furrow
+  if @squares[here].depth == 0 { return }
+  @squares[here].depth -= 1
+  @squares[(@y + @dx) * 16 + @x - @dy].depth += 1
+}
+
+fn Model.turn(edit self, dx: Int, dy: Int) {
+  if @is_hedge(@x + @dx, @y + @dy) or @is_hedge(@x + @dx + dx, @y + @dy + dy) { return }
+  @pace(1)
+  (@dx, @dy) = (dx, dy)
+  @pace(1)
+}
+
+fn Model.obey(edit self, order: Order) {
+  (dx, dy) = (@dx, @dy)
+  match order {
+    :walk => if not @is_hedge(@x + dx, @y + dy) { @pace(1) }
+    :back => if not @is_hedge(@x - dx, @y - dy) { @pace(-1) }
+    :right => @turn(-dy, dx)
+    :left => @turn(dy, -dx)
+    :lower => @is_down = true
+    :lift => @is_down = false
+  }
+}
+
+fn facts(squares: [Square]) -> List<(Ground, Int, Int)> {
+  squares.map(it => (it.ground, Int(it.depth), Int(it.tramplings)))
+}
+
+test "any run of orders leaves the field as a plain model does" (orders: List<Order>) {
+  plot = plot_of([".4410", "4>024", "14#4.", "4414"])
+  var team = Team(plot.field, Ox { spot: plot.gate, is_plowing: true })
+  var model = Model { x: 2, y: 2, is_down: true, squares: plot.field.squares }
+  for order in orders {
+    _ = team.obey(order)
+    model.obey(order)
+    expect team.ox.spot == spot(model.x, model.y)
+    expect facts(team.field.squares) == facts(model.squares)
+  }
 }
