@@ -73,3 +73,19 @@ test "two tabs share a routine, and neither can undo the other's work" {
   expect titles(one) == "Lower plow, Until, Walk, End, Back up, Lift plow"
   expect one.is_disabled("Undo")
 }
+
+test "a saved routine whose block never ends is set aside" {
+  tab = open_tab("/")
+  tab.click("Add Repeat")
+  saved = tab.stored(:local, "ox.routines") else ""
+  tab.store(:local, "ox.routines", saved.replace("\"end\"", "\"repeat\""))
+  tab.reload()
+  expect titles(tab) == "Lower plow, Until, Walk, End"
+}
+
+test "the game can still be played when nothing can be saved" {
+  tab = open_tab("/")
+  tab.set_storage_full(true)
+  tab.click("Add Back up")
+  expect titles(tab) == "Lower plow, Until, Walk, End, Back up"
+}

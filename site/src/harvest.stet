@@ -47,6 +47,7 @@ pub fn Harvest.of(field: Field) -> Harvest {
     patch.square == field.squares[i]
       and patch.sheaves == sheaves_from(patch.square, patch.water > 0)
   }
+
   claim every i, patch in result.patches {
     (patch.water > 0) == (water.levels(field)[i] > field.squares[i].depth)
   }
