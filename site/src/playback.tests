@@ -84,3 +84,13 @@ test "the slider moves through the year, both ways" {
   tab.click("Back to the gate")
   expect commentary(tab).starts_with("The plan")
 }
+
+test "the furrows and the flying soil are drawn the way that he's going" {
+  tab = open_tab("/?farm=broad-acre&orders=walk+walk+right+lower+walk+walk")
+
+  // Five paces and the lowering of the plow are over, and he's most of the way through the next.
+  tab.type("Time of year", "670")
+  expect tab.attribute(css(".big-map .furrow > g"), "transform") == "rotate(90)"
+  expect tab.attribute(css(".big-map g:has(> .clod)"), "transform")
+    == "translate(160 160) rotate(90)"
+}

@@ -74,3 +74,25 @@ test "a long routine wins the prize but not the last ribbon, and opens the way o
   expect tab.has_text(css(".brief"), "The Balks") and ribbons_won(tab) == 0
   expect tab.count(css(".verdict")) == 0 and ledger(tab).is_empty()
 }
+
+test "the goals and the verdict give the rent and the prize, which differ" {
+  tab = open_tab("/")
+  tab.click("Farm 7: The Gores")
+  expect tab.texts(css(".goals small"))
+    == ["75% in each field", "88% in each field", "the prize in 12 cards"]
+  tab.click("Ask the old plowman")
+  tab.click("Borrow his routine")
+  tab.click("Harvest")
+  expect verdict(tab) == "The rent is paid. Slant Acre gave 83%, and the prize takes 88%."
+  expect ribbons_won(tab) == 1
+}
+
+test "a year's figures aren't shown until it has been reaped" {
+  tab = open_tab("/")
+  tab.click("Step")
+  expect ledger(tab).is_empty() and tab.texts(css(".years strong")) == ["·", "·"]
+  tab.click("Harvest of year 1")
+  tab.click("Step")
+  expect tab.texts(css(".ledger thead th"))[0] == "Year 1"
+  expect tab.texts(css(".years strong")) == ["45%", "·"]
+}
