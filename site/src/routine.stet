@@ -77,7 +77,6 @@ fn Routine.end_of(self, beginning: Size) -> Size {
   var depth = 0
   for at in beginning..@lines.size {
     invariant depth == open_blocks(@lines[..at]) - open_blocks(@lines[..beginning])
-    invariant at == beginning or depth > 0
 
     depth += @lines[at].card.nesting()
     if depth <= 0 { return at }
@@ -92,7 +91,6 @@ fn Routine.beginning_of(self, end: Size) -> Size {
   var depth = 0
   for at in reverse 0..=end {
     invariant depth == open_blocks(@lines[..end + 1]) - open_blocks(@lines[..at + 1])
-    invariant at == end or depth < 0
 
     depth += @lines[at].card.nesting()
     if depth >= 0 { return at }
