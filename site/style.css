@@ -8,7 +8,7 @@
   --paper: light-dark(#f5eddb, #1f1b15);
   --panel: light-dark(#fffaee, #2a251d);
   --rule: light-dark(#dccfb0, #463e30);
-  --secondary: light-dark(#e9dcbd, #3d3528);
+  --secondary: light-dark(#fffaee, #352e23);
   --muted-foreground: light-dark(#5e5443, #bdb29c);
   --gold: #e0a820;
 }
@@ -17,6 +17,7 @@ html, body { background: var(--paper) }
 h1, h2, h3, p { margin: 0 }
 dialog { background: var(--panel); color: var(--foreground) }
 dialog h2 { margin-bottom: 12px; font-size: 1.4rem }
+button:not(.primary, .ghost, .plain, .link, [role=tab], li *) { box-shadow: inset 0 0 0 1px var(--rule) }
 h2, h3 { font-family: var(--font-heading) }
 
 /* The frame of the page */
