@@ -96,3 +96,45 @@ test "a year's figures aren't shown until it has been reaped" {
   expect tab.texts(css(".ledger thead th"))[0] == "Year 1"
   expect tab.texts(css(".years strong")) == ["45%", "·"]
 }
+
+// Both strips of the first farm are plowed, and then he shuffles about on the last three squares.
+// They're trampled once, twice and once, which costs each field four sheaves.
+const shuffle = "/?farm=there-and-back&orders=lower+until.grass.ahead+walk+end+right+right"
+  + "+until.grass.ahead+walk+end+lift+back+back+walk+walk"
+
+test "a square that's trampled twice loses two sheaves, and is counted and marked once" {
+  tab = open_tab(shuffle)
+  tab.click("Harvest")
+  expect ledger(tab) == [
+    "Home Piece | 94% | 68 of 72 | 0 | 0 | 0 | 3",
+    "The Pightle | 90% | 36 of 40 | 0 | 0 | 0 | 3",
+    "Long Tongue | 95% | 84 of 88 | 0 | 0 | 0 | 3",
+  ]
+  expect tab.count(css(".big-map .hoofprints")) == 3
+}
+
+test "a crop is marked in red just when it's under the rent" {
+  // The rent is 90% and the prize 100%.
+  tab = open_tab(shuffle)
+  tab.click("Harvest")
+  expect tab.texts(css(".field-crop")) == ["94%", "90%", "95%"] and ribbons_won(tab) == 1
+  expect tab.count(css(":is(.ledger, .fields) .danger")) == 0
+
+  tab.click("Add Back up")
+  tab.click("Harvest")
+  expect tab.texts(css(".field-crop")) == ["93%", "87%", "94%"]
+  expect tab.texts(css(".ledger .danger")) == ["87%"]
+  expect tab.texts(css(".field-crop.danger")) == ["87%"]
+}
+
+test "the row of years gives the poorest field's crop, whichever field that is" {
+  tab = open_tab(shuffle)
+  tab.click("Harvest")
+  expect tab.texts(css(".years strong")) == ["90%", "90%"]
+
+  // Stair Field is the poorest for two years, and then Great Flat floods.
+  tab.click("Farm 4: Broad Acre")
+  tab.click("Harvest of year 3")
+  expect tab.texts(css(".field-crop")) == ["4%", "6%", "5%"]
+  expect tab.texts(css(".years strong")) == ["16%", "11%", "4%", "·"]
+}
