@@ -5,7 +5,7 @@ import widgets/shortcuts
 import ./desk
 import ./field { Count, Ground, Square }
 import ./field_map { Swatch }
-import ./harvest { Patch, full_crop, sheaves_from }
+import ./harvest { Patch, full_crop }
 import ./keys
 import ./playback { Stage }
 import ./season { orders_in_a_day }
@@ -27,8 +27,7 @@ pub view MapKey(stage: Stage) {
 }
 
 fn sample(ground: Ground, depth: Count = 4, water: Count = 0, tramplings: Count = 0) -> Patch {
-  square = Square { ground, depth, tramplings }
-  Patch { square, water, sheaves: sheaves_from(square, water > 0) }
+  Patch(Square { ground, depth, tramplings }, water)
 }
 
 view KeyItem(name: Str, patch: Patch, stage: Stage) {

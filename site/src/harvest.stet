@@ -31,25 +31,49 @@ pub proof fn better_ground_never_gives_less(good: Square, poor: Square, wet: Boo
   claim sheaves_from(good, wet) >= sheaves_from(poor, wetter)
 }
 
+// The size of every crop, built up from that of a dry square that nothing has stepped on.
+pub proof fn each_loss_has_its_price(square: Square, wet: Bool) {
+  require square.ground == :furrow
+
+  spec untrampled = Square { ..square, tramplings: 0 }
+  claim sheaves_from(untrampled, false) == min(square.depth, 4)
+  claim sheaves_from(untrampled, true) == sheaves_from(untrampled, false) / 2
+  claim sheaves_from(square, wet) == max(sheaves_from(untrampled, wet) - square.tramplings, 0)
+}
+
 // One square of the harvest map. `water` is how deep the puddle on it is.
-pub data Patch { square: Square, water: Count, sheaves: Sheaves }
+pub type Patch {
+  pub readonly square: Square,
+  pub readonly water: Count,
+  pub readonly sheaves: Sheaves,
+}
+  claim @sheaves == sheaves_from(@square, @water > 0)
+
+pub fn Patch.new(square: Square, water: Count) -> Patch {
+  Patch { square, water, sheaves: sheaves_from(square, water > 0) }
+}
 
 pub fn Patch.is_missed(self) -> Bool { @square.ground == :stubble }
 pub fn Patch.is_trampled(self) -> Bool { @square.tramplings > 0 }
 pub fn Patch.is_puddled(self) -> Bool { @water > 0 and @square.is_cropland() }
 pub fn Patch.is_thin(self) -> Bool { @square.ground == :furrow and @square.depth < full_crop }
 
+// The player is told of every loss, and is never blamed for a full crop or for wet grass.
+pub proof fn every_loss_is_marked(patch: Patch) {
+  spec is_marked = patch.is_missed() or patch.is_thin() or patch.is_puddled() or patch.is_trampled()
+  claim if patch.square.ground is :stubble | :furrow { is_marked == (patch.sheaves < 4) }
+  claim if patch.square.ground is :grass | :hedge {
+    not patch.is_missed() and not patch.is_thin() and not patch.is_puddled()
+  }
+}
+
 pub data Harvest { patches: List<Patch> }
 
 pub fn Harvest.of(field: Field) -> Harvest {
   claim result.patches.size == field.squares.size
+  claim every i, patch in result.patches { patch.square == field.squares[i] }
   claim every i, patch in result.patches {
-    patch.square == field.squares[i]
-      and patch.sheaves == sheaves_from(patch.square, patch.water > 0)
-  }
-
-  claim every i, patch in result.patches {
-    (patch.water > 0) == (water.levels(field)[i] > field.squares[i].depth)
+    patch.water == max(water.levels(field)[i] - field.squares[i].depth, 0)
   }
 
   levels = water.levels(field)
@@ -57,8 +81,7 @@ pub fn Harvest.of(field: Field) -> Harvest {
 }
 
 fn patch_of(square: Square, water_level: Int) -> Patch {
-  puddle = max(water_level - square.depth, 0)
-  Patch { square, water: puddle, sheaves: sheaves_from(square, puddle > 0) }
+  Patch(square, max(water_level - square.depth, 0))
 }
 
 pub fn Harvest.sheaves(self) -> Int { @patches.sum(patch => patch.sheaves) }
@@ -69,5 +92,13 @@ pub fn Harvest.most_sheaves(self) -> Int {
 
 // This is rounded down, so that 100 means that not a sheaf was lost.
 pub fn Harvest.percent(self) -> Int {
+  spec reaped = @patches.sum(patch => patch.sheaves)
+  spec most = 4 * @patches.count(patch => patch.square.ground is :stubble | :furrow)
+  claim 0 <= result <= 100
+  claim if most > 0 { result * most <= 100 * reaped < (result + 1) * most } else { result == 0 }
+  claim (result == 100)
+    == (most > 0
+      and every patch in @patches { patch.sheaves == 4 or patch.square.ground is :grass | :hedge })
+
   if @most_sheaves() == 0 { 0 } else { 100 * @sheaves() / @most_sheaves() }
 }

@@ -23,3 +23,21 @@ test "a harvest counts each kind of loss" {
   expect harvest.patches.count(it => it.is_puddled()) == 1
   expect harvest.patches.count(it => it.is_thin()) == 2
 }
+
+test "a square is trampled however many times he has stepped on it" {
+  tramplings: Count = each(0, 1, 2, 7)
+  patch = patch_of(Square { ground: :furrow, depth: 4, tramplings }, 0)
+  expect patch.is_trampled() == (tramplings != 0)
+}
+
+test "a puddle on grass spoils no crop, and one on stubble is still counted" {
+  // The grass in the middle is two deep and the stubble one, and both are walled in.
+  harvest = Harvest.of(plot_of([">5555", "5.515", "55555"]).field)
+  expect harvest.patches.filter(it => it.water > 0).map(it => (it.square.ground, Int(it.water)))
+    == [(:grass, 3), (:stubble, 4)]
+  expect harvest.patches.filter(it => it.is_puddled()).map(it => it.square.ground) == [:stubble]
+}
+
+test "a field with no cropland gives nothing" {
+  expect Harvest.of(plot_of([">.."]).field).percent() == 0
+}
