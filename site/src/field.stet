@@ -26,6 +26,8 @@ pub type Field { pub readonly squares: List<Square>, pub readonly total_soil: In
 
 // Returns none unless there's a hedge all round.
 pub fn Field.of(take squares: List<Square>) -> Field? {
+  claim if result is some(field) { field.squares == squares }
+
   if squares.size != grid.area { return none }
   for i in 0..grid.area {
     if not Spot.at(i).is_inner() and squares[i].ground != :hedge { return none }
@@ -50,6 +52,8 @@ pub fn Field.plow(edit self, spot: Spot, heading: Heading) {
   spec right = spot.beside(heading, 0, 1)
   claim @total_soil == old @total_soil
   claim @at(spot).ground == :furrow and @at(spot).depth == (old self).at(spot).depth - thrown
+  claim @at(spot).tramplings == (old self).at(spot).tramplings
+  claim @at(right) == Square { ..(old self).at(right), depth: @at(right).depth }
   claim @at(right).depth == (old self).at(right).depth + thrown
   claim every other: Spot {
     other == spot or other == right or @at(other) == (old self).at(other)
@@ -78,6 +82,11 @@ pub fn Field.next_spring(self) -> Field {
   claim result.total_soil == @total_soil
   claim every spot: Spot { result.at(spot).depth == @at(spot).depth }
   claim every spot: Spot { result.is_open(spot) == @is_open(spot) }
+  claim every spot: Spot {
+    result.at(spot).tramplings == 0
+      and result.at(spot).ground
+        == if @at(spot).ground == :furrow { :stubble } else { @at(spot).ground }
+  }
 
   Field { squares: @squares.map(weathered), total_soil: @total_soil }
 }

@@ -24,7 +24,11 @@ pub table Heading.right(self) -> Heading {
   :north => :east
 }
 
-pub fn Heading.left(self) -> Heading { @right().right().right() }
+pub fn Heading.left(self) -> Heading {
+  claim result.right() == self
+
+  @right().right().right()
+}
 
 pub data Spot { column: Column, row: Row }
 
@@ -53,6 +57,8 @@ pub fn Spot.step(self, heading: Heading) -> Spot {
 // The spot that's `ahead` and to the `right` of someone who stands here and faces `heading`.
 pub fn Spot.beside(self, heading: Heading, ahead: Offset, right: Offset) -> Spot {
   require @is_inner()
+  claim result.column == @column + ahead * heading.eastward + right * heading.right().eastward
+  claim result.row == @row + ahead * heading.southward + right * heading.right().southward
 
   (across, down) = match heading {
     :east => (ahead, right)
@@ -62,6 +68,12 @@ pub fn Spot.beside(self, heading: Heading, ahead: Offset, right: Offset) -> Spot
   }
 
   Spot { column: @column + across, row: @row + down }
+}
+
+// The claim on what the ox can see rests on this meaning of "touches".
+pub proof fn only_the_eight_neighbors_touch(one: Spot, other: Spot) {
+  claim one.touches(other)
+    == (one != other and -1 <= one.column - other.column <= 1 and -1 <= one.row - other.row <= 1)
 }
 
 // The table of right turns agrees with the geometry: facing (x, y), the right hand is at (-y, x).

@@ -30,11 +30,21 @@ pub fn Team.new(take field: Field, ox: Ox) -> Team {
 
 pub fn Team.looks_at(self, look: Look) -> Spot {
   claim result.touches(@ox.spot)
+  claim result == match look {
+    :left => @ox.spot.step(@ox.heading.left())
+    :ahead_left => @ox.spot.beside(@ox.heading, 1, -1)
+    :ahead => @ox.spot.step(@ox.heading)
+    :ahead_right => @ox.spot.beside(@ox.heading, 1, 1)
+    :right => @ox.spot.step(@ox.heading.right())
+  }
 
   @ox.spot.beside(@ox.heading, look.onward, look.rightward)
 }
 
 pub fn Team.answer(self, check: Check) -> Bool {
+  spec seen = @field.at(@looks_at(check.look)).ground
+  claim result == if check.is_negated { seen != check.ground } else { seen == check.ground }
+
   (@field.at(@looks_at(check.look)).ground == check.ground) != check.is_negated
 }
 
@@ -53,25 +63,74 @@ pub fn Team.obey(edit self, order: Order) -> Bool {
   claim @field.total_soil == old @field.total_soil
   claim if not result { identical(self, old self) }
 
-  // No soil moves unless the plow is down.
-  claim if not old @ox.is_plowing {
-    every spot: Spot { @field.at(spot).depth == (old self).field.at(spot).depth }
-  }
+  spec before = old @field
+  spec start = old @ox
+  spec ahead = start.spot.beside(start.heading, 1, 0)
+  spec behind = start.spot.beside(start.heading, -1, 0)
 
   // A turn is never made on the spot. It ends a square ahead, and a square to that side.
+  spec is_turn = order is :left | :right
+  spec turned = if order == :left { start.heading.left() } else { start.heading.right() }
+  spec turn_end = start.spot.beside(start.heading, 1, if order == :left { -1 } else { 1 })
   claim if result and order == :right { @ox.spot == (old self).looks_at(:ahead_right) }
   claim if result and order == :left { @ox.spot == (old self).looks_at(:ahead_left) }
 
-  // Only the hedge stops him, and a plow that's walked onto cropland throws its soil to his right.
-  spec ahead = (old self).looks_at(:ahead)
-  spec beside = (old self).looks_at(:ahead_right)
-  spec before = old @field
-  claim if order == :walk { result == before.is_open(ahead) }
-  claim if order == :right { result == (before.is_open(ahead) and before.is_open(beside)) }
-  claim if order == :walk and old @ox.is_plowing and before.at(ahead).is_cropland() {
-    thrown = min(before.at(ahead).depth, 1)
-    @field.at(ahead).depth == before.at(ahead).depth - thrown
-      and @field.at(beside).depth == before.at(beside).depth + thrown
+  // Only the hedge stops him.
+  claim result == match order {
+    :walk => before.is_open(ahead)
+    :left | :right => before.is_open(ahead) and before.is_open(turn_end)
+    :back => before.is_open(behind)
+    :lower | :lift => true
+  }
+
+  // Where he ends up, which way he faces, and whether the plow is down.
+  claim if result {
+    @ox == match order {
+      :walk => Ox { ..start, spot: ahead }
+      :left | :right => Ox { ..start, spot: turn_end, heading: turned }
+      :back => Ox { ..start, spot: behind }
+      :lower => Ox { ..start, is_plowing: true }
+      :lift => Ox { ..start, is_plowing: false }
+    }
+  }
+
+  // He tramples each furrow that he steps on, once, and nothing else.
+  spec goes_ahead = result and (order == :walk or is_turn)
+  claim every spot: Spot {
+    is_stepped_on = (goes_ahead and spot == ahead) or (spot == @ox.spot and spot != start.spot)
+    @field.at(spot).tramplings
+      == before.at(spot).tramplings + Int(is_stepped_on and before.at(spot).ground == :furrow)
+  }
+
+  // With the plow down, he plows the cropland that he goes forward onto, and nothing else.
+  spec plows_first = goes_ahead and start.is_plowing and before.at(ahead).is_cropland()
+  spec plows_second = result and is_turn and start.is_plowing and before.at(turn_end).is_cropland()
+  claim every spot: Spot {
+    is_plowed = (plows_first and spot == ahead) or (plows_second and spot == turn_end)
+    @field.at(spot).ground == if is_plowed { :furrow } else { before.at(spot).ground }
+  }
+
+  // Each of those passes one unit to his right at the time, if it has any, and no other soil moves.
+  // A right turn's second square has just been thrown the first one's.
+  spec first_lands = start.spot.beside(start.heading, 1, 1)
+  spec first_unit = Int(plows_first and before.at(ahead).depth > 0)
+  spec second_depth = before.at(turn_end).depth
+    + if turn_end == first_lands { first_unit } else { 0 }
+  spec second_throws = plows_second and second_depth > 0
+  claim every spot: Spot {
+    first = first_unit * (Int(spot == first_lands) - Int(spot == ahead))
+    second = if second_throws {
+      Int(spot == turn_end.beside(turned, 0, 1)) - Int(spot == turn_end)
+    } else {
+      0
+    }
+
+    @field.at(spot).depth == before.at(spot).depth + first + second
+  }
+
+  // So no soil moves while the plow is up, or while he backs up with it down.
+  claim if not start.is_plowing or order is :back | :lower | :lift {
+    every spot: Spot { @field.at(spot).depth == before.at(spot).depth }
   }
 
   match order {

@@ -105,8 +105,11 @@ test "any run of orders leaves the field as a plain model does" (orders: List<Or
   var team = Team(plot.field, Ox { spot: plot.gate, is_plowing: true })
   var model = Model { x: 2, y: 2, is_down: true, squares: plot.field.squares }
   for order in orders {
-    _ = team.obey(order)
+    before = model
     model.obey(order)
+    expect team.obey(order) == (model != before or order is :lower | :lift)
+    expect (team.ox.heading.eastward, team.ox.heading.southward) == (model.dx, model.dy)
+    expect team.ox.is_plowing == model.is_down
     expect team.ox.spot == spot(model.x, model.y)
     expect facts(team.field.squares) == facts(model.squares)
   }
