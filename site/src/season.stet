@@ -18,7 +18,11 @@ pub data Season { start: Team, beats: List<Beat>, finish: Team, ending: Ending }
 
 pub fn Season.new(field: Field, gate: Spot, routine: Routine) -> Season {
   require field.is_open(gate)
+  claim result.start.field == field and result.start.ox == Ox { spot: gate }
   claim result.finish.field.total_soil == field.total_soil
+  claim result.finish == replayed(result.start, result.beats)
+  claim order_count(result.beats) <= 400
+  claim is_true_ending(result.ending, routine, result.finish, result.beats)
   claim terminates
 
   start = Team(field, Ox { spot: gate })
@@ -27,11 +31,66 @@ pub fn Season.new(field: Field, gate: Spot, routine: Routine) -> Season {
   Season { start, beats, finish: team, ending }
 }
 
+// For the claims, which can't call `obey` itself, since it changes its team.
+fn tried(team: Team, order: Order) -> (Team, Bool) {
+  var after = team
+  has_obeyed = after.obey(order)
+  (after, has_obeyed)
+}
+
+// The team after the orders among these beats, and nothing else, have been obeyed.
+spec fn replayed(start: Team, beats: [Beat]) -> Team {
+  last = beats.last() else return start
+  team = replayed(start, beats[..beats.size - 1])
+  if last.deed is :obeyed(order) { tried(team, order).0 } else { team }
+}
+
+spec fn order_count(beats: [Beat]) -> Int { beats.count(beat => beat.deed is :obeyed(_)) }
+
+// A year is never cut short without the cause that the player is told.
+spec fn is_true_ending(ending: Ending, routine: Routine, team: Team, beats: [Beat]) -> Bool {
+  match ending {
+    :finished => true
+    :dusk => order_count(beats) == 400
+    :hedge(line) => line < routine.lines.size
+      and routine.lines[line].card is :order(order)
+      and not tried(team, order).1
+    :stuck(line) => any lines: List<Size> { lines.has(line) and is_idle_loop(routine, team, lines) }
+  }
+}
+
+// None of these lines is an order, and each leads to another of them.
+spec fn is_idle_loop(routine: Routine, team: Team, lines: [Size]) -> Bool {
+  every line in lines {
+    is_idle(routine, line) and lines.has(next_line(routine, line, team))
+  }
+}
+
+spec fn is_idle(routine: Routine, line: Size) -> Bool {
+  line < routine.lines.size and routine.lines[line].card is not :order(_)
+}
+
 fn follow(routine: Routine, edit team: Team, edit beats: List<Beat>) -> Ending {
+  proved require beats.is_empty()
   claim team.field.total_soil == old team.field.total_soil
+  claim team == replayed(old team, beats)
+  claim order_count(beats) <= 400
+  claim is_true_ending(result, routine, team, beats)
 
   var line: Size = 0, orders_left = orders_in_a_day, idle_cards = 0
+  spec var read_lines = List<Size>()
   while line < routine.lines.size {
+    invariant team == replayed(old team, beats)
+    invariant orders_left >= 0 and order_count(beats) + orders_left == 400
+    invariant read_lines.all_distinct(it => it)
+    invariant read_lines.has(line) or read_lines.size == idle_cards
+    invariant every it in read_lines {
+      is_idle(routine, it)
+        and (read_lines.has(next_line(routine, it, team)) or next_line(routine, it, team) == line)
+    }
+
+    proof pigeonhole_in_range(read_lines, it => it, 0, max_lines)
+
     // While he stands still, no check changes its answer. So once he has read more cards than a
     // routine can hold without coming to an order, he never will come to one.
     if idle_cards > max_lines { return :stuck(line) }
@@ -41,11 +100,13 @@ fn follow(routine: Routine, edit team: Team, edit beats: List<Beat>) -> Ending {
       if not team.obey(order) { return :hedge(line) }
       beats.push(Beat { line, deed: :obeyed(order) })
       (line, orders_left, idle_cards) = (line + 1, orders_left - 1, 0)
+      spec read_lines = []
     } else {
       if routine.lines[line].card.check() is some(check) {
         beats.push(Beat { line, deed: :checked(check, team.answer(check)) })
       }
 
+      spec read_lines = if read_lines.has(line) { read_lines } else { read_lines + [line] }
       (line, idle_cards) = (next_line(routine, line, team), idle_cards + 1)
     }
   }
@@ -66,6 +127,7 @@ fn next_line(routine: Routine, line: Size, team: Team) -> Size {
 // The ox and the field as they were after this many beats.
 pub fn Season.team_after(self, beat_count: Size) -> Team {
   claim result.field.total_soil == @start.field.total_soil
+  claim result == replayed(@start, @beats[..beat_count])
 
   var team = @start
   for beat in @beats[..beat_count] {
