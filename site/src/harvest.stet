@@ -72,6 +72,7 @@ pub data Harvest { patches: List<Patch> }
 pub fn Harvest.of(field: Field) -> Harvest {
   claim result.patches.size == field.squares.size
   claim every i, patch in result.patches { patch.square == field.squares[i] }
+  claim result.patches.sum(patch => patch.square.depth) == field.total_soil
   claim every i, patch in result.patches {
     patch.water == max(water.levels(field)[i] - field.squares[i].depth, 0)
   }

@@ -1,4 +1,5 @@
 // The years add up: each one starts from the soil that the one before it left.
+import ./field { Field }
 import ./grid { Spot }
 import ./harvest { Harvest }
 import ./plan { Plot }
@@ -13,12 +14,42 @@ pub fn work(plot: Plot, routine: Routine, year_count: Size) -> List<Year> {
     year.harvest.patches.sum(patch => patch.square.depth) == plot.field.total_soil
   }
 
+  // The first year starts from the plot, and each later one from what the last left, a winter on.
+  claim every i, year in result { year.season.start.field == field_after(plot, result[..i]) }
+
+  // So from one year's last furrow to the next year's first, no square gains or loses any soil.
+  claim every i in 1..result.size {
+    every spot: Spot {
+      result[i].season.start.field.at(spot).depth
+        == result[i - 1].season.finish.field.at(spot).depth
+    }
+  }
+
+  // Every year has the same gate and routine, and its harvest is of the field as he left it.
+  claim every year in result {
+    year.season == Season(year.season.start.field, plot.gate, routine)
+  }
+
+  claim every year in result { year.harvest == Harvest.of(year.season.finish.field) }
+
   var years = List<Year>(), field = plot.field
   for _ in 0..year_count {
+    invariant field == field_after(plot, years)
+    invariant field.total_soil == plot.field.total_soil
+    invariant every i, year in years { year.season.start.field == field_after(plot, years[..i]) }
+    invariant every year in years {
+      year.harvest.patches.sum(patch => patch.square.depth) == plot.field.total_soil
+    }
+
     season = Season(field, plot.gate, routine)
     field = season.finish.field.next_spring()
     years.push(Year { harvest: Harvest.of(season.finish.field), season })
   }
 
   years
+}
+
+spec fn field_after(plot: Plot, years: [Year]) -> Field {
+  last = years.last() else return plot.field
+  last.season.finish.field.next_spring()
 }
