@@ -50,6 +50,7 @@ pub fn Spot.touches(self, other: Spot) -> Bool {
 
 pub fn Spot.step(self, heading: Heading) -> Spot {
   require @is_inner()
+  claim result == @beside(heading, 1, 0)
 
   Spot { column: @column + heading.eastward, row: @row + heading.southward }
 }
