@@ -45,6 +45,7 @@ pub fn Routine.empty() -> Routine { Routine { lines: [] } }
 // Every edit proposes new lines, and this decides whether they make a routine.
 pub fn Routine.of(take lines: List<Line>) -> Routine? {
   claim if result is some(routine) { routine.lines == lines }
+  claim (result is not none) == is_routine(lines)
 
   if lines.size > max_lines or open_blocks(lines) != 0 { return none }
   for at, line in lines {
@@ -52,6 +53,12 @@ pub fn Routine.of(take lines: List<Line>) -> Routine? {
   }
 
   Routine { lines }
+}
+
+spec fn is_routine(lines: [Line]) -> Bool {
+  lines.size <= 60 and open_blocks(lines) == 0 and every at, line in lines {
+    open_blocks(lines[..at]) >= 0 and every earlier in 0..at { lines[earlier].id != line.id }
+  }
 }
 
 // An `end` only marks where a block stops, so it isn't counted as a card.
@@ -66,16 +73,37 @@ pub fn Routine.depth_at(self, at: Size) -> Int { open_blocks(@lines[..at]) }
 pub fn Routine.partner(self, at: Size) -> Size {
   require at < @lines.size
   claim result < @lines.size
+  claim match @lines[at].card {
+    :order(_) => result == at
+    :end => is_block(@lines, result, at)
+    else => is_block(@lines, at, result)
+  }
+
   claim never panics
 
   if @lines[at].card == :end { @beginning_of(at) } else { @end_of(at) }
 }
 
+// Whether the card at `first` opens a block, which stays open until the `end` at `last` closes it.
+spec fn is_block(lines: [Line], first: Int, last: Int) -> Bool {
+  0 <= first < last < lines.size
+    and lines[first].card is :until(_) | :when(_) | :repeat
+    and lines[last].card == :end
+    and open_blocks(lines[..last + 1]) == open_blocks(lines[..first])
+    and every at in first + 1..=last { open_blocks(lines[..at]) > open_blocks(lines[..first]) }
+}
+
 fn Routine.end_of(self, beginning: Size) -> Size {
   require beginning < @lines.size
+  claim if @lines[beginning].card is :order(_) { result == beginning }
+  claim if @lines[beginning].card.nesting() > 0 { is_block(@lines, beginning, result) }
 
   var depth = 0
   for at in beginning..@lines.size {
+    invariant every inside in beginning + 1..=at {
+      open_blocks(@lines[..inside]) > open_blocks(@lines[..beginning])
+    }
+
     invariant depth == open_blocks(@lines[..at]) - open_blocks(@lines[..beginning])
 
     depth += @lines[at].card.nesting()
@@ -87,9 +115,14 @@ fn Routine.end_of(self, beginning: Size) -> Size {
 
 fn Routine.beginning_of(self, end: Size) -> Size {
   require end < @lines.size
+  claim if @lines[end].card == :end { is_block(@lines, result, end) }
 
   var depth = 0
   for at in reverse 0..=end {
+    invariant every inside in at + 1..=end {
+      open_blocks(@lines[..inside]) > open_blocks(@lines[..end + 1])
+    }
+
     invariant depth == open_blocks(@lines[..end + 1]) - open_blocks(@lines[..at + 1])
 
     depth += @lines[at].card.nesting()
@@ -104,14 +137,45 @@ fn Routine.beginning_of(self, end: Size) -> Size {
 // A card that opens a block comes with its `end`.
 pub fn Routine.with_card(self, at: Size, card: Card) -> Routine? {
   require at <= @lines.size
+  spec added = if card is :order(_) | :end { 1 } else { 2 }
+  claim (result is not none) == (card != :end and @lines.size + added <= 60)
+  claim if result is some(longer) {
+    longer.lines.size == @lines.size + added
+      and longer.lines[..at] == @lines[..at]
+      and longer.lines[at].card == card
+      and (added == 1 or longer.lines[at + 1].card == :end)
+      and longer.lines[at + added..] == @lines[at..]
+  }
 
   var lines = @lines
   if card.nesting() > 0 { lines.insert(at, Line { id: unused_id(lines), card: :end }) }
   lines.insert(at, Line { id: unused_id(lines), card })
+  prove every cut in 0..=at { lines[..cut] == @lines[..cut] }
+  prove lines == @lines[..at] + lines[at..at + added] + @lines[at..]
+  prove if card != :end { open_blocks(lines[at..at + added]) == 0 }
+  prove every cut in at + added..=lines.size {
+    if card != :end {
+      open_blocks(lines[..cut]) == open_blocks(@lines[..cut - added])
+    }
+  } by {
+    prove lines[..cut] == @lines[..at] + lines[at..at + added] + @lines[at..cut - added]
+    prove @lines[..cut - added] == @lines[..at] + @lines[at..cut - added]
+  }
+
+  prove every cut in 0..lines.size {
+    if card != :end { open_blocks(lines[..cut]) >= 0 }
+  }
+
+  prove every later in 0..lines.size {
+    every earlier in 0..later { lines[earlier].id != lines[later].id }
+  }
+
   Routine.of(lines)
 }
 
 fn unused_id(lines: [Line]) -> Int {
+  claim every line in lines { line.id != result }
+
   var id = 0
   while lines.any(line => line.id == id) { id += 1 }
   id
@@ -119,11 +183,29 @@ fn unused_id(lines: [Line]) -> Int {
 
 // A block's `end` goes with it, but the cards inside it stay.
 pub fn Routine.without(self, id: Int) -> Routine? {
+  claim if result is some(shorter) and @position_of(id) is some(at) {
+    every line in @lines {
+      shorter.lines.has(line) == (line != @lines[at] and line != @lines[@partner(at)])
+    }
+  }
+
   partner_id = @lines[@partner(try @position_of(id))].id
   Routine.of(@lines.filter(line => line.id != id and line.id != partner_id))
 }
 
 pub fn Routine.with_check(self, id: Int, check: Check) -> Routine? {
+  claim (result is not none)
+    == any line in @lines { line.id == id and line.card is :until(_) | :when(_) }
+  claim if result is some(changed) {
+    changed.lines.size == @lines.size and every at, line in @lines {
+      changed.lines[at] == match line.card {
+        :until(_) if line.id == id => Line { id, card: :until(check) }
+        :when(_) if line.id == id => Line { id, card: :when(check) }
+        else => line
+      }
+    }
+  }
+
   at = try @position_of(id)
   var lines = @lines
   lines[at].card = match lines[at].card {
@@ -138,6 +220,9 @@ pub fn Routine.with_check(self, id: Int, check: Check) -> Routine? {
 // Puts a card above the one called `before`, or last. A card that opens a block takes the whole
 // block along, while an `end` moves alone, to take cards in or let them out.
 pub fn Routine.with_move(self, id: Int, before: Int?) -> Routine? {
+  // No card is lost, doubled or changed.
+  claim if result is some(moved) { is_permutation(moved.lines, @lines) }
+
   first = try @position_of(id)
   past = max(first, @partner(first)) + 1
   rest = @lines[..first] + @lines[past..]

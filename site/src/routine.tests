@@ -56,3 +56,51 @@ test "partners pair up as brackets do" (picks: List<(u8, Card)>) {
     }
   }
 }
+
+// The model's routine is a plain list, whose blocks are found with a stack. This gives the position
+// of each line's partner, or none if the blocks don't pair up.
+fn partners_of(lines: [Line]) -> List<Size>? {
+  var open = List<Size>(), partners = List<Size>()
+  for at, line in lines {
+    partners.push(at)
+    if line.card == :end {
+      opener = try open.pop()
+      (partners[at], partners[opener]) = (opener, at)
+    } else if line.card is not :order(_) {
+      open.push(at)
+    }
+  }
+
+  if open.is_empty() { partners } else { none }
+}
+
+// `gap` is the position of the line to go above, or the routine's size for the bottom.
+fn plainly_moved(lines: [Line], at: Size, gap: Size) -> List<Line>? {
+  last = if lines[at].card == :end { at } else { (try partners_of(lines))[at] }
+  if at <= gap <= last { return none }
+  var moved = List<Line>()
+  for i in 0..=lines.size {
+    if i == gap { moved.extend(lines[at..last + 1]) }
+    if i < at or last < i < lines.size { moved.push(lines[i]) }
+  }
+
+  if partners_of(moved) is none { none } else { moved }
+}
+
+type Picks = List<(u8, Card)> where it.size <= 10
+
+test "every removal and every move is made or refused as in a plain list" (picks: Picks) {
+  routine = routine_from(picks)
+  lines = routine.lines
+  partners = partners_of(lines) else panic("the blocks don't pair up")
+  for at, line in lines {
+    var shorter = copy lines
+    shorter.remove(max(at, partners[at]))
+    if partners[at] != at { shorter.remove(min(at, partners[at])) }
+    expect routine.without(line.id)?.lines == shorter
+
+    for gap in 0..=lines.size {
+      expect routine.with_move(line.id, lines.get(gap)?.id)?.lines == plainly_moved(lines, at, gap)
+    }
+  }
+}
