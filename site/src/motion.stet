@@ -61,7 +61,12 @@ fn piece_for(stride: Stride) -> Text {
 
 fn point(spot: Spot) -> Text { "{center_x(spot)} {center_y(spot)}" }
 
-// The squares that are the shallower for an order.
+// The squares that passed soil on during an order. They're the shallower for it, except that a
+// right turn's second square is first thrown a unit.
 pub fn throws(before: Field, after: Field) -> List<Spot> {
-  open_spots(before).filter(spot => after.at(spot).depth < before.at(spot).depth)
+  spots = open_spots(before)
+  landings = spots
+    .filter(spot => after.at(spot).depth < before.at(spot).depth)
+    .map(spot => spot.step(after.at(spot).cut.right()))
+  spots.filter(spot => after.at(spot).depth < before.at(spot).depth + Int(landings.has(spot)))
 }
