@@ -71,6 +71,10 @@ pub fn Field.plow(edit self, spot: Spot, heading: Heading) {
 // Hooves harm only a furrow. Stubble is loosened again when it's plowed.
 pub fn Field.tread(edit self, spot: Spot) {
   claim @total_soil == old @total_soil
+  spec was = (old self).at(spot)
+  claim @at(spot).tramplings == was.tramplings + Int(was.ground == :furrow)
+  claim @at(spot).ground == was.ground and @at(spot).depth == was.depth
+  claim every other: Spot { other == spot or @at(other) == (old self).at(other) }
 
   edit square = @squares[spot.index()]
   if square.ground == :furrow { square.tramplings += 1 }

@@ -1,5 +1,7 @@
 // Places and directions on the grid that every field is laid out on.
 
+must only panic explicitly
+
 pub const columns = 16
 pub const rows = 11
 pub const area = columns * rows

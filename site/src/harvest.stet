@@ -2,6 +2,8 @@
 import ./field { Count, Field, Square }
 import ./water
 
+must only panic explicitly
+
 // A square gives a sheaf for each unit of soil, up to this many.
 pub const full_crop = 4
 
@@ -82,7 +84,7 @@ pub fn Harvest.of(field: Field) -> Harvest {
 }
 
 fn patch_of(square: Square, water_level: Int) -> Patch {
-  Patch(square, max(water_level - square.depth, 0))
+  Patch(square, max(water_level, square.depth) - square.depth)
 }
 
 pub fn Harvest.sheaves(self) -> Int { @patches.sum(patch => patch.sheaves) }

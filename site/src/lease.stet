@@ -6,10 +6,13 @@ import ./plan { Plot }
 import ./routine { Routine }
 import ./season { Season }
 
+must only panic explicitly
+
 pub data Year { season: Season, harvest: Harvest }
 
 pub fn work(plot: Plot, routine: Routine, year_count: Size) -> List<Year> {
   claim result.size == year_count
+  claim terminates
   claim every year in result {
     year.harvest.patches.sum(patch => patch.square.depth) == plot.field.total_soil
   }
@@ -35,7 +38,7 @@ pub fn work(plot: Plot, routine: Routine, year_count: Size) -> List<Year> {
   var years = List<Year>(), field = plot.field
   for _ in 0..year_count {
     invariant field == field_after(plot, years)
-    invariant field.total_soil == plot.field.total_soil
+    invariant field.total_soil == plot.field.total_soil and field.is_open(plot.gate)
     invariant every i, year in years { year.season.start.field == field_after(plot, years[..i]) }
     invariant every year in years {
       year.harvest.patches.sum(patch => patch.square.depth) == plot.field.total_soil

@@ -2,6 +2,8 @@
 import ./field { Field, Ground }
 import ./grid { Heading, Offset, Spot }
 
+must only panic explicitly
+
 pub type Order = walk | left | right | back | lower | lift
 
 // The squares that the ox can look at. The diagonals are where his turns end.

@@ -2,6 +2,8 @@
 import json { Json }
 import ./ox { Check, Order }
 
+must only panic explicitly
+
 pub const max_lines = 60
 
 pub type Card = order(Order) | until(Check) | when(Check) | repeat | end
@@ -67,7 +69,11 @@ pub fn Routine.card_count(self) -> Size { @lines.count(line => line.card != :end
 pub fn Routine.position_of(self, id: Int) -> Size? { @lines.find_where(line => line.id == id) }
 
 // How many blocks are open just above this position.
-pub fn Routine.depth_at(self, at: Size) -> Int { open_blocks(@lines[..at]) }
+pub fn Routine.depth_at(self, at: Size) -> Int {
+  require at <= @lines.size
+
+  open_blocks(@lines[..at])
+}
 
 // The position of the other end of a block. A plain order is its own partner.
 pub fn Routine.partner(self, at: Size) -> Size {

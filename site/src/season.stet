@@ -4,6 +4,8 @@ import ./grid { Spot }
 import ./ox { Check, Order, Ox, Team }
 import ./routine { Routine, max_lines }
 
+must only panic explicitly
+
 // Dusk falls once he has obeyed this many orders.
 pub const orders_in_a_day = 400
 
@@ -20,6 +22,7 @@ pub fn Season.new(field: Field, gate: Spot, routine: Routine) -> Season {
   require field.is_open(gate)
   claim result.start.field == field and result.start.ox == Ox { spot: gate }
   claim result.finish.field.total_soil == field.total_soil
+  claim every spot: Spot { result.finish.field.is_open(spot) == field.is_open(spot) }
   claim result.finish == replayed(result.start, result.beats)
   claim order_count(result.beats) <= 400
   claim is_true_ending(result.ending, routine, result.finish, result.beats)
@@ -73,6 +76,7 @@ spec fn is_idle(routine: Routine, line: Size) -> Bool {
 fn follow(routine: Routine, edit team: Team, edit beats: List<Beat>) -> Ending {
   proved require beats.is_empty()
   claim team.field.total_soil == old team.field.total_soil
+  claim every spot: Spot { team.field.is_open(spot) == (old team).field.is_open(spot) }
   claim team == replayed(old team, beats)
   claim order_count(beats) <= 400
   claim is_true_ending(result, routine, team, beats)
@@ -115,6 +119,8 @@ fn follow(routine: Routine, edit team: Team, edit beats: List<Beat>) -> Ending {
 }
 
 fn next_line(routine: Routine, line: Size, team: Team) -> Size {
+  require line < routine.lines.size
+
   partner = routine.partner(line)
   match routine.lines[line].card {
     :until(check) if team.answer(check) => partner + 1
@@ -126,6 +132,7 @@ fn next_line(routine: Routine, line: Size, team: Team) -> Size {
 
 // The ox and the field as they were after this many beats.
 pub fn Season.team_after(self, beat_count: Size) -> Team {
+  require beat_count <= @beats.size
   claim result.field.total_soil == @start.field.total_soil
   claim result == replayed(@start, @beats[..beat_count])
 

@@ -2,6 +2,8 @@
 import ./field { Count, Field }
 import ./grid { Heading, Spot }
 
+must only panic explicitly
+
 // How high the water stands on each square, measured from the bedrock. Where that's no more than
 // the soil's depth, the square is dry.
 pub fn levels(field: Field) -> List<Int> {
@@ -38,6 +40,8 @@ pub fn levels(field: Field) -> List<Int> {
 }
 
 fn resting_level(field: Field, water: [Int], spot: Spot) -> Int {
+  proved require water.size == grid.area
+
   if not field.is_open(spot) { return 0 }
 
   var spillway = water[spot.index()]
