@@ -94,3 +94,67 @@ test "the furrows and the flying soil are drawn the way that he's going" {
   expect tab.attribute(css(".big-map g:has(> .clod)"), "transform")
     == "translate(160 160) rotate(90)"
 }
+
+test "Go on starts the next year at once, and going back to an earlier one forgets no figure" {
+  tab = open_slowly()
+  tab.click("Harvest of year 1")
+  tab.click("Go on")
+  expect commentary(tab).starts_with("Year 2 of 2")
+  tab.click("Harvest")
+  tab.click("Harvest of year 1")
+  expect tab.texts(css(".years strong")) == ["45%", "45%"]
+}
+
+test "he goes at the speed that's chosen" {
+  (label, paces_a_second) = each(("Amble", 2), ("Trot", 7), ("Gallop", 25))
+  tab = open_tab("/?farm=balks&orders=repeat+walk+back+end")
+  tab.set_frame_rate(10)
+  tab.type("Speed", label)
+  tab.click("Plow")
+  wait(1s)
+
+  // A pace is 100 on the slider. This counts whole ones, since each step of a test takes a moment.
+  expect tab.value("Time of year").to_int().map(ticks => ticks / 100) == paces_a_second
+}
+
+test "while he plays, the order that's under way is pointed out, and a turn takes two paces" {
+  tab = open_tab("/?farm=broad-acre&orders=if.no.hedge.ahead+right+end+lower")
+  expect tab.attribute("Time of year", "max") == "{4 + 200 + 100 + 100}"
+  tab.set_frame_rate(10)
+  tab.click("Plow")
+  expect commentary(tab) == "Year 1 of 4: Line 2: Turn right."
+}
+
+test "the year waits for the slowest ox, and the commentary is about the one on the large map" {
+  // The strips are 9, 6 and 10 long, so the oxen stop at 1040, 728 and 1144.
+  tab = open_tab("/")
+  expect tab.attribute("Time of year", "max") == "1244"
+  tab.type("Time of year", "800")
+  expect commentary(tab) == "Year 1 of 2: Line 3: Walk."
+  tab.click(css(".field-name", text: "The Pightle"))
+  expect commentary(tab) == "Year 1 of 2: He stops when he runs out of cards."
+}
+
+test "a loop that he's stuck in is pointed out" {
+  tab = open_tab("/?farm=there-and-back&orders=walk+repeat+if.hedge.ahead+walk+end+end")
+  tab.click("Harvest")
+  expect commentary(tab)
+    == "Harvest 2 of 2: He’s stuck at line 3, in a loop that gives him nothing to do."
+  expect tab.texts(css(".line[aria-current] .line-number")) == ["3"]
+}
+
+test "when another tab changes the routine, the old one's plowing wins no ribbon" {
+  set_time_limit(2m)
+  one = open_slowly()
+  for card in ["Turn right", "Turn right", "Until", "Walk"] { one.click("Add {card}") }
+  other = open_slowly()
+  one.click("Plow")
+  wait(1s)
+  other.click("Clear the routine")
+  wait(10s)
+  expect commentary(one).starts_with("The plan") and one.count(css(".goals .won")) == 0
+
+  other.click("Undo")
+  one.click("Harvest")
+  expect one.count(css(".goals .won")) == 3 and other.count(css(".goals .won")) == 3
+}
