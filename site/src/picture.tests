@@ -39,6 +39,17 @@ test "the harvest map shows the puddles that the routine made, but not while he'
   expect tab.is_visible("Year 4 of 4") and tab.count(css(".big-map .pool")) == 0
 }
 
+test "a puddle on grass is drawn, but the ledger counts only those on the crop" {
+  // In The Crook, the plow throws soil onto the mouth of a lane of grass, and dams it.
+  tab = open_tab("/")
+  tab.click("Farm 3: The Crooked Mile")
+  tab.click("Ask the old plowman")
+  tab.click("Borrow his routine")
+  tab.click("Harvest")
+  expect puddles(tab, small_map(2)) == [(7, 3), (7, 4)]
+  expect tab.texts(css(".ledger tbody tr > :nth-child(6)")) == ["0", "0", "0"]
+}
+
 test "each small map shows its own field, whichever is on the large map" {
   tab = open_tab("/")
   tab.click(css(".field-name", text: each("Home Piece", "The Pightle", "Long Tongue")))
@@ -52,4 +63,62 @@ test "each small map shows its own field, whichever is on the large map" {
       "translate(280.0 80.0) rotate(0)",
       "translate(520.0 80.0) rotate(0)",
     ]
+}
+
+fn drawn(tab: BrowserTab, part: Str, name: Str) -> Text {
+  tab.attribute(css(".big-map {part}"), name) else panic("{part} has no {name}")
+}
+
+fn tile(column: Int, row: Int) -> Text { ".tile[transform='translate({column * 40} {row * 40})']" }
+
+test "a ridge is lighter than a hollow, and casts its shadow into it" {
+  // After three years, rows 1 and 3 are furrows 1 deep, and rows 2 and 4 are 10 and 4 deep.
+  tab = open_tab("/")
+  tab.click("Farm 4: Broad Acre")
+  tab.click("Harvest of year 1")
+  expect drawn(tab, "{tile(5, 3)} .soil", "fill") == "hsl(24 38% 31%)"
+  tab.click("Harvest of year 3")
+  expect drawn(tab, "{tile(5, 3)} .soil", "fill") == "hsl(24 38% 23%)"
+  expect drawn(tab, "{tile(5, 2)} .soil", "fill") == "hsl(40 40% 82%)"
+  expect drawn(tab, "{tile(5, 4)} .soil", "fill") == "hsl(40 40% 64%)"
+  expect [2, 3].map(row => tab.count(css(".big-map {tile(5, row)} .shadow"))) == [0, 1]
+}
+
+test "nothing is shown as grown or missed until he has finished" {
+  tab = open_tab("/")
+  tab.type("Time of year", "620")
+  expect tab.count(css(".big-map .furrow")) == 5
+    and tab.count(css(".fields :is(.ear, .missed)")) == 0
+}
+
+test "a check marks the square that it looks at, and shows its answer" {
+  // He's at the gate of Great Flat, in column 1 of row 1.
+  tab = open_tab("/?farm=broad-acre&orders=if.hedge.left+end+if.grass.ahead_right+end")
+  tab.click("Step")
+  expect drawn(tab, ".glance.yes", "transform") == "translate(40 0)"
+  tab.click("Step")
+  expect drawn(tab, ".glance:not(.yes)", "transform") == "translate(80 80)"
+}
+
+test "the trail and the ox show where the plow is down, and the clod flies to his right" {
+  tab = open_tab("/?farm=broad-acre&orders=walk+lower+walk")
+  expect drawn(tab, ".walked", "d") == "M40 40Q80 40 80 40"
+  expect drawn(tab, ".plowed", "d") == "M80 40Q120 40 120 40"
+  expect tab.count(css(".big-map .ox.plowing")) == 0
+
+  // He's going east, so his right is down the page. The clod is halfway there.
+  tab.type("Time of year", "270")
+  expect tab.count(css(".big-map .ox.plowing")) == 1
+  expect drawn(tab, "g:has(> .clod)", "transform") == "translate(120 40) rotate(0)"
+  expect drawn(tab, ".clod", "cy").to_float()?.round() == 20.0
+}
+
+test "the key to the harvest map shows each mark beside its name" {
+  tab = open_tab("/")
+  tab.click("Harvest")
+  expect tab.texts(css(".map-key li:has(.missed)")) == ["Missed"]
+  expect tab.texts(css(".map-key li:has(.pool)")) == ["Puddled"]
+  expect tab.texts(css(".map-key li:has(.hoofprints)")) == ["Trampled"]
+  expect [1, 2, 3, 4, 5].map(at => tab.count(css(".map-key li:nth-child({at}) .ear")))
+    == [4, 0, 2, 2, 3]
 }
