@@ -42,3 +42,48 @@ test "depths can be shown on the map" {
   tab.click("Depths on map")
   expect tab.texts(css(".peg text"))[..16].join("") == "2999999999999224"
 }
+
+fn chosen(tab: BrowserTab) -> Text { tab.attribute(css(".peg.chosen"), "transform") else "" }
+
+test "the keys move the survey the way that they point, and stop at the hedge" {
+  tab = open_tab("/")
+  tab.click("Farm 4: Broad Acre")
+  tab.hover(css(".peg[transform='translate(80 40)']"))
+  for (key, place) in [
+    ("left", "40 40"), ("left", "40 40"), ("down", "40 80"), ("right", "80 80"),
+  ] {
+    tab.press_in(css(".big-map .map"), key)
+    expect chosen(tab) == "translate({place})"
+  }
+}
+
+test "the survey is of the field on the large map, as it lies at this moment" {
+  // The Pightle has 10 squares that are 6 deep, and 20 of grass.
+  tab = open_tab("/")
+  tab.click(css(".field-name", text: "The Pightle"))
+  expect tab.count(css(".peg")) == 30
+  expect tab.is_visible("100 units of soil, 60 of them on the cropland.")
+
+  // Two squares have been plowed, and have thrown their soil onto the grass.
+  tab.type("Time of year", "310")
+  expect tab.is_visible("100 units of soil, 58 of them on the cropland.")
+}
+
+test "the note counts a square's tramplings" {
+  tab = open_tab("/?farm=there-and-back&orders=lower+walk+walk+lift+back+walk+back")
+  tab.click("Harvest")
+  tab.hover(css(".peg[transform='translate(80 80)']"))
+  expect note(tab) == "Furrow, 4 deep, trampled 2 times: 2 sheaves."
+  tab.hover(css(".peg[transform='translate(120 80)']"))
+  expect note(tab) == "Furrow, 4 deep, trampled 1 time: 3 sheaves."
+}
+
+test "the cut draws the soil and the water on it to one scale" {
+  // This square is 1 deep, and its puddle stands level with the headland, which is 2 deep.
+  tab = open_tab("/")
+  tab.click("Farm 4: Broad Acre")
+  tab.click("Harvest of year 3")
+  tab.hover(css(".peg[transform='translate(120 120)']"))
+  expect tab.attribute(css(".section .chosen .earth"), "height") == "7.8"
+  expect tab.attribute(css(".section .chosen .water"), "height") == "15.6"
+}
