@@ -89,3 +89,53 @@ test "the game can still be played when nothing can be saved" {
   tab.click("Add Back up")
   expect titles(tab) == "Lower plow, Until, Walk, End, Back up"
 }
+
+test "every choice on a card gives the check that its words describe" {
+  // From the gate of Great Flat there's hedge to the north, stubble to the east and grass south.
+  tab = open_tab("/?farm=broad-acre&orders=if.no.furrow.ahead+end")
+  for (ground, look, answer) in [
+    ("hedge", "on the left", true),
+    ("hedge", "ahead left", true),
+    ("no hedge", "ahead", true),
+    ("stubble", "ahead right", true),
+    ("stubble", "on the right", false),
+    ("no grass", "on the right", false),
+  ] {
+    tab.type("Ground for If, line 1", ground)
+    tab.type("Direction for If, line 1", look)
+    tab.click("Step")
+    expect tab.is_visible("Line 1: “{ground} {look}” is {answer}.")
+  }
+}
+
+test "cards are indented by the blocks that they're inside" {
+  tab = open_tab("/?farm=balks&orders=repeat+if.hedge.left+walk+end+end+lift")
+  depths = List.filled_by(6, at => {
+    style = tab.attribute(css(".line:has([aria-label$=', line {at + 1}'])"), "style") else ""
+    style.replace(" ", "").split(';').list().filter_map(it => it.strip_prefix("--depth:")).join("")
+  })
+
+  expect depths == ["0", "1", "2", "1", "0", "0"]
+}
+
+test "a change that changes nothing leaves nothing to undo" {
+  tab = open_tab("/")
+  tab.click("Ask the old plowman")
+  tab.click("Borrow his routine")
+  tab.click("Ask the old plowman")
+  tab.click("Borrow his routine")
+  tab.press("ctrl+z")
+  expect tab.is_visible("3 cards") and tab.is_disabled("Undo")
+  tab.press("ctrl+shift+z")
+  expect tab.is_visible("7 cards")
+}
+
+test "once the card that new ones went under is undone, they go at the bottom" {
+  tab = open_tab("/")
+  tab.press_in("Add cards under Lower plow, line 1", "enter")
+  tab.click("Add Back up")
+  tab.click("Undo")
+  tab.click("Redo")
+  tab.click("Add Lift plow")
+  expect titles(tab) == "Lower plow, Back up, Until, Walk, End, Lift plow"
+}

@@ -25,6 +25,7 @@ test "half a job leaves the rent short, and the map and the ledger show what was
   expect tab.texts(css(".field-crop")) == ["50%", "60%", "45%"]
   expect tab.count(css(".big-map .missed")) == 9 and tab.count(css(".big-map .ear")) == 36
   expect ribbons_won(tab) == 0 and not tab.is_visible("Next farm")
+  expect tab.count(css(".verdict")) == 1 and tab.count(css(".verdict.paid")) == 0
 }
 
 test "the years add up, into thin soil and then puddles" {

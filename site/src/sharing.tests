@@ -36,3 +36,19 @@ test "a damaged link changes nothing" {
   expect tab.is_visible("That link doesn’t hold a routine that the ox can read.")
   expect tab.has_text(css(".brief"), "There and Back") and tab.is_visible("3 cards")
 }
+
+test "a link asks even if only a check differs, and not if the routine is the same" {
+  tab = open_tab(link)
+  tab.visit(link)
+  expect not tab.is_visible("Use it")
+  tab.visit(link.replace("no.hedge", "hedge"))
+  expect tab.is_visible("Use it")
+  tab.click("Cancel")
+  expect tab.value("Ground for If, line 2") == "no hedge"
+}
+
+test "a link can hold 60 lines, and no more" {
+  expect open_tab("/?farm=balks&orders={"walk+".repeat(60)}").is_visible("60 cards")
+  tab = open_tab("/?farm=balks&orders={"walk+".repeat(61)}", browser: "friend")
+  expect tab.is_visible("That link doesn’t hold a routine that the ox can read.")
+}
