@@ -39,7 +39,11 @@ pub fn work(plot: Plot, routine: Routine, year_count: Size) -> List<Year> {
   for _ in 0..year_count {
     invariant field == field_after(plot, years)
     invariant field.total_soil == plot.field.total_soil and field.is_open(plot.gate)
+
+    // The prover can find these two for itself, but has been slow to.
     invariant every i, year in years { year.season.start.field == field_after(plot, years[..i]) }
+
+    // Each harvest so far holds all of the soil.
     invariant every year in years {
       year.harvest.patches.sum(patch => patch.square.depth) == plot.field.total_soil
     }

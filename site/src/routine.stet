@@ -106,10 +106,6 @@ fn Routine.end_of(self, beginning: Size) -> Size {
 
   var depth = 0
   for at in beginning..@lines.size {
-    invariant every inside in beginning + 1..=at {
-      open_blocks(@lines[..inside]) > open_blocks(@lines[..beginning])
-    }
-
     invariant depth == open_blocks(@lines[..at]) - open_blocks(@lines[..beginning])
 
     depth += @lines[at].card.nesting()
@@ -156,7 +152,8 @@ pub fn Routine.with_card(self, at: Size, card: Card) -> Routine? {
   var lines = @lines
   if card.nesting() > 0 { lines.insert(at, Line { id: unused_id(lines), card: :end }) }
   lines.insert(at, Line { id: unused_id(lines), card })
-  prove every cut in 0..=at { lines[..cut] == @lines[..cut] }
+
+  // What was added is balanced, so every line below it is as deep as it was.
   prove lines == @lines[..at] + lines[at..at + added] + @lines[at..]
   prove if card != :end { open_blocks(lines[at..at + added]) == 0 }
   prove every cut in at + added..=lines.size {
@@ -165,15 +162,10 @@ pub fn Routine.with_card(self, at: Size, card: Card) -> Routine? {
     }
   } by {
     prove lines[..cut] == @lines[..at] + lines[at..at + added] + @lines[at..cut - added]
-    prove @lines[..cut - added] == @lines[..at] + @lines[at..cut - added]
   }
 
   prove every cut in 0..lines.size {
     if card != :end { open_blocks(lines[..cut]) >= 0 }
-  }
-
-  prove every later in 0..lines.size {
-    every earlier in 0..later { lines[earlier].id != lines[later].id }
   }
 
   Routine.of(lines)

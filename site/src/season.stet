@@ -84,8 +84,10 @@ fn follow(routine: Routine, edit team: Team, edit beats: List<Beat>) -> Ending {
   var line: Size = 0, orders_left = orders_in_a_day, idle_cards = 0
   spec var read_lines = List<Size>()
   while line < routine.lines.size {
-    invariant team == replayed(old team, beats)
     invariant orders_left >= 0 and order_count(beats) + orders_left == 400
+
+    // `read_lines` has each line that he has read since his last order, once. There can't be more
+    // of them than a routine holds, so by the time that he gives up he has come back to one.
     invariant read_lines.all_distinct(it => it)
     invariant read_lines.has(line) or read_lines.size == idle_cards
     invariant every it in read_lines {
