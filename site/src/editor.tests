@@ -74,6 +74,16 @@ test "two tabs share a routine, and neither can undo the other's work" {
   expect one.is_disabled("Undo")
 }
 
+test "a cleared routine can be brought back after another tab has worked on a different farm" {
+  (one, other) = (open_tab("/"), open_tab("/"))
+  one.click("Add Back up")
+  one.click("Clear the routine")
+  other.click("Farm 2: The Balks")
+  other.click("Add Walk")
+  one.press("ctrl+z")
+  expect titles(one) == "Lower plow, Until, Walk, End, Back up"
+}
+
 test "a saved routine whose block never ends is set aside" {
   tab = open_tab("/")
   tab.click("Add Repeat")

@@ -26,6 +26,18 @@ test "Undo brings back the routine that his replaced" {
   expect tab.is_visible("3 cards")
 }
 
+test "Undo still brings it back after a look at the next farm" {
+  tab = open_tab("/")
+  tab.click("Add Back up")
+  tab.click("Ask the old plowman")
+  tab.click("Borrow his routine")
+  tab.click("Harvest")
+  tab.click("Next farm")
+  tab.click("Farm 1: There and Back")
+  tab.press("ctrl+z")
+  expect tab.texts(css(".line .title")) == ["Lower plow", "Until", "Walk", "End", "Back up"]
+}
+
 test "the keys that the rules list work, but not behind the rules" {
   tab = open_tab("/")
   tab.click("How to play")
