@@ -1,0 +1,74 @@
+import random
+import test_tabs { BrowserTab, css, open_tab }
+import ./farms
+
+with test_tabs
+
+fn cards(tab: BrowserTab) -> Text { tab.texts(css(".line .title")).join(", ") }
+
+fn go_to(tab: BrowserTab, number: Size) { tab.click("Farm {number + 1}: {farms.all[number].name}") }
+
+fn change_somehow(tab: BrowserTab, edit dice: random.Rng) {
+  match dice.below(4) {
+    0 if tab.is_enabled("Clear the routine") => tab.click("Clear the routine")
+    1 => {
+      tab.click("Ask the old plowman")
+      tab.click("Borrow his routine")
+    }
+    2 => tab.click("Add If")
+    else => tab.click("Add Walk")
+  }
+}
+
+test "Undo and Redo reach every routine that a farm has had, whatever was done on other farms" {
+  set_time_limit(2m)
+  var dice = random.new(each(0..4))
+  (tab, other) = (open_tab("/"), open_tab("/"))
+  go_to(other, 2)
+
+  // This tab works on the first two farms, and the other on the third.
+  var versions = List.filled(2, List<Text>())
+  for _ in 0..12 {
+    number = dice.below(2)
+    go_to(tab, number)
+    before = cards(tab)
+    change_somehow(tab, edit dice)
+    if cards(tab) != before { versions[number].push(before) }
+    if dice.below(3) == 0 { change_somehow(other, edit dice) }
+  }
+
+  for number in 0..2 {
+    go_to(tab, number)
+    last = cards(tab)
+    for earlier in versions[number].reversed() {
+      tab.press("ctrl+z")
+      expect cards(tab) == earlier
+    }
+
+    expect tab.is_disabled("Undo")
+    versions[number].push(last)
+  }
+
+  for number in 0..2 {
+    go_to(tab, number)
+    for later in versions[number][1..] {
+      tab.press("ctrl+shift+z")
+      expect cards(tab) == later
+    }
+
+    expect tab.is_disabled("Redo")
+  }
+}
+
+test "neither Undo nor Redo erases what another tab did to a farm while this one was away" {
+  (tab, other) = (open_tab("/"), open_tab("/"))
+  for label in ["Add Back up", "Add Walk", "Undo"] { tab.click(label) }
+  go_to(tab, 1)
+  other.click("Add Lift plow")
+  go_to(tab, 0)
+  expect tab.is_disabled("Undo") and tab.is_disabled("Redo")
+
+  tab.click("Clear the routine")
+  for _ in 0..3 { tab.press("ctrl+z") }
+  expect cards(tab) == "Lower plow, Until, Walk, End, Back up, Lift plow"
+}
