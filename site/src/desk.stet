@@ -9,10 +9,12 @@ import ./routine { Card, Routine }
 data Saved { routines: Map<Text, Routine> = Map() }
 Saved is Json
 
-var history = undo.History<Routine>.new()
+live saved = storage.slot("ox.routines", Saved {}, on.outside_change: @cursor = none)
 
-// Undo would erase another tab's work, so the history is dropped when one makes a change.
-live saved = storage.slot("ox.routines", Saved {}, on.outside_change: forget_history())
+// What this tab has done on a farm: the routine that it left there, and the steps that led to it.
+data Work { left: Routine, steps: undo.History<Routine> }
+
+var work_by_farm = Map<Text, Work>()
 
 // Each tab has its own farm, and comes back to it after a reload.
 live last_farm = storage.slot("ox.farm", 0, area: :session)
@@ -26,6 +28,13 @@ pub live farm_number: Size = @last_farm.value.clamp(0, farms.all.size - 1)
 pub live farm = farms.all[@farm_number]
 pub live routine: Routine = @saved.value.routines.get(@farm.id) else @farm.starter
 pub live has_own_routine = @saved.value.routines.has(@farm.id)
+
+// Undo would erase another tab's work, so the steps only count while the routine is as it was left.
+live history: undo.History<Routine> = match @work_by_farm.get(@farm.id) {
+  some(work) if work.left == @routine => work.steps
+  else => undo.History<Routine>.new()
+}
+
 pub live can_undo = @history.can_undo()
 pub live can_redo = @history.can_redo()
 
@@ -38,7 +47,7 @@ pub fn go_to_farm(number: Size) {
   if number == @farm_number { return }
   @last_farm.set(number)
   @field_number = 0
-  forget_history()
+  @cursor = none
 }
 
 pub fn show_field(number: Size) { @field_number = number }
@@ -79,32 +88,29 @@ pub fn replace_routine(other: Routine) {
 }
 
 pub fn undo_change() {
-  var earlier = copy @routine
-  if @history.undo(edit earlier) { restore(earlier) }
+  var steps = copy @history, earlier = copy @routine
+  if steps.undo(edit earlier) { restore(earlier, steps) }
 }
 
 pub fn redo_change() {
-  var later = copy @routine
-  if @history.redo(edit later) { restore(later) }
+  var steps = copy @history, later = copy @routine
+  if steps.redo(edit later) { restore(later, steps) }
 }
 
-fn restore(other: Routine) {
+fn restore(other: Routine, take steps: undo.History<Routine>) {
   if gap_under(other, @cursor) is none { @cursor = none }
-  save(other)
+  save(other, steps)
 }
 
 fn change_to(changed: Routine) {
   if changed == @routine { return }
-  @history.record(@routine)
-  save(changed)
+  var steps = copy @history
+  steps.record(@routine)
+  save(changed, steps)
 }
 
-fn save(changed: Routine) {
+fn save(changed: Routine, take steps: undo.History<Routine>) {
   id = @farm.id
+  @work_by_farm[id] = Work { left: changed, steps }
   @saved.change(it => it.routines[id] = changed)
-}
-
-fn forget_history() {
-  @history.clear()
-  @cursor = none
 }

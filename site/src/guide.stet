@@ -107,7 +107,8 @@ pub view HintButton() {
       <h2>"The old plowman says"</h2>
       <p class="saying">"“{desk.farm.hint}”"</p>
       <p class="muted">
-        "He can also lend you a routine that pays the rent. Undo brings yours back."
+        "He can also lend you a routine that pays the rent. Undo brings yours back, until you "
+        "reload or leave this page."
       </p>
       <footer>
         <button on.click={take_example()}>"Borrow his routine"</button>
