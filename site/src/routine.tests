@@ -29,6 +29,10 @@ test "an end moves alone, but not above its beginning" {
   expect shown(sample().with_move(4, 1)) == "refused"
 }
 
+test "an inner block's end can't go above its beginning either" {
+  expect shown(routine_of("repeat if.hedge.left walk end end").with_move(3, 1)) == "refused"
+}
+
 test "only a card with a check can be given another" {
   check = Check { ground: :furrow, look: :right }
   expect shown(routine_of("if.hedge.left end").with_check(0, check)) == "if.furrow.right end"
