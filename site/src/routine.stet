@@ -221,6 +221,12 @@ pub fn Routine.with_move(self, id: Int, before: Int?) -> Routine? {
   // No card is lost, doubled or changed.
   claim if result is some(moved) { is_permutation(moved.lines, @lines) }
 
+  // An `end` that's moved stays below the card that began its block.
+  claim if result is some(moved) and @position_of(id) is some(at) and @lines[at].card == :end {
+    beginning = @partner(at)
+    moved.lines[..beginning + 1] == @lines[..beginning + 1]
+  }
+
   first = try @position_of(id)
   past = max(first, @partner(first)) + 1
   rest = @lines[..first] + @lines[past..]
