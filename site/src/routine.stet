@@ -231,5 +231,8 @@ pub fn Routine.with_move(self, id: Int, before: Int?) -> Routine? {
   past = max(first, @partner(first)) + 1
   rest = @lines[..first] + @lines[past..]
   gap = if before is some(next) { try rest.find_where(line => line.id == next) } else { rest.size }
+
+  // Inside another block, this would still leave a routine, in which the `end` closed that one.
+  if @lines[first].card == :end and gap <= @partner(first) { return none }
   Routine.of(rest[..gap] + @lines[first..past] + rest[gap..])
 }

@@ -80,15 +80,17 @@ fn partners_of(lines: [Line]) -> List<Size>? {
 
 // `gap` is the position of the line to go above, or the routine's size for the bottom.
 fn plainly_moved(lines: [Line], at: Size, gap: Size) -> List<Line>? {
-  last = if lines[at].card == :end { at } else { (try partners_of(lines))[at] }
+  partner = (try partners_of(lines))[at]
+  last = if lines[at].card == :end { at } else { partner }
   if at <= gap <= last { return none }
+  if lines[at].card == :end and gap <= partner { return none }
   var moved = List<Line>()
   for i in 0..=lines.size {
     if i == gap { moved.extend(lines[at..last + 1]) }
     if i < at or last < i < lines.size { moved.push(lines[i]) }
   }
 
-  if partners_of(moved) is none { none } else { moved }
+  moved
 }
 
 type Picks = List<(u8, Card)> where it.size <= 10
