@@ -59,6 +59,13 @@ test "a card can be dragged, but an End can't be dragged above its block" {
   expect titles(tab) == "Until, Walk, End, Lower plow"
 }
 
+test "a block that's dropped among its own cards is refused for that reason" {
+  tab = open_tab("/")
+  tab.drag(css(".title", text: "Until"), css(".title", text: "Walk"))
+  expect tab.is_visible("That can’t go there. A block can’t go inside itself.")
+  expect titles(tab) == "Lower plow, Until, Walk, End"
+}
+
 test "a full routine says so" {
   tab = open_tab("/")
   for _ in 0..29 { tab.click("Add Repeat") }
