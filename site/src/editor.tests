@@ -66,6 +66,24 @@ test "a block that's dropped among its own cards is refused for that reason" {
   expect titles(tab) == "Lower plow, Until, Walk, End"
 }
 
+test "wherever the keys put a card, a refusal gives the true reason, and no other move gives one" {
+  set_time_limit(2m)
+  (from, to) = (each(1..=5), each(1..=5))
+  tab = open_tab("/?farm=balks&orders=repeat+if.hedge.left+walk+end+end")
+  tab.press_in(css("li:has([aria-label$=', line {from}']) [aria-label^='Move ']"), "space")
+  for _ in 0..(to - from).abs() {
+    tab.press(if to > from { "down" } else { "up" })
+  }
+
+  tab.press("space")
+
+  other_end = 6 - from
+  expect tab.is_visible("That can’t go there. A block has to begin above its End.")
+    == (to <= other_end < from)
+  expect tab.is_visible("That can’t go there. A block can’t go inside itself.")
+    == (from < to < other_end)
+}
+
 test "a full routine says so" {
   tab = open_tab("/")
   for _ in 0..29 { tab.click("Add Repeat") }
