@@ -76,7 +76,7 @@ pub fn remove(id: Int) {
 
 pub fn set_check(id: Int, check: Check) { change_to(@routine.with_check(id, check) else return) }
 
-// Returns false if the move would break up a block.
+// Returns false if a block would go inside itself, or an `end` above its block.
 pub fn move(id: Int, before: Int?) -> Bool {
   change_to(@routine.with_move(id, before) else return false)
   true

@@ -45,9 +45,15 @@ pub view Editor() {
 }
 
 fn move(id: Int, before: Int?) {
-  if not desk.move(id, before) {
-    toasts.show("That can’t go there. A block has to begin above its End.", kind: :warning)
+  if desk.move(id, before) { return }
+  is_end = desk.routine.lines.any(line => line.id == id and line.card == :end)
+  why = if is_end {
+    "A block has to begin above its End."
+  } else {
+    "A block can’t go inside itself."
   }
+
+  toasts.show("That can’t go there. {why}", kind: :warning)
 }
 
 view DeckCard(card: Card) {
