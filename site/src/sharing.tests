@@ -37,6 +37,12 @@ test "a damaged link changes nothing" {
   expect tab.has_text(css(".brief"), "There and Back") and tab.is_visible("3 cards")
 }
 
+test "a link that has lost its cards doesn't empty the farm's routine" {
+  tab = open_tab(each("/?farm=balks", "/?farm=balks&amp;orders=walk"))
+  expect tab.has_text(css(".brief"), "The Balks") and tab.is_visible("3 cards")
+  expect tab.is_visible("That link holds no cards, so the routine wasn’t changed.")
+}
+
 test "a link asks even if only a check differs, and not if the routine is the same" {
   tab = open_tab(link)
   tab.visit(link)
