@@ -43,6 +43,22 @@ test "a link that has lost its cards doesn't empty the farm's routine" {
   expect tab.is_visible("That link holds no cards, so the routine wasn’t changed.")
 }
 
+test "wherever a link is cut short, it says what's wrong and offers nothing for the player's work" {
+  set_time_limit(2m)
+
+  // This is all one block, so no part of it is a routine by itself.
+  whole = "/?farm=balks&orders=repeat+walk+end"
+  tab = open_tab("/?farm=balks&orders=lift")
+  for size in "/?farm=".size..whole.size {
+    tab.visit(whole.first_bytes(size))
+    expect not tab.is_visible("Use it") and tab.has_text(css("body"), "That link")
+    expect tab.texts(css(".line .title")) == ["Lift plow"]
+  }
+
+  tab.visit(whole)
+  expect tab.is_visible("Use it")
+}
+
 test "a link asks even if only a check differs, and not if the routine is the same" {
   tab = open_tab(link)
   tab.visit(link)
