@@ -40,6 +40,11 @@ task open_link {
   }
 
   desk.go_to_farm(number)
+  if shared.lines.is_empty() {
+    toasts.show("That link holds no cards, so the routine wasn’t changed.", kind: :warning)
+    return
+  }
+
   if desk.has_own_routine and notation.write(desk.routine) != notation.write(shared) {
     detail = "It will take the place of your own for {desk.farm.name}."
     if not await dialog.confirm("Use the routine in this link?", detail: detail, accept: "Use it") {
