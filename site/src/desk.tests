@@ -4,17 +4,22 @@ import ./farms
 
 with test_tabs
 
+const starting_cards = "Lower plow, Until, Walk, End"
+const bring_back = "Bring back my routine"
+
 fn cards(tab: BrowserTab) -> Text { tab.texts(css(".line .title")).join(", ") }
 
 fn go_to(tab: BrowserTab, number: Size) { tab.click("Farm {number + 1}: {farms.all[number].name}") }
 
+fn borrow(tab: BrowserTab) {
+  tab.click("Ask the old plowman")
+  tab.click("Borrow his routine")
+}
+
 fn change_somehow(tab: BrowserTab, edit dice: random.Rng) {
   match dice.below(4) {
     0 if tab.is_enabled("Clear the routine") => tab.click("Clear the routine")
-    1 => {
-      tab.click("Ask the old plowman")
-      tab.click("Borrow his routine")
-    }
+    1 => borrow(tab)
     2 => tab.click("Add If")
     else => tab.click("Add Walk")
   }
@@ -71,4 +76,34 @@ test "neither Undo nor Redo erases what another tab did to a farm while this one
   tab.click("Clear the routine")
   for _ in 0..3 { tab.press("ctrl+z") }
   expect cards(tab) == "Lower plow, Until, Walk, End, Back up, Lift plow"
+}
+
+test "a routine that his replaced can be brought back after a reload, as one step of Undo" {
+  tab = open_tab("/")
+  tab.click("Add Back up")
+  borrow(tab)
+  tab.click("Clear the routine")
+  tab.reload()
+  expect cards(tab) == ""
+  tab.click(bring_back)
+  expect cards(tab) == "{starting_cards}, Back up" and not tab.is_visible(bring_back)
+  tab.click("Undo")
+  expect cards(tab) == "" and tab.is_visible(bring_back)
+
+  go_to(tab, 1)
+  expect not tab.is_visible(bring_back)
+  borrow(tab)
+  expect not tab.is_visible(bring_back)
+}
+
+test "a routine that a link replaced can be brought back, and the two then change places" {
+  tab = open_tab("/")
+  tab.click("Add Back up")
+  tab.visit("/?farm=there-and-back&orders=lift+walk")
+  tab.click("Use it")
+  tab.reload()
+  tab.click(bring_back)
+  expect cards(tab) == "{starting_cards}, Back up"
+  tab.click(bring_back)
+  expect cards(tab) == "Lift plow, Walk"
 }
