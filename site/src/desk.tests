@@ -1,6 +1,7 @@
 import random
 import test_tabs { BrowserTab, css, open_tab }
 import ./farms
+import ./words
 
 with test_tabs
 
@@ -106,4 +107,52 @@ test "a routine that a link replaced can be brought back, and the two then chang
   expect cards(tab) == "{starting_cards}, Back up"
   tab.click(bring_back)
   expect cards(tab) == "Lift plow, Walk"
+}
+
+// A farm's routine and its spare as the player knows them, by their cards.
+data Remembered { routine: Text = starting_cards, spare: Text? = none }
+
+fn titles_of(cards: Routine) -> Text { cards.lines.map(it => words.card_title(it.card)).join(", ") }
+
+fn follow_link(tab: BrowserTab, number: Size, orders: Str) {
+  tab.visit("/?farm={farms.all[number].id}&orders={orders.replace(" ", "+")}")
+  if tab.is_visible("Use it") { tab.click("Use it") }
+}
+
+test "whatever is done, in either tab, the last routine of one's own to be replaced can come back" {
+  set_time_limit(2m)
+  var dice = random.new(each(0..6))
+  tabs = [open_tab("/"), open_tab("/")]
+  var remembered = [Remembered {}, Remembered {}]
+  for _ in 0..30 {
+    (tab, number) = (tabs[Int(dice.below(4) == 0)], dice.below(2))
+    go_to(tab, number)
+    edit known = remembered[number]
+    expect cards(tab) == known.routine
+    has_other_spare = known.spare is some(spare) and spare != known.routine
+    expect tab.is_visible(bring_back) == has_other_spare
+
+    step = dice.below(10)
+    match step {
+      0 => if tab.is_enabled("Clear the routine") { tab.click("Clear the routine") }
+      1 => borrow(tab)
+      2 => follow_link(
+        tab,
+        number,
+        ["lift walk", "lower until.grass.ahead walk end"][dice.below(2)],
+      )
+      3 | 4 => if has_other_spare {
+        tab.click(bring_back)
+        expect cards(tab) == known.spare
+      }
+      5 => tab.press("ctrl+z")
+      6 => tab.press("ctrl+shift+z")
+      7 => tab.reload()
+      else => tab.click("Add Back up")
+    }
+
+    is_own = not ["", starting_cards, titles_of(farms.all[number].example)].has(known.routine)
+    if step <= 4 and is_own and cards(tab) != known.routine { known.spare = known.routine }
+    known.routine = cards(tab)
+  }
 }
