@@ -1,13 +1,10 @@
 // What the player is working on. Each farm's routine is saved in the browser as it's changed.
-import json { Json }
 import storage
 import extra/undo
 import ./farms
 import ./ox { Check }
 import ./routine { Card, Routine }
-
-data Saved { routines: Map<Text, Routine> = Map() }
-Saved is Json
+import ./saves { Saved }
 
 live saved = storage.slot("ox.routines", Saved {}, on.outside_change: @cursor = none)
 
@@ -26,8 +23,11 @@ pub var cursor: Int? = none
 
 pub live farm_number: Size = @last_farm.value.clamp(0, farms.all.size - 1)
 pub live farm = farms.all[@farm_number]
-pub live routine: Routine = @saved.value.routines.get(@farm.id) else @farm.starter
-pub live has_own_routine = @saved.value.routines.has(@farm.id)
+pub live routine: Routine = @saved.value.routine_for(@farm)
+pub live has_saved_routine = @saved.value.routines.has(@farm.id)
+
+live spare: Routine? = @saved.value.spares.get(@farm.id)
+pub live can_bring_back = @spare is some(spare) and spare.cards() != @routine.cards()
 
 // Undo would erase another tab's work, so the steps only count while the routine is as it was left.
 live history: undo.History<Routine> = match @work_by_farm.get(@farm.id) {
@@ -82,10 +82,16 @@ pub fn move(id: Int, before: Int?) -> Bool {
   true
 }
 
+// If the routine was the player's own, it becomes the spare.
 pub fn replace_routine(other: Routine) {
-  change_to(other)
   @cursor = none
+  if other == @routine { return }
+  record_step_to(other)
+  here = @farm
+  @saved.change(it => it.replace(here, other))
 }
+
+pub fn bring_back_spare() { replace_routine(@spare else return) }
 
 pub fn undo_change() {
   var steps = copy @history, earlier = copy @routine
@@ -99,18 +105,23 @@ pub fn redo_change() {
 
 fn restore(other: Routine, take steps: undo.History<Routine>) {
   if gap_under(other, @cursor) is none { @cursor = none }
-  save(other, steps)
+  @work_by_farm[@farm.id] = Work { left: other, steps }
+  save(other)
 }
 
 fn change_to(changed: Routine) {
   if changed == @routine { return }
-  var steps = copy @history
-  steps.record(@routine)
-  save(changed, steps)
+  record_step_to(changed)
+  save(changed)
 }
 
-fn save(changed: Routine, take steps: undo.History<Routine>) {
+fn record_step_to(changed: Routine) {
+  var steps = copy @history
+  steps.record(@routine)
+  @work_by_farm[@farm.id] = Work { left: changed, steps }
+}
+
+fn save(changed: Routine) {
   id = @farm.id
-  @work_by_farm[id] = Work { left: changed, steps }
   @saved.change(it => it.routines[id] = changed)
 }

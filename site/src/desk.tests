@@ -156,3 +156,49 @@ test "whatever is done, in either tab, the last routine of one's own to be repla
     known.routine = cards(tab)
   }
 }
+
+test "a routine that differs from the starting one only in a check is the player's own" {
+  tab = open_tab("/")
+  tab.type("Ground for Until, line 2", "hedge")
+  tab.visit("/?farm=there-and-back&orders=lower+until.grass.ahead+walk+end")
+  tab.click("Use it")
+  tab.click(bring_back)
+  expect tab.value("Ground for Until, line 2") == "hedge"
+}
+
+test "the starting cards don't take the spare's place, even if they were put together by hand" {
+  tab = open_tab("/")
+  tab.click("Add Back up")
+  tab.click("Clear the routine")
+  for card in ["Lower plow", "Until", "Walk"] { tab.click("Add {card}") }
+  expect cards(tab) == starting_cards
+  borrow(tab)
+  tab.click(bring_back)
+  expect cards(tab) == "{starting_cards}, Back up"
+}
+
+test "a link with the cards that are already there leaves the spare alone" {
+  tab = open_tab("/")
+  tab.click("Add Back up")
+  tab.click("Clear the routine")
+  tab.click("Add Repeat")
+  follow_link(tab, 0, "repeat end")
+  tab.click(bring_back)
+  expect cards(tab) == "{starting_cards}, Back up"
+}
+
+test "a tab that hasn't heard of another's routine keeps that one as the spare" {
+  other = open_tab("/", browser: "other")
+  other.click("Add Back up")
+  tab = open_tab("/")
+  tab.store(:local, "ox.routines", other.stored(:local, "ox.routines"), is_heard: false)
+  tab.click("Clear the routine")
+  tab.click(bring_back)
+  expect cards(tab) == "{starting_cards}, Back up"
+}
+
+test "the hint says how to bring a routine back" {
+  tab = open_tab("/")
+  tab.click("Ask the old plowman")
+  expect tab.has_text(css("dialog"), "“{bring_back}”")
+}

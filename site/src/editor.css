@@ -19,6 +19,7 @@
 
 .toolbar { display: flex; align-items: center; gap: 2px; padding-top: 6px; border-top: 1px solid var(--rule) }
 .card-count { margin: 0 auto 0 8px; color: var(--muted-foreground) }
+.editor > button { flex: none }
 .no-cards { padding: 24px 16px; color: var(--muted-foreground); text-align: center }
 
 .routine { flex: 1; gap: 0; min-height: 0; margin-left: -10px; padding: 2px; overflow: auto }

@@ -27,6 +27,11 @@ pub view Editor() {
       for i, card in deck key i { <DeckCard card={card}/> }
     </div>
     <Toolbar/>
+    if desk.can_bring_back {
+      <button class="small" on.click={desk.bring_back_spare()}>
+        <Icon name={icons.archive_restore}/>"Bring back my routine"
+      </button>
+    }
     if desk.routine.lines.is_empty() {
       <p class="no-cards">"The ox has no orders yet. Press a card above to give him one."</p>
     }

@@ -107,8 +107,8 @@ pub view HintButton() {
       <h2>"The old plowman says"</h2>
       <p class="saying">"“{desk.farm.hint}”"</p>
       <p class="muted">
-        "He can also lend you a routine that pays the rent. Undo brings yours back, until you "
-        "reload or leave this page."
+        "He can also lend you a routine that pays the rent. If it replaces one of your own, "
+        "that’s kept as this farm’s spare. “Bring back my routine” returns it, even after a reload."
       </p>
       <footer>
         <button on.click={take_example()}>"Borrow his routine"</button>

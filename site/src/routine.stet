@@ -63,6 +63,9 @@ spec fn is_routine(lines: [Line]) -> Bool {
   }
 }
 
+// Two routines that were built differently can have the same cards, under different ids.
+pub fn Routine.cards(self) -> List<Card> { @lines.map(line => line.card) }
+
 // An `end` only marks where a block stops, so it isn't counted as a card.
 pub fn Routine.card_count(self) -> Size { @lines.count(line => line.card != :end) }
 

@@ -45,7 +45,7 @@ task open_link {
     return
   }
 
-  if desk.has_own_routine and notation.write(desk.routine) != notation.write(shared) {
+  if desk.has_saved_routine and notation.write(desk.routine) != notation.write(shared) {
     detail = "It will take the place of your own for {desk.farm.name}."
     if not await dialog.confirm("Use the routine in this link?", detail: detail, accept: "Use it") {
       return
