@@ -1,9 +1,19 @@
-import test_tabs { BrowserTab, css, open_tab }
+import test_tabs { BrowserTab, css, open_blank_tab, open_tab }
+import ./farms
+import ./helpers { routine_of }
 
 const starting_cards = "Lower plow, Until, Walk, End"
 
 fn cards(tab: BrowserTab) -> Text { tab.texts(css(".line .title")).join(", ") }
 fn save_in(tab: BrowserTab) -> Text { tab.stored(:local, "ox.routines") else "" }
+fn messages(tab: BrowserTab) -> List<Text> { tab.texts(css("[data-kind]")) }
+
+fn open_with(save: Str) -> BrowserTab {
+  tab = open_blank_tab()
+  tab.store(:local, "ox.routines", save)
+  tab.visit("/")
+  tab
+}
 
 test "a damaged routine resets only its own farm, and the page says so once" with test_tabs {
   tab = open_tab("/")
@@ -24,4 +34,60 @@ test "a damaged routine resets only its own farm, and the page says so once" wit
   tab.click("Farm 1: There and Back")
   expect cards(tab) == "{starting_cards}, Back up"
   expect tab.stored(:local, "ox.routines.unread") == damaged
+}
+
+// Each of these is JSON, and none is a routine.
+const damaged_routines: List<Text> = [
+  `{"lines":[{"id":0,"card":"repeat"}]}`,
+  `{"lines":[{"id":0,"card":{"order":"gallop"}}]}`,
+  `{"lines":[{"id":0,"card":"repeat"},{"id":0,"card":"end"}]}`,
+  `{"lines":[],"lines":7}`,
+  "[".repeat(300) + "]".repeat(300),
+  "null",
+]
+
+test "wherever a save is damaged, and however, only that routine or spare is lost" with test_tabs {
+  set_time_limit(2m)
+  (place, damage) = (each(0..4), damaged_routines[each(0..damaged_routines.size)])
+
+  // The first two farms' routines, and then their spares.
+  var parts = ["walk", "left", "right", "back"].map(orders => json.encode(routine_of(orders)))
+  parts[place] = damage
+  by_farm = parts.chunks(2).map(it => "\{\"there-and-back\":{it[0]},\"balks\":{it[1]}\}")
+  save = "\{\"routines\":{by_farm[0]},\"spares\":{by_farm[1]}\}"
+
+  tab = open_with(save)
+  if place < 2 {
+    expect messages(tab) == ["Your routine for {farms.all[place].name} couldn’t be read."]
+  } else {
+    expect messages(tab).is_empty()
+  }
+
+  tab.reload()
+  expect messages(tab).is_empty() and tab.stored(:local, "ox.routines.unread") == save
+
+  for number, (routine, spare) in [("Walk", "Turn right"), ("Turn left", "Back up")] {
+    tab.click("Farm {number + 1}: {farms.all[number].name}")
+    expect cards(tab) == if place == number { starting_cards } else { routine }
+    if place == number + 2 {
+      expect not tab.is_visible("Bring back my routine")
+    } else {
+      tab.click("Bring back my routine")
+      expect cards(tab) == spare
+    }
+  }
+}
+
+test "a save that can't be read at all is set aside, and the page says so once" with test_tabs {
+  save = each("", "junk", "[]", `{"routines":{"balks":{"li`, `{"routines":7}`, `{"routinez":{}}`)
+  tab = open_with(save)
+  expect messages(tab) == ["Your saved routines couldn’t be read."] and cards(tab) == starting_cards
+  tab.reload()
+  expect messages(tab).is_empty() and tab.stored(:local, "ox.routines.unread") == save
+}
+
+test "a save from before there were spares still opens" with test_tabs {
+  tab = open_with(`{"routines":{"there-and-back":{"lines":[{"id":4,"card":{"order":"back"}}]}}}`)
+  expect cards(tab) == "Back up" and messages(tab).is_empty()
+  expect tab.stored(:local, "ox.routines.unread") is none
 }
