@@ -1,12 +1,21 @@
 // What the player is working on. Each farm's routine is saved in the browser as it's changed.
+import json
 import storage
 import extra/undo
+import widgets/toasts
 import ./farms
 import ./ox { Check }
 import ./routine { Card, Routine }
 import ./saves { Saved }
 
-live saved = storage.slot("ox.routines", Saved {}, on.outside_change: @cursor = none)
+const save_key = "ox.routines"
+
+live saved = storage.slot(save_key, Saved {}, from_text: salvage, on.outside_change: @cursor = none)
+
+fn salvage(text: Str) -> Saved? { saves.read(text).saved }
+
+// While storage is full, damage can't be mended, and is found again at each edit.
+var reported_text: Text? = none
 
 // What this tab has done on a farm: the routine that it left there, and the steps that led to it.
 data Work { left: Routine, steps: undo.History<Routine> }
@@ -87,6 +96,7 @@ pub fn replace_routine(other: Routine) {
   @cursor = none
   if other == @routine { return }
   record_step_to(other)
+  set_damage_aside()
   here = @farm
   @saved.change(it => it.replace(here, other))
 }
@@ -122,6 +132,35 @@ fn record_step_to(changed: Routine) {
 }
 
 fn save(changed: Routine) {
+  set_damage_aside()
   id = @farm.id
   @saved.change(it => it.routines[id] = changed)
+}
+
+// What's left of a damaged save is saved at once, so that the next visit has nothing to report. The
+// slot can't do that, since it only writes a value that has changed.
+task mend_the_save {
+  if set_damage_aside() { _ = Storage.set(:local, save_key, json.encode(@saved.value)) }
+}
+
+// Returns true if the save is damaged, and a copy has been made. This comes before each save too,
+// which would otherwise erase new damage without a word.
+fn set_damage_aside() -> ignorable Bool {
+  text = Storage.get(:local, save_key) else return false
+  reading = saves.read(text)
+  if reading.is_whole { return false }
+  if @reported_text != text { report_loss(reading.lost_routines) }
+  @reported_text = text
+  Storage.set(:local, "{save_key}.unread", text)
+}
+
+fn report_loss(lost_routines: List<Text>?) {
+  messages: List<Text> = match lost_routines {
+    some(ids) => farms.all
+      .filter(it => ids.has(it.id))
+      .map(it => "Your routine for {it.name} couldn’t be read.")
+    none => ["Your saved routines couldn’t be read."]
+  }
+
+  for message in messages { toasts.show(message, kind: :error, duration: 0s) }
 }

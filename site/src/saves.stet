@@ -1,5 +1,5 @@
 // What's saved for each farm, under its id: the routine, and one spare that can be brought back.
-import json { Json }
+import json { Json, RawJson }
 import ./farm { Farm }
 import ./routine { Routine }
 
@@ -34,4 +34,48 @@ pub fn Saved.replace(edit self, farm: Farm, other: Routine) {
 fn is_own(routine: Routine, farm: Farm) -> Bool {
   cards = routine.cards()
   not cards.is_empty() and cards != farm.starter.cards() and cards != farm.example.cards()
+}
+
+// As much of a saved text as could be read.
+pub data Reading {
+  saved: Saved,
+  // The farms whose routines were damaged, or none if even that can't be told.
+  lost_routines: List<Text>?,
+  // Whether nothing at all was lost, not even a spare.
+  is_whole: Bool,
+}
+
+pub fn read(text: Str) -> Reading {
+  saved = json.decode_saved<Saved>(text) catch _ { return read_in_parts(text) }
+  Reading { saved, lost_routines: some([]), is_whole: true }
+}
+
+// Each routine and each spare is read by itself, so that damage to one costs no other.
+fn read_in_parts(text: Str) -> Reading {
+  parts = json.try_decode<Parts>(text) else Parts {}
+  (routines, lost_routines) = read_part(parts.routines)
+  (spares, lost_spares) = read_part(parts.spares)
+
+  // An older save has no spares.
+  has_all_spares = parts.spares is none or lost_spares?.size == 0
+  is_whole = lost_routines?.size == 0 and has_all_spares
+  Reading { saved: Saved { routines, spares }, lost_routines, is_whole }
+}
+
+// The fields of Saved, not yet read.
+data Parts { routines: RawJson? = none, spares: RawJson? = none }
+Parts is Json
+
+// Gives the routines that can be read, and the ids of the rest if it can tell what they are.
+fn read_part(part: RawJson?) -> (Map<Text, Routine>, List<Text>?) {
+  var routines = Map<Text, Routine>(), lost = List<Text>()
+  entries = json.try_decode<Map<Text, RawJson>>(part?.text() else "") else return (routines, none)
+  for id, entry in entries {
+    match json.try_decode<Routine>(entry.text()) {
+      some(routine) => routines[id] = routine
+      none => lost.push(id)
+    }
+  }
+
+  (routines, lost)
 }

@@ -1,12 +1,16 @@
 import test_tabs { BrowserTab, css, open_blank_tab, open_tab }
 import ./farms
-import ./helpers { routine_of }
+import ./helpers { routine_from, routine_of }
+import ./routine { Card }
 
 const starting_cards = "Lower plow, Until, Walk, End"
 
 fn cards(tab: BrowserTab) -> Text { tab.texts(css(".line .title")).join(", ") }
 fn save_in(tab: BrowserTab) -> Text { tab.stored(:local, "ox.routines") else "" }
-fn messages(tab: BrowserTab) -> List<Text> { tab.texts(css("[data-kind]")) }
+
+fn messages(tab: BrowserTab) -> List<Text> {
+  tab.texts(css("[data-kind]")).map(toast => toast.replace(" ×", ""))
+}
 
 fn open_with(save: Str) -> BrowserTab {
   tab = open_blank_tab()
@@ -90,4 +94,50 @@ test "a save from before there were spares still opens" with test_tabs {
   tab = open_with(`{"routines":{"there-and-back":{"lines":[{"id":4,"card":{"order":"back"}}]}}}`)
   expect cards(tab) == "Back up" and messages(tab).is_empty()
   expect tab.stored(:local, "ox.routines.unread") is none
+}
+
+const damaged_balks = `{"routines":{"balks":{"lines":[{"id":0,"card":"end"}]}}}`
+
+test "damage that comes while the page is open is told of before it's saved over" with test_tabs {
+  (tab, other) = (open_tab("/"), open_tab("/"))
+  tab.store(:local, "ox.routines", damaged_balks, is_heard: each(true, false))
+  tab.click(each("Add Back up", "Clear the routine"))
+  edited = cards(tab)
+  other.click("Add Walk")
+  other.click("Undo")
+  expect messages(tab) == ["Your routine for The Balks couldn’t be read."]
+  expect messages(other).is_empty() and cards(other) == edited
+  expect tab.stored(:local, "ox.routines.unread") == damaged_balks
+}
+
+test "while storage is full, damage is told of once and the text stays put" with test_tabs {
+  tab = open_blank_tab()
+  tab.store(:local, "ox.routines", damaged_balks)
+  tab.set_storage_full(true)
+  tab.visit("/")
+  for _ in 0..2 { tab.click("Add Back up") }
+  expect messages(tab) == ["Your routine for The Balks couldn’t be read."]
+  expect cards(tab) == "{starting_cards}, Back up, Back up" and save_in(tab) == damaged_balks
+
+  tab.set_storage_full(false)
+  tab.click("Add Walk")
+  tab.reload()
+  expect cards(tab) == "{starting_cards}, Back up, Back up, Walk" and messages(tab).is_empty()
+  expect tab.stored(:local, "ox.routines.unread") == damaged_balks
+}
+
+test "a list of routines or of spares that can't be read doesn't cost the other list" {
+  good = "\{\"balks\":{json.encode(routine_of("walk"))}\}"
+  no_spares = read("\{\"routines\":{good},\"spares\":7\}")
+  expect no_spares.saved.routines.has("balks") and no_spares.lost_routines?.size == 0
+  no_routines = read("\{\"routines\":7,\"spares\":{good}\}")
+  expect no_routines.saved.spares.has("balks") and no_routines.lost_routines is none
+  expect not no_spares.is_whole and not no_routines.is_whole
+}
+
+test "whatever is saved reads back whole" (routine: List<(u8, Card)>, spare: List<(u8, Card)>) {
+  var saved = Saved {}
+  saved.replace(farms.all[0], routine_from(spare))
+  saved.replace(farms.all[0], routine_from(routine))
+  expect read(json.encode(saved)) == Reading { saved, lost_routines: some([]), is_whole: true }
 }
