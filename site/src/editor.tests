@@ -66,16 +66,44 @@ test "a block that's dropped among its own cards is refused for that reason" {
   expect titles(tab) == "Lower plow, Until, Walk, End"
 }
 
-test "wherever the keys put a card, a refusal gives the true reason, and no other move gives one" {
-  set_time_limit(2m)
-  (from, to) = (each(1..=5), each(1..=5))
-  tab = open_tab("/?farm=balks&orders=repeat+if.hedge.left+walk+end+end")
+// Moves a line by the keys, until it has the number `to`.
+fn move_line(tab: BrowserTab, from: Int, to: Int) {
   tab.press_in(css("li:has([aria-label$=', line {from}']) [aria-label^='Move ']"), "space")
   for _ in 0..(to - from).abs() {
     tab.press(if to > from { "down" } else { "up" })
   }
 
   tab.press("space")
+}
+
+const overlap = "That can’t go there. Blocks can’t overlap."
+
+test "an End can't be dropped inside another block, but may pass a whole one" {
+  tab = open_tab("/?farm=balks&orders=repeat+walk+end+if.hedge.left+left+back+end")
+  move_line(tab, 3, 5)
+  expect tab.is_visible(overlap)
+  expect titles(tab) == "Repeat, Walk, End, If, Turn left, Back up, End"
+
+  // The link is the only step to undo.
+  tab.click("Undo")
+  expect titles(tab) == "Lower plow, Until, Walk, End" and tab.is_disabled("Undo")
+  tab.click("Redo")
+  move_line(tab, 3, 7)
+  expect titles(tab) == "Repeat, Walk, If, Turn left, Back up, End, End"
+}
+
+test "an End can't leave the block that its own is in" {
+  tab = open_tab("/?farm=balks&orders=repeat+if.hedge.left+left+end+walk+end+lift")
+  move_line(tab, 4, 7)
+  expect tab.is_visible(overlap)
+  expect titles(tab) == "Repeat, If, Turn left, End, Walk, End, Lift plow"
+}
+
+test "wherever the keys put a card, a refusal gives the true reason, and no other move gives one" {
+  set_time_limit(2m)
+  (from, to) = (each(1..=5), each(1..=5))
+  tab = open_tab("/?farm=balks&orders=repeat+if.hedge.left+walk+end+end")
+  move_line(tab, from, to)
 
   other_end = 6 - from
   expect tab.is_visible("That can’t go there. A block has to begin above its End.")
