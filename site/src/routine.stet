@@ -230,6 +230,17 @@ pub fn Routine.with_move(self, id: Int, before: Int?) -> Routine? {
     moved.lines[..beginning + 1] == @lines[..beginning + 1]
   }
 
+  // Every `end` closes the block that it closed before.
+  claim if result is some(moved) {
+    every was_at, line in @lines {
+      every now_at in 0..moved.lines.size {
+        if line.card == :end and moved.lines[now_at].id == line.id {
+          moved.lines[moved.partner(now_at)].id == @lines[@partner(was_at)].id
+        }
+      }
+    }
+  }
+
   first = try @position_of(id)
   past = max(first, @partner(first)) + 1
   rest = @lines[..first] + @lines[past..]

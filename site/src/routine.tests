@@ -84,6 +84,10 @@ fn plainly_moved(lines: [Line], at: Size, gap: Size) -> List<Line>? {
   last = if lines[at].card == :end { at } else { partner }
   if at <= gap <= last { return none }
   if lines[at].card == :end and gap <= partner { return none }
+
+  // An `end` may only pass whole blocks.
+  passed = if gap < at { lines[gap..at] } else { lines[last + 1..gap] }
+  if lines[at].card == :end and partners_of(passed) is none { return none }
   var moved = List<Line>()
   for i in 0..=lines.size {
     if i == gap { moved.extend(lines[at..last + 1]) }
