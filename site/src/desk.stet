@@ -5,7 +5,7 @@ import extra/undo
 import widgets/toasts
 import ./farms
 import ./ox { Check }
-import ./routine { Card, Routine }
+import ./routine { Card, Refusal, Routine }
 import ./saves { Saved }
 
 const save_key = "ox.routines"
@@ -85,11 +85,7 @@ pub fn remove(id: Int) {
 
 pub fn set_check(id: Int, check: Check) { change_to(@routine.with_check(id, check) else return) }
 
-// Returns false if a block would go inside itself, or an `end` above its block.
-pub fn move(id: Int, before: Int?) -> Bool {
-  change_to(@routine.with_move(id, before) else return false)
-  true
-}
+pub fn move(id: Int, before: Int?) fails Refusal { change_to(@routine.with_move(id, before)) }
 
 // If the routine was the player's own, it becomes the spare.
 pub fn replace_routine(other: Routine) {

@@ -50,15 +50,9 @@ pub view Editor() {
 }
 
 fn move(id: Int, before: Int?) {
-  if desk.move(id, before) { return }
-  is_end = desk.routine.lines.any(line => line.id == id and line.card == :end)
-  why = if is_end {
-    "A block has to begin above its End."
-  } else {
-    "A block can’t go inside itself."
+  desk.move(id, before) catch refusal {
+    toasts.show("That can’t go there. {words.refusal_words(refusal)}", kind: :warning)
   }
-
-  toasts.show("That can’t go there. {why}", kind: :warning)
 }
 
 view DeckCard(card: Card) {

@@ -110,6 +110,9 @@ test "wherever the keys put a card, a refusal gives the true reason, and no othe
     == (to <= other_end < from)
   expect tab.is_visible("That can’t go there. A block can’t go inside itself.")
     == (from < to < other_end)
+
+  // The inner End can't pass the outer, and the outer can't pass the inner to enter its block.
+  expect tab.is_visible(overlap) == ((from, to) == (4, 5) or (from == 5 and 3 <= to <= 4))
 }
 
 test "a full routine says so" {

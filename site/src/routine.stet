@@ -137,7 +137,7 @@ fn Routine.beginning_of(self, end: Size) -> Size {
   panic("every block begins")
 }
 
-// The methods below return none if the result wouldn't be a routine, or the card has gone.
+// These three return none if the result wouldn't be a routine, or the card has gone.
 
 // A card that opens a block comes with its `end`.
 pub fn Routine.with_card(self, at: Size, card: Card) -> Routine? {
@@ -190,7 +190,7 @@ pub fn Routine.without(self, id: Int) -> Routine? {
     }
   }
 
-  partner_id = @lines[@partner(try @position_of(id))].id
+  partner_id = try @partner_id(id)
   Routine.of(@lines.filter(line => line.id != id and line.id != partner_id))
 }
 
@@ -218,35 +218,46 @@ pub fn Routine.with_check(self, id: Int, check: Check) -> Routine? {
   Routine.of(lines)
 }
 
+// Why a move can't be made. `gone` is for a card that's no longer in the routine.
+pub type Refusal = gone | inside_itself | above_its_block | overlap
+
 // Puts a card above the one called `before`, or last. A card that opens a block takes the whole
 // block along, while an `end` moves alone, to take cards in or let them out.
-pub fn Routine.with_move(self, id: Int, before: Int?) -> Routine? {
+pub fn Routine.with_move(self, id: Int, before: Int?) -> Routine fails Refusal {
   // No card is lost, doubled or changed.
-  claim if result is some(moved) { is_permutation(moved.lines, @lines) }
+  claim if succeeds { is_permutation(result.lines, @lines) }
 
   // An `end` that's moved stays below the card that began its block.
-  claim if result is some(moved) and @position_of(id) is some(at) and @lines[at].card == :end {
+  claim if succeeds and @position_of(id) is some(at) and @lines[at].card == :end {
     beginning = @partner(at)
-    moved.lines[..beginning + 1] == @lines[..beginning + 1]
+    result.lines[..beginning + 1] == @lines[..beginning + 1]
   }
 
   // Every `end` closes the block that it closed before.
-  claim if result is some(moved) {
+  claim if succeeds {
     every was_at, line in @lines {
-      every now_at in 0..moved.lines.size {
-        if line.card == :end and moved.lines[now_at].id == line.id {
-          moved.lines[moved.partner(now_at)].id == @lines[@partner(was_at)].id
+      every now_at in 0..result.lines.size {
+        if line.card == :end and result.lines[now_at].id == line.id {
+          result.lines[result.partner(now_at)].id == @lines[@partner(was_at)].id
         }
       }
     }
   }
 
-  first = try @position_of(id)
+  first = @position_of(id) else fail Refusal.gone
   past = max(first, @partner(first)) + 1
-  rest = @lines[..first] + @lines[past..]
-  gap = if before is some(next) { try rest.find_where(line => line.id == next) } else { rest.size }
+  place = if before is some(next) { @position_of(next) else fail Refusal.gone } else { @lines.size }
+  if first <= place < past { fail Refusal.inside_itself }
+  if @lines[first].card == :end and place <= @partner(first) { fail Refusal.above_its_block }
 
-  // Inside another block, this would still leave a routine, in which the `end` closed that one.
-  if @lines[first].card == :end and gap <= @partner(first) { return none }
-  Routine.of(rest[..gap] + @lines[first..past] + rest[gap..])
+  rest = @lines[..first] + @lines[past..]
+  gap = if place < first { place } else { place - (past - first) }
+  moved = Routine.of(rest[..gap] + @lines[first..past] + rest[gap..]) else fail Refusal.overlap
+  for line in @lines {
+    if moved.partner_id(line.id) != @partner_id(line.id) { fail Refusal.overlap }
+  }
+
+  moved
 }
+
+fn Routine.partner_id(self, id: Int) -> Int? { @lines[@partner(try @position_of(id))].id }

@@ -3,6 +3,10 @@ import ./notation
 
 fn shown(edited: Routine?) -> Text { notation.write(edited else return "refused") }
 
+fn after_move(routine: Routine, id: Int, before: Int?) -> Text {
+  notation.write(routine.with_move(id, before))
+}
+
 // Its cards' ids are their positions, from 0 to 5.
 fn sample() -> Routine { routine_of("lower repeat walk left end lift") }
 
@@ -18,19 +22,30 @@ test "removing a block keeps what was in it" {
 }
 
 test "a block moves whole, but not into itself" {
-  expect shown(sample().with_move(1, 0)) == "repeat walk left end lower lift"
-  expect shown(sample().with_move(1, none)) == "lower lift repeat walk left end"
-  expect shown(sample().with_move(1, 3)) == "refused"
+  expect after_move(sample(), 1, 0) == "repeat walk left end lower lift"
+  expect after_move(sample(), 1, none) == "lower lift repeat walk left end"
+  expect sample().with_move(1, 3) fails Refusal.inside_itself
 }
 
 test "an end moves alone, but not above its beginning" {
-  expect shown(sample().with_move(4, none)) == "lower repeat walk left lift end"
-  expect shown(sample().with_move(4, 3)) == "lower repeat walk end left lift"
-  expect shown(sample().with_move(4, 1)) == "refused"
+  expect after_move(sample(), 4, none) == "lower repeat walk left lift end"
+  expect after_move(sample(), 4, 3) == "lower repeat walk end left lift"
+  expect sample().with_move(4, 1) fails Refusal.above_its_block
 }
 
 test "an inner block's end can't go above its beginning either" {
-  expect shown(routine_of("repeat if.hedge.left walk end end").with_move(3, 1)) == "refused"
+  expect routine_of("repeat if.hedge.left walk end end")
+    .with_move(3, 1) fails Refusal.above_its_block
+}
+
+test "an end can't go from one block's side to another's, though the depth is the same" {
+  two = routine_of("repeat repeat end end repeat walk end")
+  expect two.with_move(2, 5) fails Refusal.overlap
+}
+
+test "a card that has gone can't be moved, or moved to" {
+  expect sample().with_move(99, 0) fails Refusal.gone
+  expect sample().with_move(0, 99) fails Refusal.gone
 }
 
 test "only a card with a check can be given another" {
@@ -79,15 +94,15 @@ fn partners_of(lines: [Line]) -> List<Size>? {
 }
 
 // `gap` is the position of the line to go above, or the routine's size for the bottom.
-fn plainly_moved(lines: [Line], at: Size, gap: Size) -> List<Line>? {
-  partner = (try partners_of(lines))[at]
+fn plainly_moved(lines: [Line], at: Size, gap: Size) -> List<Line> fails Refusal {
+  partner = (partners_of(lines) else panic("the blocks don't pair up"))[at]
   last = if lines[at].card == :end { at } else { partner }
-  if at <= gap <= last { return none }
-  if lines[at].card == :end and gap <= partner { return none }
+  if at <= gap <= last { fail Refusal.inside_itself }
+  if lines[at].card == :end and gap <= partner { fail Refusal.above_its_block }
 
   // An `end` may only pass whole blocks.
   passed = if gap < at { lines[gap..at] } else { lines[last + 1..gap] }
-  if lines[at].card == :end and partners_of(passed) is none { return none }
+  if lines[at].card == :end and partners_of(passed) is none { fail Refusal.overlap }
   var moved = List<Line>()
   for i in 0..=lines.size {
     if i == gap { moved.extend(lines[at..last + 1]) }
@@ -110,7 +125,16 @@ test "every removal and every move is made or refused as in a plain list" (picks
     expect routine.without(line.id)?.lines == shorter
 
     for gap in 0..=lines.size {
-      expect routine.with_move(line.id, lines.get(gap)?.id)?.lines == plainly_moved(lines, at, gap)
+      moved = plainly_moved(lines, at, gap) catch reason {
+        _ = routine.with_move(line.id, lines.get(gap)?.id) catch refusal {
+          expect refusal == reason
+          continue
+        }
+
+        panic("the move should have been refused")
+      }
+
+      expect routine.with_move(line.id, lines.get(gap)?.id).lines == moved
     }
   }
 }

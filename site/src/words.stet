@@ -2,7 +2,7 @@
 import ./farm { Ribbons }
 import ./field { Ground }
 import ./ox { Check, Look, Order }
-import ./routine { Card }
+import ./routine { Card, Refusal }
 import ./season { Beat, Ending, orders_in_a_day }
 
 pub table order_title(order: Order) -> Str {
@@ -56,6 +56,13 @@ pub table card_help(card: Card) -> Str {
   :when(_)       => "Do the cards inside once, if he sees this."
   :repeat        => "Go round the cards inside until the hedge or the dusk stops him."
   :end           => "The end of a block."
+}
+
+pub table refusal_words(refusal: Refusal) -> Str {
+  :gone            => "The routine has changed."
+  :inside_itself   => "A block can’t go inside itself."
+  :above_its_block => "A block has to begin above its End."
+  :overlap         => "Blocks can’t overlap."
 }
 
 pub fn beat_words(beat: Beat) -> Text {
