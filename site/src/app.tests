@@ -1,4 +1,4 @@
-import test_tabs { css, open_tab }
+import test_tabs { BoundingBox, BrowserTab, css, open_tab }
 
 with test_tabs
 
@@ -39,6 +39,36 @@ test "in a long routine, a new card is scrolled into view" {
   tab.click("Add Back up")
   (cursor, list) = (tab.bounding_box(css(".cursor")), tab.bounding_box(css(".routine")))
   expect cursor.overlaps(list)
+}
+
+// A box's edge may be drawn a fraction of a pixel from where it was scrolled to.
+fn is_inside(box: BoundingBox, frame: BoundingBox) -> Bool {
+  frame.x - 1.0 <= box.x
+    and box.x + box.width <= frame.x + frame.width + 1.0
+    and frame.y - 1.0 <= box.y
+    and box.y + box.height <= frame.y + frame.height + 1.0
+}
+
+fn expect_deck_and_line_in_view(tab: BrowserTab, width: Int, height: Int, line_number: Int) {
+  screen = BoundingBox { x: 0.0, y: 0.0, width: F64(width), height: F64(height) }
+  deck = tab.bounding_boxes(css(".deck button"))
+  line = tab.bounding_box(css(".line:has([aria-label$=', line {line_number}']) .order-card"))
+  expect deck.size == 9 and is_inside(line, tab.bounding_box(css(".routine")))
+
+  others = tab.bounding_boxes(css(".big-map, .masthead, .controls, [role=tooltip], [data-kind]"))
+  for box in deck + [line] {
+    expect is_inside(box, screen) and not others.any(other => other.overlaps(box))
+  }
+}
+
+test "on a phone held sideways, the deck and each new line stay in view" {
+  set_time_limit(2m)
+  tab = open_tab("/")
+  tab.resize(844, 390)
+  for line_number in 5..=17 {
+    tab.click(if line_number == 5 { "Add Back up" } else { "Add Walk" })
+    expect_deck_and_line_in_view(tab, 844, 390, line_number)
+  }
 }
 
 test "pressing things at random breaks nothing" {
