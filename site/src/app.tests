@@ -71,6 +71,42 @@ test "on a phone held sideways, the deck and each new line stay in view" {
   }
 }
 
+const screens: List<(Int, Int)> = [
+  (568, 320),
+  (667, 375),
+  (844, 390),
+  (932, 430),
+  (800, 560),
+  (800, 600),
+  (360, 640),
+  (390, 844),
+  (1280, 720),
+]
+
+test "on any screen, however it's scrolled, an addition leaves the deck and the new line in view" {
+  set_time_limit(2m)
+  (width, height) = screens[each(0..screens.size)]
+
+  // The second link leaves a spare, whose button takes room from the list.
+  tab = open_tab("/?farm=balks&orders=lift")
+  tab.visit("/?farm=balks&orders={"walk+".repeat(30)}")
+  tab.resize(width, height)
+  tab.click("Use it")
+  tab.click("Add Until")
+  expect_deck_and_line_in_view(tab, width, height, 31)
+
+  // New cards go under the first, which is then scrolled out of the list, and the page is scrolled.
+  tab.click(css(".line:has([aria-label$=', line 1']) .title"))
+  for added, scroll in [90.0, -90.0, 2000.0] {
+    tab.scroll_by(css(".routine"), 0.0, 300.0)
+    tab.scroll_by(css(".toolbar"), 0.0, scroll)
+    tab.click("Add Repeat")
+    expect_deck_and_line_in_view(tab, width, height, added + 2)
+  }
+
+  expect not tab.overflows_horizontally(css("html"))
+}
+
 test "pressing things at random breaks nothing" {
   set_time_limit(2m)
   tab = open_tab("/")
