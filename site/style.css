@@ -84,21 +84,38 @@ main {
   .report { grid-template-columns: minmax(0, 1fr) }
 }
 
-/* In one column, the large map stays at the top, so that the trail can be seen while editing. */
 @media (max-width: 860px) {
-  html { scroll-padding-top: calc(min(60vw, 36dvh) + 60px) }
   .masthead { gap: 6px; justify-content: space-between; padding: 8px 12px }
   .masthead h1 { font-size: 1.2rem }
   .masthead hgroup p { display: none }
   .masthead-tools > button { padding-inline: 8px }
+
+  main { gap: 10px; padding: 12px }
+  .fields { display: contents }
+  .fields [role=tablist] { grid-template-columns: repeat(3, minmax(0, 1fr)) }
+}
+
+/* A low screen has no room for the map above the editor, so they stay side by side. */
+@media (560px <= width <= 860px) and (height <= 570px) {
+  .masthead nav { flex: 1; gap: 0; max-width: 340px }
+  .masthead nav button { flex: 1; width: auto }
+
+  main { grid-template: "editor brief" auto "editor stage" 1fr "report report" auto / 336px minmax(0, 1fr) }
+  .big-map > svg { max-height: 60dvh }
+  .fields [role=tablist] { order: 1 }
+  .editor { top: 12px; height: calc(100dvh - 82px); min-height: 290px }
+}
+
+/* In one column, the large map stays at the top, so that the trail can be seen while editing. */
+@media (width < 560px), (width <= 860px) and (height > 570px) {
+  html { scroll-padding-top: calc(min(60vw, 36dvh) + 60px) }
   .masthead nav { order: 1; width: 100%; gap: 0 }
   .masthead nav button { flex: 1 }
 
-  main { display: flex; flex-direction: column; gap: 10px; padding: 12px }
-  .stage, .fields { display: contents }
+  main { display: flex; flex-direction: column }
+  .stage { display: contents }
   .fields .big-map { position: sticky; top: 0; z-index: 5; align-self: stretch }
   .big-map > svg { max-height: 36dvh }
-  .fields [role=tablist] { grid-template-columns: repeat(3, minmax(0, 1fr)) }
   .editor { position: static; height: auto; max-height: 60dvh; min-height: 340px }
 }
 

@@ -61,3 +61,9 @@
 @media (max-width: 1240px) {
   .deck .order-card { gap: 4px; font-size: .85rem }
 }
+
+@media (max-height: 570px) {
+  .editor { gap: 4px; padding-block: 8px }
+  .deck { gap: 4px }
+  .deck .order-card { min-height: 34px }
+}

@@ -23,7 +23,7 @@ const deck: List<Card> = [
 
 pub view Editor() {
   <section class="editor" aria-label="Routine">
-    <div class="deck" role="group" aria-label="Cards to add">
+    <div id="deck" class="deck" role="group" aria-label="Cards to add">
       for i, card in deck key i { <DeckCard card={card}/> }
     </div>
     <Toolbar/>
@@ -64,7 +64,8 @@ view DeckCard(card: Card) {
     }
 
     await next_draw()
-    Window.scroll_into_view("cursor")
+    Window.scroll_into_view("deck")
+    Window.scroll_into_view("cursor-line")
   }
 
   <button
@@ -128,8 +129,10 @@ view RoutineRow(line: Line) {
   live depth_below = desk.routine.depth_at(min(@at + 1, desk.routine.lines.size))
   live depth = @depth_below - max(line.card.nesting(), 0)
   live title = "{words.card_title(line.card)}, line {@at + 1}"
+  live has_cursor = desk.gap == @at + 1
 
   <div
+    id={if @has_cursor { "cursor-line" }}
     class="line"
     aria-current={if playback.active_line == @at { "step" }}
     style.--depth="{@depth}"
@@ -164,7 +167,7 @@ view RoutineRow(line: Line) {
         }
       </span>
     </div>
-    if desk.gap == @at + 1 { <div id="cursor" class="cursor">"new cards go here"</div> }
+    if @has_cursor { <div class="cursor">"new cards go here"</div> }
   </div>
 }
 
