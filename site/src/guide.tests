@@ -58,3 +58,16 @@ test "a letter that's typed to choose a card's ground isn't taken as a shortcut"
   tab.press_in("Direction for Until, line 2", "h")
   expect tab.is_visible("The plan")
 }
+
+test "the hint says beforehand how much his routine wins" {
+  set_time_limit(2m)
+  (all, prize, rent) = ("wins all three ribbons", "wins the prize", "pays the rent")
+  tab = open_tab("/")
+  for number, most in [all, all, prize, prize, prize, prize, rent, prize] {
+    tab.click("Farm {number + 1}: {farms.all[number].name}")
+    tab.click("Ask the old plowman")
+    expect [all, prize, rent].filter(words => tab.has_text(css("dialog"), words)) == [most]
+    tab.click("I’ll try it myself")
+    expect tab.count(css(".pips .won")) == 0
+  }
+}
