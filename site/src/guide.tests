@@ -3,16 +3,19 @@ import ./farms
 
 with test_tabs
 
-test "the old plowman's routine pays the rent on every farm, as he says" {
+test "the old plowman's routine pays the rent on every farm, and wins just what he says" {
   set_time_limit(2m)
   tab = open_tab("/")
   for number, farm in farms.all {
     tab.click("Farm {number + 1}: {farm.name}")
     tab.click("Ask the old plowman")
     expect tab.is_visible("“{farm.hint}”")
+    hint = tab.texts(css("dialog")).join("")
     tab.click("Borrow his routine")
     tab.click("Harvest")
     expect tab.count(css(".verdict.paid")) == 1
+    won = tab.count(css(".goals .won"))
+    expect hint.contains(["pays the rent", "wins the prize", "wins all three ribbons"][won - 1])
     expect tab.is_visible("Next farm") == (number < 7)
   }
 }
