@@ -1,4 +1,5 @@
 // A farm is one puzzle: a few fields, all to be plowed by the same routine.
+import ./lease
 import ./notation
 import ./plan { Plot }
 import ./routine { Routine }
@@ -35,6 +36,12 @@ pub fn Farm.ribbons_for(self, percents: [Int], card_count: Size) -> Ribbons {
 
   poorest = percents.min() else return 0
   if poorest < @rent { 0 } else if poorest < @prize { 1 } else if card_count > @par { 2 } else { 3 }
+}
+
+// What the plowman's routine wins at the last harvest.
+pub fn Farm.example_ribbons(self) -> Ribbons {
+  last_years = @fields.filter_map(it => lease.work(it.plot, @example, @years).last())
+  @ribbons_for(last_years.map(year => year.harvest.percent()), @example.card_count())
 }
 
 // The rest is for the farms that are written in the source, so a fault in one stops the build.

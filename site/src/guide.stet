@@ -9,6 +9,7 @@ import ./harvest { Patch, full_crop }
 import ./keys
 import ./playback { Stage }
 import ./season { orders_in_a_day }
+import ./words
 
 pub view MapKey(stage: Stage) {
   <ul class="map-key" aria-label="Key to the map">
@@ -107,8 +108,9 @@ pub view HintButton() {
       <h2>"The old plowman says"</h2>
       <p class="saying">"“{desk.farm.hint}”"</p>
       <p class="muted">
-        "He can also lend you a routine that pays the rent. If it replaces one of your own, "
-        "that’s kept as this farm’s spare. “Bring back my routine” returns it, even after a reload."
+        "He can also lend you a routine that {words.promise_words(desk.farm.example_ribbons())}. "
+        "If it replaces one of your own, that’s kept as this farm’s spare. “Bring back my routine” "
+        "returns it, even after a reload."
       </p>
       <footer>
         <button on.click={take_example()}>"Borrow his routine"</button>

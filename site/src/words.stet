@@ -89,3 +89,10 @@ pub table verdict_words(ribbons: Ribbons) -> Str {
   2    => "A prize crop!"
   else => "All three ribbons!"
 }
+
+pub table promise_words(ribbons: Ribbons) -> Str {
+  0    => "falls short of the rent"
+  1    => "pays the rent"
+  2    => "wins the prize"
+  else => "wins all three ribbons"
+}
