@@ -139,3 +139,11 @@ test "the row of years gives the poorest field's crop, whichever field that is" 
   expect tab.texts(css(".field-crop")) == ["4%", "6%", "5%"]
   expect tab.texts(css(".years strong")) == ["16%", "11%", "4%", "·"]
 }
+
+test "a year's label gives its crop, once that's shown" {
+  tab = open_tab("/")
+  first_year = css(".years button:first-child")
+  expect tab.name_of(first_year) == "Harvest of year 1"
+  tab.click("Harvest")
+  expect tab.name_of(first_year) == "Harvest of year 1, 45%"
+}
