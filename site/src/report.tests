@@ -147,3 +147,25 @@ test "a year's label gives its crop, once that's shown" {
   tab.click("Harvest")
   expect tab.name_of(first_year) == "Harvest of year 1, 45%"
 }
+
+// Each run of digits, as in ["1", "45"] for "Year 1, 45%".
+fn figures_in(text: Str) -> List<Text> {
+  var figures: List<Text> = [""]
+  for c in text.chars {
+    if c.is_digit() { figures[figures.size - 1].push_char(c) } else { figures.push("") }
+  }
+
+  figures.filter(it => not it.is_empty())
+}
+
+test "every button's label has just the figures that it shows, as the years go by" {
+  set_time_limit(2m)
+  tab = open_tab("/")
+  tab.click("Farm 4: Broad Acre")
+  for year in 0..=4 {
+    if year > 0 { tab.click(css(".years button:nth-child({year})")) }
+    for shown in tab.texts(css("button")).filter(it => not figures_in(it).is_empty()) {
+      expect figures_in(tab.name_of(css("button", text: shown))) == figures_in(shown)
+    }
+  }
+}
