@@ -101,7 +101,7 @@ test "Go on starts the next year at once, and going back to an earlier one forge
   tab.click("Go on")
   expect commentary(tab).starts_with("Year 2 of 2")
   tab.click("Harvest")
-  tab.click("Harvest of year 1")
+  tab.click("Harvest of year 1, 45%")
   expect tab.texts(css(".years strong")) == ["45%", "45%"]
 }
 

@@ -59,9 +59,10 @@ view Years() {
   <div class="years" role="group" aria-label="Harvests">
     for year in 0..desk.farm.years {
       percent = playback.poorest_by_year.get(year)
+      crop = if percent is some(known) { ", {known}%" } else { "" }
       <button
         class="plain"
-        aria-label="Harvest of year {year + 1}"
+        aria-label="Harvest of year {year + 1}{crop}"
         aria-pressed={playback.stage != :planning and year == playback.year}
         style.--percent="{percent else 0}%"
         on.click={playback.show_harvest(year)}
