@@ -202,3 +202,11 @@ test "the hint says how to bring a routine back" {
   tab.click("Ask the old plowman")
   expect tab.has_text(css("dialog"), "“{bring_back}”")
 }
+
+test "after a change of farm, new cards go at the bottom" {
+  tab = open_tab("/")
+  tab.click(css(".title", text: "Lower plow"))
+  go_to(tab, 1)
+  tab.click("Add Back up")
+  expect cards(tab) == "{starting_cards}, Back up"
+}
