@@ -24,6 +24,7 @@ test "Step follows one card at a time, and shows what a check looks at" {
   expect tab.attribute(css(".big-map .glance"), "transform") == "translate(80 80)"
   expect furrows(tab) == 0
   tab.click("Step")
+  expect commentary(tab) == "Year 1 of 2: Line 3: Walk."
   expect tab.texts(css(".line[aria-current] .title")) == ["Walk"] and furrows(tab) == 1
   expect tab.attribute(css(".big-map .ox"), "transform") == "translate(80.0 80.0) rotate(0)"
 }

@@ -26,6 +26,8 @@ pub fn Season.new(field: Field, gate: Spot, routine: Routine) -> Season {
   claim result.finish == replayed(result.start, result.beats)
   claim order_count(result.beats) <= 400
   claim is_true_ending(result.ending, routine, result.finish, result.beats)
+  claim is_as_written(routine, result.start, result.beats)
+  claim stops_at_next_card(result.ending, routine, result.beats)
   claim terminates
 
   start = Team(field, Ox { spot: gate })
@@ -73,6 +75,73 @@ spec fn is_idle(routine: Routine, line: Size) -> Bool {
   line < routine.lines.size and routine.lines[line].card is not :order(_)
 }
 
+spec fn is_as_written(routine: Routine, start: Team, beats: [Beat]) -> Bool {
+  last = beats.last() else return true
+  earlier = beats[..beats.size - 1]
+  is_as_written(routine, start, earlier)
+    and comes_to(routine, earlier, last.line)
+    and is_of_its_card(routine, last, replayed(start, earlier))
+}
+
+// An order is the one on its card. An answer is to its card's check, from where he then stood.
+spec fn is_of_its_card(routine: Routine, beat: Beat, team: Team) -> Bool {
+  match routine.lines.get(beat.line)?.card {
+    some(:order(order)) => beat.deed == :obeyed(order)
+    some(:until(check)) | some(:when(check)) => beat.deed == :checked(check, team.answer(check))
+    else => false
+  }
+}
+
+// No card is left unread: he stops at the one that his beats lead to, or below the last.
+spec fn stops_at_next_card(ending: Ending, routine: Routine, beats: [Beat]) -> Bool {
+  match ending {
+    :finished => comes_to(routine, beats, routine.lines.size)
+    :hedge(line) | :stuck(line) => comes_to(routine, beats, line)
+    :dusk => any line in 0..routine.lines.size {
+      comes_to(routine, beats, line) and routine.lines[line].card is :order(_)
+    }
+  }
+}
+
+// Whether these beats lead to `line`. A Repeat or an End leaves no beat, so he may pass some first.
+spec fn comes_to(routine: Routine, beats: [Beat], line: Int) -> Bool {
+  any count: Int {
+    after_passing(routine, line_after(routine, beats), count) == line
+  }
+}
+
+// He starts at the first card, and goes down the column. He leaves an Until's block when he sees
+// what it names, and skips an If's when he doesn't.
+spec fn line_after(routine: Routine, beats: [Beat]) -> Int {
+  last = beats.last() else return 0
+  match (routine.lines.get(last.line)?.card, last.deed) {
+    (some(:until(_)), :checked(_, true)) | (some(:when(_)), :checked(_, false)) =>
+      routine.partner(last.line) + 1
+    else => last.line + 1
+  }
+}
+
+// Where he is after up to `count` Repeats and Ends. A loop's End sends him back to its beginning.
+spec fn after_passing(routine: Routine, from: Int, count: Int) -> Int {
+  if count <= 0 { return from }
+  line = after_passing(routine, from, count - 1)
+  if not (0 <= line < routine.lines.size) { return line }
+  match routine.lines[line].card {
+    :repeat => line + 1
+    :end if routine.lines[routine.partner(line)].card is :when(_) => line + 1
+    :end => routine.partner(line)
+    else => line
+  }
+}
+
+proof fn stays_as_written(routine: Routine, start: Team, earlier: [Beat], beat: Beat) {
+  require is_as_written(routine, start, earlier) and comes_to(routine, earlier, beat.line)
+  require is_of_its_card(routine, beat, replayed(start, earlier))
+  claim is_as_written(routine, start, earlier + [beat])
+
+  prove (earlier + [beat])[..earlier.size] == earlier
+}
+
 fn follow(routine: Routine, edit team: Team, edit beats: List<Beat>) -> Ending {
   proved require beats.is_empty()
   claim team.field.total_soil == old team.field.total_soil
@@ -80,10 +149,19 @@ fn follow(routine: Routine, edit team: Team, edit beats: List<Beat>) -> Ending {
   claim team == replayed(old team, beats)
   claim order_count(beats) <= 400
   claim is_true_ending(result, routine, team, beats)
+  claim is_as_written(routine, old team, beats)
+  claim stops_at_next_card(result, routine, beats)
 
   var line: Size = 0, orders_left = orders_in_a_day, idle_cards = 0
   spec var read_lines = List<Size>()
+  spec var passed = 0
   while line < routine.lines.size {
+    invariant team == replayed(old team, beats)
+    invariant is_as_written(routine, old team, beats) and line <= routine.lines.size
+
+    // `passed` counts the Repeats and Ends since his last beat.
+    invariant 0 <= passed <= idle_cards <= max_lines + 1
+    invariant after_passing(routine, line_after(routine, beats), passed) == line
     invariant orders_left >= 0 and order_count(beats) + orders_left == 400
 
     // `read_lines` has each line that he has read since his last order, once. There can't be more
@@ -96,6 +174,8 @@ fn follow(routine: Routine, edit team: Team, edit beats: List<Beat>) -> Ending {
     }
 
     proof pigeonhole_in_range(read_lines, it => it, 0, max_lines)
+    prove comes_to(routine, beats, line)
+    spec earlier = beats
 
     // While he stands still, no check changes its answer. So once he has read more cards than a
     // routine can hold without coming to an order, he never will come to one.
@@ -105,13 +185,17 @@ fn follow(routine: Routine, edit team: Team, edit beats: List<Beat>) -> Ending {
       if orders_left == 0 { return :dusk }
       if not team.obey(order) { return :hedge(line) }
       beats.push(Beat { line, deed: :obeyed(order) })
+      proof stays_as_written(routine, old team, earlier, beats[earlier.size])
       (line, orders_left, idle_cards) = (line + 1, orders_left - 1, 0)
       spec read_lines = []
+      spec passed = 0
     } else {
       if routine.lines[line].card.check() is some(check) {
         beats.push(Beat { line, deed: :checked(check, team.answer(check)) })
+        proof stays_as_written(routine, old team, earlier, beats[earlier.size])
       }
 
+      spec passed = if routine.lines[line].card is :repeat | :end { passed + 1 } else { 0 }
       spec read_lines = if read_lines.has(line) { read_lines } else { read_lines + [line] }
       (line, idle_cards) = (next_line(routine, line, team), idle_cards + 1)
     }
