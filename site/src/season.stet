@@ -134,14 +134,6 @@ spec fn after_passing(routine: Routine, from: Int, count: Int) -> Int {
   }
 }
 
-proof fn stays_as_written(routine: Routine, start: Team, earlier: [Beat], beat: Beat) {
-  require is_as_written(routine, start, earlier) and comes_to(routine, earlier, beat.line)
-  require is_of_its_card(routine, beat, replayed(start, earlier))
-  claim is_as_written(routine, start, earlier + [beat])
-
-  prove (earlier + [beat])[..earlier.size] == earlier
-}
-
 fn follow(routine: Routine, edit team: Team, edit beats: List<Beat>) -> Ending {
   proved require beats.is_empty()
   claim team.field.total_soil == old team.field.total_soil
@@ -174,8 +166,6 @@ fn follow(routine: Routine, edit team: Team, edit beats: List<Beat>) -> Ending {
     }
 
     proof pigeonhole_in_range(read_lines, it => it, 0, max_lines)
-    prove comes_to(routine, beats, line)
-    spec earlier = beats
 
     // While he stands still, no check changes its answer. So once he has read more cards than a
     // routine can hold without coming to an order, he never will come to one.
@@ -185,14 +175,12 @@ fn follow(routine: Routine, edit team: Team, edit beats: List<Beat>) -> Ending {
       if orders_left == 0 { return :dusk }
       if not team.obey(order) { return :hedge(line) }
       beats.push(Beat { line, deed: :obeyed(order) })
-      proof stays_as_written(routine, old team, earlier, beats[earlier.size])
       (line, orders_left, idle_cards) = (line + 1, orders_left - 1, 0)
       spec read_lines = []
       spec passed = 0
     } else {
       if routine.lines[line].card.check() is some(check) {
         beats.push(Beat { line, deed: :checked(check, team.answer(check)) })
-        proof stays_as_written(routine, old team, earlier, beats[earlier.size])
       }
 
       spec passed = if routine.lines[line].card is :repeat | :end { passed + 1 } else { 0 }
