@@ -109,8 +109,8 @@ pub view HintButton() {
       <p class="saying">"“{desk.farm.hint}”"</p>
       <p class="muted">
         "He can also lend you a routine that {words.promise_words(desk.farm.example_ribbons())}. "
-        "If it replaces one of your own, that’s kept as this farm’s spare. “Bring back my routine” "
-        "returns it, even after a reload."
+        "If it replaces one of your own, yours is kept as this farm’s spare. "
+        "“Bring back my routine” returns it, even after a reload."
       </p>
       <footer>
         <button on.click={take_example()}>"Borrow his routine"</button>
