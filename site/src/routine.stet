@@ -64,7 +64,11 @@ spec fn is_routine(lines: [Line]) -> Bool {
 }
 
 // Two routines that were built differently can have the same cards, under different ids.
-pub fn Routine.cards(self) -> List<Card> { @lines.map(line => line.card) }
+pub fn Routine.cards(self) -> List<Card> {
+  claim result.size == @lines.size and every at, line in @lines { result[at] == line.card }
+
+  @lines.map(line => line.card)
+}
 
 // An `end` only marks where a block stops, so it isn't counted as a card.
 pub fn Routine.card_count(self) -> Size { @lines.count(line => line.card != :end) }
@@ -137,7 +141,7 @@ fn Routine.beginning_of(self, end: Size) -> Size {
   panic("every block begins")
 }
 
-// These three return none if the result wouldn't be a routine, or the card has gone.
+// The next three methods return none if the result wouldn't be a routine, or the card has gone.
 
 // A card that opens a block comes with its `end`.
 pub fn Routine.with_card(self, at: Size, card: Card) -> Routine? {

@@ -75,6 +75,7 @@ spec fn is_idle(routine: Routine, line: Size) -> Bool {
   line < routine.lines.size and routine.lines[line].card is not :order(_)
 }
 
+// Each beat is of the card that the beats before it led to.
 spec fn is_as_written(routine: Routine, start: Team, beats: [Beat]) -> Bool {
   last = beats.last() else return true
   earlier = beats[..beats.size - 1]
