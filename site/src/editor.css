@@ -51,7 +51,12 @@
 /* A pointer can press the card itself, so this button only shows for the keyboard. */
 .line-tools .add-under:not(:focus-visible) { width: 1px; opacity: 0 }
 
+/* A handle is centered on its row, so in the cursor's row it's raised by the cursor's height. */
+.routine { --cursor-height: 1.35rem }
+.routine > :global(li:has(.cursor) > .sortable-handle) { margin-bottom: calc(var(--cursor-height) + 3px) }
+
 .cursor {
+  height: var(--cursor-height); overflow: hidden; white-space: nowrap;
   margin: 3px 0 0 calc((var(--depth-below) - var(--depth)) * 14px); padding: 1px 8px;
   border: 1px dashed var(--primary-text); border-radius: 7px; color: var(--primary-text); font-size: .75rem;
 }

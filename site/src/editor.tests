@@ -205,3 +205,16 @@ test "once the card that new ones went under is undone, they go at the bottom" {
   tab.click("Add Lift plow")
   expect titles(tab) == "Lower plow, Back up, Until, Walk, End, Lift plow"
 }
+
+test "each handle is level with its card, even above the place where new cards go" {
+  tab = open_tab("/?farm=balks&orders=repeat+until.no.stubble.ahead_right+walk+end+end")
+  tab.resize(each(320, 1280), 800)
+  for line_number in [2, 3, 5] {
+    tab.click(css(".line:has([aria-label$=', line {line_number}']) .title"))
+    cards = tab.bounding_boxes(css(".line .order-card"))
+    handles = tab.bounding_boxes(css(".routine [aria-label^='Move ']"))
+    for at, card in cards {
+      expect (handles[at].y + handles[at].height / 2.0 - card.y - card.height / 2.0).abs() < 1.0
+    }
+  }
+}
