@@ -58,6 +58,6 @@ view Brief() {
       <h2>{desk.farm.name} <small>"{desk.farm.years} years"</small></h2>
       <div class="story">"{desk.farm.story} " <HintButton/></div>
     </div>
-    <Goals farm={desk.farm}/>
+    if desk.farm.marks is some(marks) { <Goals farm={desk.farm} marks={marks}/> }
   </section>
 }

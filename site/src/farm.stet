@@ -6,6 +6,14 @@ import ./routine { Routine }
 
 pub data Acre { name: Text, plot: Plot }
 
+pub data Marks {
+  // The percentages of a full crop that pay the rent, and that win the prize.
+  rent: Int,
+  prize: Int,
+  // The most cards that a routine may have and still be called short.
+  par: Size,
+}
+
 pub data Farm {
   // The farm's routine is saved under this, so it mustn't change.
   key id: Text,
@@ -13,11 +21,8 @@ pub data Farm {
   story: Text,
   hint: Text,
   years: Size,
-  // The percentages of a full crop that pay the rent, and that win the prize.
-  rent: Int,
-  prize: Int,
-  // The most cards that a routine may have and still be called short.
-  par: Size,
+  // A farm without marks offers no ribbons, and no hint.
+  marks: Marks?,
   starter: Routine,
   // A routine that's easy to follow, and pays the rent.
   example: Routine,
@@ -30,12 +35,21 @@ pub type Ribbons = Int where 0 <= it <= 3
 // `percents` has the last harvest of each field.
 pub fn Farm.ribbons_for(self, percents: [Int], card_count: Size) -> Ribbons {
   // Good fields never make up for a bad one.
-  claim (result >= 1) == (not percents.is_empty() and percents.all(it => it >= @rent))
-  claim (result >= 2) == (result >= 1 and percents.all(it => it >= @prize))
-  claim (result == 3) == (result >= 2 and card_count <= @par)
+  claim if @marks is some(marks) {
+    (result >= 1) == (not percents.is_empty() and percents.all(it => it >= marks.rent))
+      and (result >= 2) == (result >= 1 and percents.all(it => it >= marks.prize))
+      and (result == 3) == (result >= 2 and card_count <= marks.par)
+  } else {
+    result == 0
+  }
 
+  Marks { rent, prize, par } = @marks else return 0
   poorest = percents.min() else return 0
-  if poorest < @rent { 0 } else if poorest < @prize { 1 } else if card_count > @par { 2 } else { 3 }
+  if poorest < rent { 0 } else if poorest < prize { 1 } else if card_count > par { 2 } else { 3 }
+}
+
+pub fn Farm.is_short_of_rent(self, percent: Int) -> Bool {
+  @marks is some(marks) and percent < marks.rent
 }
 
 // What the plowman's routine wins at the last harvest.

@@ -1,5 +1,5 @@
 // The farms, from the easiest to the hardest. Their fields are drawn in plans/.
-import ./farm { Farm, acres, orders }
+import ./farm { Farm, Marks, acres, orders }
 
 pub const all: List<Farm> = [
   there_and_back,
@@ -22,9 +22,7 @@ const there_and_back = Farm {
   hint: "A turn takes him one square on and one square over, so two right turns bring him "
     + "back two strips down. Then he needs another Until.",
   years: 2,
-  rent: 90,
-  prize: 100,
-  par: 7,
+  marks: Marks { rent: 90, prize: 100, par: 7 },
   starter: orders("lower until.grass.ahead walk end"),
   example: orders("lower until.grass.ahead walk end right right until.grass.ahead walk end"),
   fields: acres(there_and_back_plans),
@@ -39,9 +37,7 @@ const balks = Farm {
   hint: "Go out and turn right twice, then come back and turn left twice. Put all of that in "
     + "a Repeat, and let the hedge end the day.",
   years: 3,
-  rent: 90,
-  prize: 100,
-  par: 10,
+  marks: Marks { rent: 90, prize: 100, par: 10 },
   starter: orders("lower until.grass.ahead walk end"),
   example: orders(
     "lower repeat until.grass.ahead walk end right right until.grass.ahead walk end left "
@@ -60,9 +56,7 @@ const crooked_mile = Farm {
   hint: "A turn ends on the square ahead and to one side. If there’s stubble on that square, "
     + "it’s time to turn that way.",
   years: 2,
-  rent: 90,
-  prize: 100,
-  par: 8,
+  marks: Marks { rent: 90, prize: 100, par: 8 },
   starter: orders("lower until.grass.ahead walk end"),
   example: orders(
     "lower until.grass.ahead if.stubble.ahead_right right end if.stubble.ahead_left left end "
@@ -80,9 +74,7 @@ const broad_acre = Farm {
   hint: "Turn, back up, and turn again, and he’s on the very next strip. What he throws on "
     + "the way out, he throws back on the way home.",
   years: 4,
-  rent: 90,
-  prize: 100,
-  par: 11,
+  marks: Marks { rent: 90, prize: 100, par: 11 },
   starter: orders(
     "lower repeat until.grass.ahead walk end right right until.grass.ahead walk end left "
       + "left end"
@@ -104,9 +96,7 @@ const deep_side = Farm {
   hint: "Plow every strip the same way, and each is paid by the one above. Lift the plow, and come "
     + "home over ground that isn’t plowed yet.",
   years: 5,
-  rent: 90,
-  prize: 100,
-  par: 12,
+  marks: Marks { rent: 90, prize: 100, par: 12 },
   starter: orders(""),
   example: orders(
     "repeat lower until.grass.ahead walk end lift right right "
@@ -125,9 +115,7 @@ const old_ridges = Farm {
   hint: "Throw each ridge into the hollow beside it, and let the two hollows swap their soil."
     + " Try the strips in the order 1, 3, 2, 4.",
   years: 3,
-  rent: 80,
-  prize: 100,
-  par: 12,
+  marks: Marks { rent: 80, prize: 100, par: 12 },
   starter: orders(
     "lower repeat until.grass.ahead walk end right back right until.grass.ahead walk end "
       + "left back left end"
@@ -150,9 +138,7 @@ const gores = Farm {
   hint: "Look at the strip that he’s about to turn into, and not the one that he’s on. Keep "
     + "walking until that one has run out too.",
   years: 5,
-  rent: 75,
-  prize: 88,
-  par: 12,
+  marks: Marks { rent: 75, prize: 88, par: 12 },
   starter: orders(""),
   example: orders(
     "lower repeat until.grass.ahead walk end right back right until.grass.ahead walk end "
@@ -171,9 +157,7 @@ const long_lease = Farm {
   hint: "At the far hedge, back up to make room for the turn. Some corners will be lost whatever "
     + "you do, so see that the damage stays there.",
   years: 8,
-  rent: 70,
-  prize: 85,
-  par: 12,
+  marks: Marks { rent: 70, prize: 85, par: 12 },
   starter: orders(""),
   example: orders(
     "lower repeat until.hedge.ahead walk end back right back right "

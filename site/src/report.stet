@@ -46,10 +46,11 @@ view Verdict() {
 fn advice(farm: Farm, ribbons: Ribbons, percents: [Int], card_count: Size) -> Text {
   lowest = percents.min() else return ""
   poorest = farm.fields[percents.find(lowest) else 0].name
+  marks = farm.marks else return "{poorest} gave {lowest}%, and no field gave less."
   match ribbons {
-    0 => "{poorest} gave {lowest}%, and every field has to give {farm.rent}%."
-    1 => "{poorest} gave {lowest}%, and the prize takes {farm.prize}%."
-    2 => "It took {card_count} cards. Can you do it in {farm.par}?"
+    0 => "{poorest} gave {lowest}%, and every field has to give {marks.rent}%."
+    1 => "{poorest} gave {lowest}%, and the prize takes {marks.prize}%."
+    2 => "It took {card_count} cards. Can you do it in {marks.par}?"
     else => "A prize crop in every field, with {card_count} cards."
   }
 }
@@ -123,7 +124,7 @@ view Ledger() {
   <data_table.Table table={@table} label="Ledger" class="ledger" cards={false}>
     view cell(entry, field) {
       if field == "percent" {
-        <strong class.danger={entry.percent < desk.farm.rent}>"{entry.percent}%"</strong>
+        <strong class.danger={desk.farm.is_short_of_rent(entry.percent)}>"{entry.percent}%"</strong>
       } else {
         "{@table.cell_text(entry, field)}"
       }

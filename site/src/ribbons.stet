@@ -2,7 +2,7 @@
 import icons { Icon }
 import json { Json }
 import storage
-import ./farm { Farm, Ribbons }
+import ./farm { Farm, Marks, Ribbons }
 
 data Won { by_farm: Map<Text, Ribbons> = Map() }
 Won is Json
@@ -16,11 +16,11 @@ pub fn record(farm: Farm, count: Ribbons) {
   @won.change(it => it.by_farm[farm.id] = max(count, it.by_farm.get(farm.id) else 0))
 }
 
-pub view Goals(farm: Farm) {
+pub view Goals(farm: Farm, marks: Marks) {
   <ul class="goals" aria-label="Ribbons">
-    <Goal title="Pay the rent" is_won={best_for(farm) >= 1}>"{farm.rent}% in each field"</Goal>
-    <Goal title="Prize crop" is_won={best_for(farm) >= 2}>"{farm.prize}% in each field"</Goal>
-    <Goal title="Few words" is_won={best_for(farm) >= 3}>"the prize in {farm.par} cards"</Goal>
+    <Goal title="Pay the rent" is_won={best_for(farm) >= 1}>"{marks.rent}% in each field"</Goal>
+    <Goal title="Prize crop" is_won={best_for(farm) >= 2}>"{marks.prize}% in each field"</Goal>
+    <Goal title="Few words" is_won={best_for(farm) >= 3}>"the prize in {marks.par} cards"</Goal>
   </ul>
 }
 
