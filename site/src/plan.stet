@@ -22,12 +22,16 @@ pub fn Plot.read(plan: Str) -> Plot? {
     }
   }
 
-  field = try Field.of(squares)
-  entrance = try gate
-  if field.is_open(entrance) { Plot { field, gate: entrance } } else { none }
+  Plot.of(squares, try gate)
 }
 
-fn square_for(mark: u8) -> Square {
+// Returns none unless there's a hedge all round, and the gate isn't in it.
+pub fn Plot.of(take squares: List<Square>, gate: Spot) -> Plot? {
+  field = try Field.of(squares)
+  if field.is_open(gate) { Plot { field, gate } } else { none }
+}
+
+pub fn square_for(mark: u8) -> Square {
   match mark {
     '0'..='9' => Square { ground: :stubble, depth: mark - '0' }
     '.' | '>' => Square { ground: :grass, depth: headland_depth }

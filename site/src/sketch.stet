@@ -1,0 +1,105 @@
+// A field as the player draws it. Only the functions in this file can change a sketch.
+import json { Json }
+import ./field { Square }
+import ./grid { Spot }
+import ./plan { Plot }
+
+pub type Depth = Int where 0 <= it <= 9
+
+pub type Paint = hedge | grass | cropland(Depth) | gate
+
+// The mark that stands for this paint in a plan.
+fn Paint.mark(self) -> Ascii {
+  match self {
+    :hedge => '#'
+    :grass => '.'
+    :cropland(depth) => Ascii('0' + depth)
+    :gate => '>'
+  }
+}
+
+fn paint_for(mark: u8) -> Paint {
+  match mark {
+    '0'..='9' => :cropland(mark - '0')
+    '.' => :grass
+    '>' => :gate
+    else => :hedge
+  }
+}
+
+pub fn Paint.square(self) -> Square {
+  claim result == match self {
+    :hedge => Square { ground: :hedge, depth: 0 }
+    :grass | :gate => Square { ground: :grass, depth: 2 }
+    :cropland(depth) => Square { ground: :stubble, depth }
+  }
+
+  plan.square_for(@mark())
+}
+
+// A plan's marks, row after row. A sketch that's read from a save or a link has to meet these
+// claims too, so it's always one that could have been drawn.
+pub type Sketch { marks: Text }
+  claim @marks.size == grid.area
+  // allow(slow-guard): a sketch is small.
+  claim every i in 0..grid.area { @marks[i] is '#' | '.' | '>' | '0'..='9' }
+  // allow(slow-guard): a sketch is small.
+  claim every i in 0..grid.area { Spot.at(i).is_inner() or @marks[i] == '#' }
+  claim @marks.bytes.count(mark => mark == '>') == 1
+
+pub Sketch is Json
+
+pub fn Sketch.of(plot: Plot) -> Sketch {
+  marks = List.filled_by(grid.area, i => paint_of(plot, Spot.at(i)).mark())
+  Sketch { marks: Text.of(marks) }
+}
+
+fn paint_of(plot: Plot, spot: Spot) -> Paint {
+  square = plot.field.at(spot)
+  match square.ground {
+    _ if spot == plot.gate => :gate
+    :hedge => :hedge
+    :grass => :grass
+    else => :cropland(Depth.of(square.depth) else panic("a plan's depths are digits"))
+  }
+}
+
+pub fn Sketch.at(self, spot: Spot) -> Paint { paint_for(@marks[spot.index()]) }
+
+pub fn Sketch.gate(self) -> Spot {
+  claim every spot: Spot { (@at(spot) == :gate) == (spot == result) }
+
+  Spot.at(@marks.bytes.find('>') else panic("every sketch has a gate"))
+}
+
+pub fn Sketch.has_cropland(self) -> Bool { @marks.bytes.any(mark => mark.is_digit()) }
+
+// The field that's played is the one that was drawn.
+pub fn Sketch.plot(self) -> Plot {
+  claim result.gate == @gate()
+  claim every spot: Spot { result.field.at(spot) == @at(spot).square() }
+
+  Plot.of(@marks.bytes.map(plan.square_for), @gate()) else panic("every sketch has its hedge")
+}
+
+// The outer ring and the gate take no paint. A gate that's put elsewhere leaves grass behind.
+pub fn Sketch.paint(edit self, spot: Spot, paint: Paint) {
+  spec takes_paint = spot.is_inner() and (old self).at(spot) != :gate
+  claim every other: Spot {
+    @at(other)
+      == if takes_paint and other == spot {
+        paint
+      } else if takes_paint and paint == :gate and (old self).at(other) == :gate {
+        Paint.grass
+      } else {
+        (old self).at(other)
+      }
+  }
+
+  gate = @gate()
+  if not spot.is_inner() or spot == gate { return }
+  var marks = @marks.bytes.map(mark => Ascii(mark))
+  if paint == :gate { marks[gate.index()] = Paint.grass.mark() }
+  marks[spot.index()] = paint.mark()
+  @marks = Text.of(marks)
+}
