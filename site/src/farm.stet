@@ -54,8 +54,14 @@ pub fn Farm.is_short_of_rent(self, percent: Int) -> Bool {
 
 // What the plowman's routine wins at the last harvest.
 pub fn Farm.example_ribbons(self) -> Ribbons {
-  last_years = @fields.filter_map(it => lease.work(it.plot, @example, @years).last())
-  @ribbons_for(last_years.map(year => year.harvest.percent()), @example.card_count())
+  @ribbons_for(last_percents(@fields, @example, @years), @example.card_count())
+}
+
+// What each field gives at the last harvest.
+pub fn last_percents(fields: [Acre], routine: Routine, years: Size) -> List<Int> {
+  require years >= 1
+
+  fields.map(it => lease.work(it.plot, routine, years)[years - 1].harvest.percent())
 }
 
 // The rest is for the farms that are written in the source, so a fault in one stops the build.

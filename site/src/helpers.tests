@@ -1,3 +1,5 @@
+import ./drawing { Draft, Drawing }
+import ./farms
 import ./field { Field }
 import ./grid { Spot }
 import ./notation
@@ -29,4 +31,14 @@ pub fn routine_from(picks: [(u8, Card)]) -> Routine {
   }
 
   built
+}
+
+// The routines of the cases for drawn farms, with 7 cards and with 12.
+pub const orders_a = "lower until.grass.ahead walk end right right until.grass.ahead walk end"
+pub const orders_b = "lower repeat until.grass.ahead walk end right back right "
+  + "until.grass.ahead walk end left back left end"
+
+// A copy of one of the eight farms, which are counted from 1.
+pub fn copy_of(number: Int, name: Str = "My farm") -> Drawing {
+  Drawing.of(Draft.of(farms.all[number - 1], name)) catch _ { panic("the name is faulty") }
 }
