@@ -32,12 +32,14 @@ h2, h3 { font-family: var(--font-heading) }
 .masthead-tools > button { color: inherit }
 .masthead-tools > button:hover { background: #ffffff22 }
 .masthead nav { display: flex; gap: 4px; margin-inline: auto }
-.masthead nav button {
+.masthead nav > button {
   display: grid; place-content: center; justify-items: center; gap: 3px;
   width: 42px; height: 42px; border-radius: 8px; color: inherit; font-weight: 600; line-height: 1;
 }
-.masthead nav button:hover { background: #ffffff22 }
-.masthead nav button[aria-current] { background: #f8f0d8; color: #2f4526 }
+.masthead nav > button:hover { background: #ffffff22 }
+.masthead nav > button[aria-current] { background: #f8f0d8; color: #2f4526 }
+.masthead nav > .my-farms { min-width: 46px; font-size: .8rem; line-height: 1.1; text-align: center; white-space: normal }
+.farm-list .farm-name { flex: 1; max-width: 60vw; overflow: hidden; text-overflow: ellipsis; white-space: nowrap }
 .masthead :is(nav, .masthead-tools) > :focus-visible { outline-color: var(--gold) }
 
 main {
@@ -57,8 +59,10 @@ main {
 .editor { grid-area: editor; position: sticky; top: 16px; height: calc(100dvh - 90px) }
 
 .brief { display: flex; align-items: center; justify-content: space-between; gap: 8px 24px }
-.brief > div > h2 { font-size: 1.5rem }
-.brief h2 small { margin-left: 10px; font: 500 .85rem var(--font-sans); color: var(--muted-foreground) }
+.brief > div > h2 { font-size: 1.5rem; overflow-wrap: anywhere }
+.brief h2 small { margin-left: 10px; font: 500 .85rem var(--font-sans); color: var(--muted-foreground); white-space: nowrap }
+.farm-tools { display: flex; flex-wrap: wrap; gap: 4px 16px }
+.no-marks { display: grid; flex: none }
 
 /* The large map, and the small ones that are its tabs */
 
@@ -98,7 +102,7 @@ main {
 /* A low screen has no room for the map above the editor, so they stay side by side. */
 @media (560px <= width <= 860px) and (height <= 570px) {
   .masthead nav { flex: 1; gap: 0; max-width: 340px }
-  .masthead nav button { flex: 1; width: auto }
+  .masthead nav > button { flex: 1; width: auto }
 
   main { grid-template: "editor brief" auto "editor stage" 1fr "report report" auto / 336px minmax(0, 1fr) }
   .big-map > svg { max-height: 60dvh }
@@ -110,7 +114,7 @@ main {
 @media (width < 560px), (width <= 860px) and (height > 570px) {
   html { scroll-padding-top: calc(min(60vw, 36dvh) + 60px) }
   .masthead nav { order: 1; width: 100%; gap: 0 }
-  .masthead nav button { flex: 1 }
+  .masthead nav > button { flex: 1 }
 
   main { display: flex; flex-direction: column }
   .stage { display: contents }

@@ -1,17 +1,22 @@
 import widgets/dialog
+import widgets/menus
 import widgets/toasts
 import widgets/tooltips
+import ./board { Board }
 import ./controls { Controls }
 import ./desk
 import ./editor { Editor }
 import ./farms
+import ./farm_tools { FarmTools }
 import ./fields_panel { FieldsPanel }
-import ./guide { HintButton, RulesButton }
+import ./guide { RulesButton }
 import ./keys
+import ./my_farms
 import ./report { Report }
 import ./ribbons { Goals, Pips }
 import ./sharing { ShareButton }
 import ./survey { Survey }
+import ./words
 
 view Page() {
   <div class="page" on.keydown={keys.press(event)}>
@@ -29,6 +34,7 @@ view Page() {
       <Editor/>
       <div class="report"><Report/><Survey/></div>
     </main>
+    <Board/>
     <dialog.ConfirmDialog/>
     <toasts.ToastList/>
     <tooltips.Tooltips/>
@@ -42,22 +48,50 @@ view FarmPicker() {
         class="plain"
         aria-label="Farm {number + 1}: {farm.name}"
         data-tip={farm.name}
-        aria-current={if number == desk.farm_number { "true" }}
+        aria-current={if farm.id == desk.farm.id { "true" }}
         on.click={desk.go_to_farm(number)}
       >
         "{number + 1}"
-        <Pips farm={farm}/>
+        <Pips farm_id={farm.id}/>
       </button>
     }
+    <MyFarms/>
   </nav>
+}
+
+view MyFarms() {
+  <menus.Menu
+    class="plain my-farms"
+    popup_class="farm-list"
+    aria-current={if desk.drawn is not none { "true" }}
+  >
+    view label() { "My farms" }
+    for id, drawing in my_farms.all.drawings {
+      <menus.RadioItem checked={id == desk.farm.id} on.click={desk.go_to_drawn(id)}>
+        <span class="farm-name">{drawing.name}</span>
+        <Pips farm_id={id}/>
+      </menus.RadioItem>
+    }
+    if my_farms.all.drawings.is_empty() {
+      <menus.MenuItem disabled>"None yet. Try “Make a farm”."</menus.MenuItem>
+    }
+  </menus.Menu>
 }
 
 view Brief() {
   <section class="brief">
     <div>
-      <h2>{desk.farm.name} <small>"{desk.farm.years} years"</small></h2>
-      <div class="story">"{desk.farm.story} " <HintButton/></div>
+      <h2>{desk.farm.name} <small>{words.years_words(desk.farm.years)}</small></h2>
+      <div class="story">{desk.farm.story}</div>
+      <FarmTools/>
     </div>
-    if desk.farm.marks is some(marks) { <Goals farm={desk.farm} marks={marks}/> }
+    if desk.farm.marks is some(marks) {
+      <Goals farm={desk.farm} marks={marks}/>
+    } else {
+      <p class="no-marks">
+        <strong>"No marks yet."</strong>
+        <small>"Set them after the last harvest."</small>
+      </p>
+    }
   </section>
 }

@@ -3,7 +3,10 @@ import json
 import storage
 import extra/undo
 import widgets/toasts
+import ./drawing { Drawing }
+import ./farm { Farm }
 import ./farms
+import ./my_farms
 import ./ox { Check }
 import ./routine { Card, Refusal, Routine }
 import ./saves { Saved }
@@ -25,13 +28,17 @@ var work_by_farm = Map<Text, Work>()
 // Each tab has its own farm, and comes back to it after a reload.
 live last_farm = storage.slot("ox.farm", 0, area: :session)
 
+// The id of a drawn farm, which takes that one's place for as long as it exists.
+live last_drawn = storage.slot<Text>("ox.drawn_farm", "", area: :session)
+
 pub var field_number: Size = 0
 
 // The id of the card that new cards go under. With none, they go at the bottom.
 pub var cursor: Int? = none
 
 pub live farm_number: Size = @last_farm.value.clamp(0, farms.all.size - 1)
-pub live farm = farms.all[@farm_number]
+pub live drawn: Drawing? = my_farms.all.drawings.get(@last_drawn.value)
+pub live farm: Farm = @drawn?.farm(@last_drawn.value) else farms.all[@farm_number]
 pub live routine: Routine = @saved.value.routine_for(@farm)
 pub live has_saved_routine = @saved.value.routines.has(@farm.id)
 
@@ -52,9 +59,15 @@ pub live gap: Size = gap_under(@routine, @cursor) else @routine.lines.size
 
 fn gap_under(cards: Routine, id: Int?) -> Size? { (try cards.position_of(try id)) + 1 }
 
-pub fn go_to_farm(number: Size) {
-  if number == @farm_number { return }
+pub fn go_to_farm(number: Size) { change_farm(number, "") }
+
+// If the farm is later deleted or lost, that leaves this tab on farm 1.
+pub fn go_to_drawn(id: Str) { change_farm(0, id) }
+
+fn change_farm(number: Size, drawn_id: Str) {
+  if number == @farm_number and drawn_id == @last_drawn.value { return }
   @last_farm.set(number)
+  @last_drawn.set(drawn_id)
   @field_number = 0
   @cursor = none
 }
@@ -151,10 +164,12 @@ fn set_damage_aside() -> ignorable Bool {
 }
 
 fn report_loss(lost_routines: List<Text>?) {
+  names =
+    farms.all.map(it => (it.id, it.name)) + my_farms.all.drawings.map((id, it) => (id, it.name))
   messages: List<Text> = match lost_routines {
-    some(ids) => farms.all
-      .filter(it => ids.has(it.id))
-      .map(it => "Your routine for {it.name} couldn’t be read.")
+    some(ids) => names
+      .filter(((id, _)) => ids.has(id))
+      .map(((_, name)) => "Your routine for {name} couldn’t be read.")
     none => ["Your saved routines couldn’t be read."]
   }
 

@@ -31,7 +31,9 @@ pub view FieldsPanel() {
         <Picture number={number} aria-hidden="true"/>
         <span class="field-name">{desk.farm.fields[number].name}</span>
         if playback.stage == :harvest and playback.percents.get(number) is some(percent) {
-          <span class="field-crop" class.danger={desk.farm.is_short_of_rent(percent)}>"{percent}%"</span>
+          <span class="field-crop" class.danger={desk.farm.is_short_of_rent(percent)}>
+            "{percent}%"
+          </span>
         }
       }
     </tabs.Tabs>

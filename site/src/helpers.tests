@@ -1,3 +1,5 @@
+import json
+import test_tabs { BrowserTab, css, open_blank_tab }
 import ./drawing { Draft, Drawing }
 import ./farms
 import ./field { Field }
@@ -35,6 +37,7 @@ pub fn routine_from(picks: [(u8, Card)]) -> Routine {
 
 // The routines of the cases for drawn farms, with 7 cards and with 12.
 pub const orders_a = "lower until.grass.ahead walk end right right until.grass.ahead walk end"
+
 pub const orders_b = "lower repeat until.grass.ahead walk end right back right "
   + "until.grass.ahead walk end left back left end"
 
@@ -42,3 +45,37 @@ pub const orders_b = "lower repeat until.grass.ahead walk end right back right "
 pub fn copy_of(number: Int, name: Str = "My farm") -> Drawing {
   Drawing.of(Draft.of(farms.all[number - 1], name)) catch _ { panic("the name is faulty") }
 }
+
+pub fn drawn_id(number: Int) -> Text { "ox.drawn/00000000-0000-7000-8000-{number.zero_pad(12)}" }
+
+// A browser that has these drawn farms, and is on the first.
+pub fn open_on(drawings: [Drawing]) -> BrowserTab {
+  tab = open_blank_tab()
+  for number, drawing in drawings { tab.store(:local, drawn_id(number), json.encode(drawing)) }
+  tab.store(:session, "ox.drawn_farm", json.encode(drawn_id(0)))
+  tab.visit("/")
+  tab
+}
+
+pub fn make_farm(tab: BrowserTab, name: Str) {
+  tab.click("Make a farm")
+  tab.type("Name", name)
+  tab.click("Done")
+}
+
+pub fn my_farms_in(tab: BrowserTab) -> List<Text> {
+  tab.click("My farms")
+  names = tab.texts(css(".farm-name"))
+  tab.press("escape")
+  names
+}
+
+pub fn go_to_mine(tab: BrowserTab, name: Str) {
+  tab.click("My farms")
+  tab.click(css(".farm-name", text: name))
+}
+
+// The farm's name and years.
+pub fn heading(tab: BrowserTab) -> Text { tab.texts(css(".brief h2")).join("") }
+
+pub fn cards_in(tab: BrowserTab) -> Text { tab.texts(css(".line .title")).join(", ") }

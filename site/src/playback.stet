@@ -77,9 +77,9 @@ pub live active_line: Size? = match @season.ending {
   else => @beat?.line
 }
 
-// What's been played is no longer true once the orders have changed.
+// What's been played is no longer true once the orders, the land or the years have changed.
 task follow_the_desk {
-  restart on desk.farm_number, desk.routine
+  restart on desk.farm.id, desk.farm.fields, desk.farm.years, desk.routine
 
   rewind()
 }

@@ -16,8 +16,8 @@ pub view Report() {
     if playback.is_over { <Verdict/> }
     if playback.harvests.is_empty() {
       <p class="muted">
-        "One routine works all three fields for {desk.farm.years} years. The last harvest is the one "
-        "that counts, and it’s judged by the poorest field."
+        "One routine works all three fields for {words.years_words(desk.farm.years)}. The last "
+        "harvest is the one that counts, and it’s judged by the poorest field."
       </p>
     } else {
       <Ledger/>
@@ -35,7 +35,7 @@ view Verdict() {
       <strong>{words.verdict_words(@ribbons)}</strong>
       <span>{advice(desk.farm, @ribbons, playback.percents, desk.routine.card_count())}</span>
     </p>
-    if @ribbons > 0 and @next < farms.all.size {
+    if @ribbons > 0 and desk.drawn is none and @next < farms.all.size {
       <button on.click={desk.go_to_farm(@next)}>
         "Next farm" <Icon name={icons.arrow_right}/>
       </button>

@@ -9,18 +9,18 @@ Won is Json
 
 live won = storage.slot("ox.ribbons", Won {})
 
-pub fn best_for(farm: Farm) -> Ribbons { @won.value.by_farm.get(farm.id) else 0 }
+pub fn best_for(id: Str) -> Ribbons { @won.value.by_farm.get(id) else 0 }
 
 pub fn record(farm: Farm, count: Ribbons) {
-  if count <= best_for(farm) { return }
+  if count <= best_for(farm.id) { return }
   @won.change(it => it.by_farm[farm.id] = max(count, it.by_farm.get(farm.id) else 0))
 }
 
 pub view Goals(farm: Farm, marks: Marks) {
   <ul class="goals" aria-label="Ribbons">
-    <Goal title="Pay the rent" is_won={best_for(farm) >= 1}>"{marks.rent}% in each field"</Goal>
-    <Goal title="Prize crop" is_won={best_for(farm) >= 2}>"{marks.prize}% in each field"</Goal>
-    <Goal title="Few words" is_won={best_for(farm) >= 3}>"the prize in {marks.par} cards"</Goal>
+    <Goal title="Pay the rent" is_won={best_for(farm.id) >= 1}>"{marks.rent}% in each field"</Goal>
+    <Goal title="Prize crop" is_won={best_for(farm.id) >= 2}>"{marks.prize}% in each field"</Goal>
+    <Goal title="Few words" is_won={best_for(farm.id) >= 3}>"the prize in {marks.par} cards"</Goal>
   </ul>
 }
 
@@ -33,8 +33,8 @@ view Goal(title: Str, is_won: Bool, children: view()) {
   </li>
 }
 
-pub view Pips(farm: Farm) {
+pub view Pips(farm_id: Str) {
   <span class="pips" aria-hidden="true">
-    for i in 0..3 { <span class.won={i < best_for(farm)}></span> }
+    for i in 0..3 { <span class.won={i < best_for(farm_id)}></span> }
   </span>
 }

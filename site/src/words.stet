@@ -1,4 +1,6 @@
 // The words that the page uses for cards, and for what the ox does with them.
+import ./drawing { Fault, field_names, least_prize, longest_lease, longest_name }
+import ./estate { most_farms }
 import ./farm { Ribbons }
 import ./field { Ground }
 import ./ox { Check, Look, Order }
@@ -95,4 +97,17 @@ pub table promise_words(ribbons: Ribbons) -> Str {
   1    => "pays the rent"
   2    => "wins the prize"
   else => "wins all three ribbons"
+}
+
+pub fn years_words(years: Int) -> Text { years.with_noun("year", "years") }
+
+pub fn fault_words(fault: Fault) -> Text {
+  match fault {
+    :name => "The name has to have 1 to {longest_name} characters."
+    :years => "The lease has to be 1 to {longest_lease} years."
+    :no_cropland(number) => "{field_names[number]} has no cropland."
+    :poor_crop => "Every field has to give {least_prize}% first."
+    :too_many => "You have {most_farms} farms. Delete one first."
+    :unsaved => "This browser couldn’t save the farm."
+  }
 }

@@ -1,0 +1,24 @@
+// All of a player's drawn farms, by their ids.
+import ./drawing { Drawing, Fault }
+
+pub const most_farms = 20
+
+pub data Estate { drawings: Map<Text, Drawing> = Map() }
+
+spec fn differ_only_in(before: Estate, after: Estate, id: Str) -> Bool {
+  every other: Text {
+    other == id or after.drawings.get(other) == before.drawings.get(other)
+  }
+}
+
+pub fn Estate.has_room(self) -> Bool { @drawings.size < most_farms }
+
+pub fn Estate.add(edit self, id: Str, drawing: Drawing) fails Fault {
+  require not @drawings.has(id)
+  claim succeeds == (old @drawings.size < 20)
+  claim if fails { identical(self, old self) } else { @drawings.get(id) == drawing }
+  claim differ_only_in(old self, self, id)
+
+  if not @has_room() { fail Fault.too_many }
+  @drawings[id] = drawing
+}

@@ -1,0 +1,11 @@
+// What can be done with the farm as a whole.
+import ./board
+import ./desk
+import ./guide { HintButton }
+
+pub view FarmTools() {
+  <div class="farm-tools">
+    if desk.farm.marks is not none { <HintButton key={desk.farm.id}/> }
+    <button class="link" on.click={board.make_farm()}>"Make a farm"</button>
+  </div>
+}

@@ -1,0 +1,54 @@
+// The drawn farms in this browser. Each is saved by itself, with its id as the key, so that neither
+// damage nor another tab's save can reach the rest.
+import json
+import storage
+import uuid
+import ./drawing { Draft, Drawing, Fault }
+import ./estate { Estate }
+
+const id_prefix = "ox.drawn/"
+
+pub var all: Estate = read_all()
+
+live other_tabs = storage.watch(id_prefix, on.outside_change: @all = read_all())
+
+fn saved_ids() -> List<Text> { Storage.keys(:local).filter(key => uuid_in(key) is not none) }
+
+fn uuid_in(id: Str) -> uuid.Uuid? { uuid.parse(try id.strip_prefix(id_prefix)) }
+
+// Ids sort in the order that they were made. None is used again, so a new farm inherits nothing.
+fn new_id() -> Text {
+  last = saved_ids().filter_map(it => uuid_in(it)).last()
+  "{id_prefix}{uuid.v7_after(last, Clock.now(), Random.bytes(16))}"
+}
+
+fn read_all() -> Estate {
+  var found = Estate {}
+  for id in saved_ids() {
+    text = Storage.get(:local, id) else continue
+    if json.try_decode<Drawing>(text) is some(drawing) { found.drawings[id] = drawing }
+  }
+
+  found
+}
+
+// Every change starts from this, in case another tab has saved and this one hasn't heard.
+fn newest() -> Estate {
+  @all = read_all()
+  @all
+}
+
+fn save(changed: Estate, id: Str) fails Fault {
+  text = changed.drawings.get(id).map(it => json.encode(it))
+  if not Storage.set(:local, id, text) { fail Fault.unsaved }
+  @all = changed
+}
+
+// Returns the farm's id.
+pub fn add(draft: Draft) -> Text fails Fault {
+  var changed = newest()
+  id = new_id()
+  changed.add(id, Drawing.of(draft))
+  save(changed, id)
+  id
+}

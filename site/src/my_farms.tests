@@ -1,0 +1,100 @@
+import test_tabs { css, open_tab }
+import ./helpers {
+  cards_in, copy_of, drawn_id, go_to_mine, heading, make_farm, my_farms_in, open_on,
+}
+
+with test_tabs
+
+const too_many = "You have 20 farms. Delete one first."
+
+test "a new farm has the land and years of the one that it was made on, and nothing else" {
+  tab = open_tab("/")
+  tab.click("Make a farm")
+  tab.click("Cancel")
+  expect my_farms_in(tab).is_empty() and tab.stored_keys(:local).is_empty()
+
+  for label in ["Harvest", "Make a farm", "Done"] { tab.click(label) }
+  expect heading(tab) == "My farm2 years" and cards_in(tab) == "" and tab.is_visible("The plan")
+  expect tab.texts(css(".field-name")) == ["First field", "Second field", "Third field"]
+  expect tab.is_visible("No marks yet.") and not tab.is_visible("Ask the old plowman")
+  for label in ["Add Lower plow", "Add Until", "Add Walk", "Harvest"] { tab.click(label) }
+  expect tab.texts(css(".field-crop")) == ["50%", "60%", "45%"]
+
+  tab.reload()
+  expect heading(tab) == "My farm2 years" and tab.is_visible("3 cards")
+  expect tab.texts(css("nav [aria-current]")) == ["My farms"]
+  tab.click("Farm 1: There and Back")
+  expect heading(tab) == "There and Back2 years" and tab.is_visible("Ask the old plowman")
+}
+
+test "two tabs that draw at the same time keep both farms" {
+  (one, other) = (open_tab("/"), open_tab("/"))
+  other.click("Make a farm")
+  other.type("Name", "South")
+  make_farm(one, "North")
+  other.click("Done")
+  expect my_farms_in(one) == ["North", "South"]
+  for (tab, name) in [(one, "North"), (other, "South")] {
+    tab.reload()
+    expect my_farms_in(tab) == ["North", "South"] and heading(tab) == "{name}2 years"
+  }
+
+  other.click("Add Walk")
+  expect cards_in(one) == ""
+  go_to_mine(one, "South")
+  expect cards_in(one) == "Walk"
+}
+
+test "there can be 20 farms, and no more" {
+  tab = open_on(List.filled(19, copy_of(1)))
+  make_farm(tab, "Last")
+  tab.click("Make a farm")
+  expect tab.is_visible(too_many) and not tab.is_visible("Done")
+  expect my_farms_in(tab).size == 20 and my_farms_in(tab).last() == "Last"
+}
+
+test "Done keeps the drawing if another tab has taken the last place" {
+  tab = open_on(List.filled(19, copy_of(1)))
+  tab.click("Make a farm")
+  tab.store(:local, drawn_id(19), json.encode(copy_of(2)), is_heard: false)
+  tab.click("Done")
+  expect tab.is_visible(too_many) and tab.is_visible("Done") and tab.stored_keys(:local).size == 20
+}
+
+test "Done keeps the drawing while storage is full" {
+  tab = open_tab("/")
+  tab.set_storage_full(true)
+  make_farm(tab, "North")
+  expect tab.is_visible("This browser couldn’t save the farm.")
+  tab.set_storage_full(false)
+  tab.click("Done")
+  expect my_farms_in(tab) == ["North"]
+}
+
+test "Done refuses a name or a lease that's out of range, and says why" {
+  tab = open_tab("/")
+  tab.click("Make a farm")
+  for name in ["  ", "x".repeat(31)] {
+    tab.type("Name", name)
+    tab.click("Done")
+    expect tab.is_visible("The name has to have 1 to 30 characters.")
+  }
+
+  tab.type("Name", " North ")
+  for years in ["2.5", "0", "9", "", "two"] {
+    tab.type("Years", years)
+    tab.click("Done")
+    expect tab.is_visible("The lease has to be 1 to 8 years.")
+  }
+
+  tab.type("Years", "1")
+  tab.click("Done")
+  expect heading(tab) == "North1 year"
+}
+
+test "a drawn farm's damaged routine is told of by the farm's name" {
+  tab = open_on([copy_of(1, name: "North")])
+  tab.store(:local, "ox.routines", "\{\"routines\":\{\"{drawn_id(0)}\":7\}\}")
+  tab.reload()
+  expect tab.is_visible("Your routine for North couldn’t be read.")
+}
