@@ -36,7 +36,7 @@ fn rise(land: Harvest, spot: Spot, toward: Heading) -> Int {
   (neighbor.depth - land.patches[spot.index()].square.depth).clamp(0, 6)
 }
 
-view Tile(spot: Spot, square: Square, north_wall: Int, west_wall: Int) {
+pub view Tile(spot: Spot, square: Square, north_wall: Int = 0, west_wall: Int = 0) {
   live tint = tint_of(square)
 
   <g class="tile {square.ground.name}" transform={onto(spot)}>
@@ -141,7 +141,7 @@ pub view Swatch(patch: Patch, stage: Stage) {
   live origin = Spot { column: 0, row: 0 }
 
   <svg class="map swatch" viewBox="-20 -20 40 40" aria-hidden="true">
-    <Tile spot={@origin} square={patch.square} north_wall={0} west_wall={0}/>
+    <Tile spot={@origin} square={patch.square}/>
     if patch.water > 0 { <path class="pool" d="M0 0h0"/> }
     <Marks spot={@origin} patch={patch} stage={stage}/>
   </svg>

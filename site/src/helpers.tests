@@ -79,3 +79,17 @@ pub fn go_to_mine(tab: BrowserTab, name: Str) {
 pub fn heading(tab: BrowserTab) -> Text { tab.texts(css(".brief h2")).join("") }
 
 pub fn cards_in(tab: BrowserTab) -> Text { tab.texts(css(".line .title")).join(", ") }
+
+// On the board, columns and rows are counted from 1.
+pub fn center_of(count: Int) -> F64 { F64(40 * (count - 1)) }
+
+// Presses the first of these columns and rows, and drags through the rest.
+pub fn drag_paint(tab: BrowserTab, paint: Str, squares: [(Int, Int)]) {
+  tab.click(paint)
+  for i, (column, row) in squares {
+    tab.point_at(css("#sketch"), center_of(column), center_of(row))
+    if i == 0 { tab.pointer_down() }
+  }
+
+  tab.pointer_up()
+}

@@ -1,7 +1,7 @@
 // The hedge, and the trees in the pasture beyond it.
 import random
 import ./field { Field }
-import ./frame { Frame, open_spots, square_size }
+import ./frame { Frame, center_x, center_y, open_spots, square_size }
 import ./grid { Spot }
 
 data Bush { x: Int, y: Int, radius: Int }
@@ -15,14 +15,7 @@ fn plant(field: Field, frame: Frame) -> List<Bush> {
       (x, y) = (column * square_size, row * square_size)
       distance = distance_to(open, column, row)
       if distance == 1 {
-        for (dx, dy) in [(-9, -9), (9, -9), (-9, 9), (9, 9)] {
-          (jitter_x, jitter_y) = (dice.below(5) - 2, dice.below(5) - 2)
-          bushes.push(Bush {
-            x: x + dx + jitter_x,
-            y: y + dy + jitter_y,
-            radius: 11 + dice.below(4),
-          })
-        }
+        bushes.append(clump(x, y, edit dice))
       } else if distance > 1 and dice.below(9) == 0 {
         bushes.push(Bush {
           x: x + dice.below(9),
@@ -31,6 +24,17 @@ fn plant(field: Field, frame: Frame) -> List<Bush> {
         })
       }
     }
+  }
+
+  bushes
+}
+
+// The bushes on one square of hedge.
+fn clump(x: Int, y: Int, edit dice: random.Rng) -> List<Bush> {
+  var bushes = List<Bush>()
+  for (dx, dy) in [(-9, -9), (9, -9), (-9, 9), (9, 9)] {
+    (jitter_x, jitter_y) = (dice.below(5) - 2, dice.below(5) - 2)
+    bushes.push(Bush { x: x + dx + jitter_x, y: y + dy + jitter_y, radius: 11 + dice.below(4) })
   }
 
   bushes
@@ -50,13 +54,21 @@ fn circles(bushes: [Bush], shift: Int, percent: Int) -> Text {
     .join("")
 }
 
-pub view Scenery(field: Field, frame: Frame) {
-  live bushes = plant(field, frame)
+pub view Scenery(field: Field, frame: Frame) { <Bushes bushes={plant(field, frame)}/> }
 
+// Each square has its own seed, so that painting one doesn't stir the rest.
+fn clump_on(spot: Spot) -> List<Bush> {
+  var dice = random.new(spot.index())
+  clump(center_x(spot), center_y(spot), edit dice)
+}
+
+pub view Hedge(spots: [Spot]) { <Bushes bushes={spots.flat_map(clump_on)}/> }
+
+view Bushes(bushes: [Bush]) {
   <g class="scenery">
-    <path class="shade" d={circles(@bushes, 3, 100)}/>
-    <path class="leaves" d={circles(@bushes, 0, 100)}/>
-    <path class="lit" d={circles(@bushes, -2, 68)}/>
-    <path class="bright" d={circles(@bushes, -4, 30)}/>
+    <path class="shade" d={circles(bushes, 3, 100)}/>
+    <path class="leaves" d={circles(bushes, 0, 100)}/>
+    <path class="lit" d={circles(bushes, -2, 68)}/>
+    <path class="bright" d={circles(bushes, -4, 30)}/>
   </g>
 }

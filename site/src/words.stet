@@ -6,6 +6,7 @@ import ./field { Ground }
 import ./ox { Check, Look, Order }
 import ./routine { Card, Refusal }
 import ./season { Beat, Ending, orders_in_a_day }
+import ./sketch { Paint }
 
 pub table order_title(order: Order) -> Str {
   :walk  => "Walk"
@@ -109,5 +110,14 @@ pub fn fault_words(fault: Fault) -> Text {
     :poor_crop => "Every field has to give {least_prize}% first."
     :too_many => "You have {most_farms} farms. Delete one first."
     :unsaved => "This browser couldn’t save the farm."
+  }
+}
+
+pub fn paint_words(paint: Paint) -> Text {
+  match paint {
+    :hedge => "Hedge"
+    :grass => "Grass"
+    :cropland(depth) => "Cropland {depth} deep"
+    :gate => "Gate"
   }
 }

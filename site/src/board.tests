@@ -1,0 +1,80 @@
+import test_tabs { BrowserTab, css, open_blank_tab }
+import ./helpers { center_of, drag_paint }
+
+with test_tabs
+
+fn copy_farm_4() -> BrowserTab {
+  tab = open_blank_tab()
+  tab.add_touch_screen()
+  tab.visit("/")
+  tab.resize(390, 844)
+  tab.click("Farm 4: Broad Acre")
+  tab.click("Make a farm")
+  tab
+}
+
+// The depths that a row shows inside the outer ring, with a # for a square that shows none.
+fn row_of(tab: BrowserTab, row: Int) -> Text {
+  labels = tab.texts(css("#sketch .label[transform$=' {40 * (row - 1)})']"))
+  labels.map(label => if label.is_empty() { "#" } else { label }).join("")
+}
+
+fn has_ox_at(tab: BrowserTab, column: Int, row: Int) -> Bool {
+  place = "{center_of(column).to_fixed(1)} {center_of(row).to_fixed(1)}"
+  tab.attribute(css("#sketch .ox"), "transform") == "translate({place}) rotate(0)"
+}
+
+fn undo_button() -> Text { css("dialog button", text: "Undo") }
+
+test "the gate and the outer ring take no paint, and one Undo takes back a whole drag" {
+  tab = copy_farm_4()
+  drag_paint(tab, "Hedge", [(2, 2)])
+  drag_paint(tab, "Grass", [(1, 2)])
+  expect has_ox_at(tab, 2, 2) and tab.is_disabled(undo_button())
+  expect tab.count(css("#sketch .tile.hedge")) == 176 - 72
+
+  drag_paint(tab, "Hedge", [(3, 3), (12, 3)])
+  tab.point_at(css("#sketch"), center_of(13), center_of(3))
+  expect row_of(tab, 3) == "2##########2##"
+  tab.click(undo_button())
+  expect row_of(tab, 3) == "244444444442##" and tab.is_disabled(undo_button())
+}
+
+test "a finger paints as a mouse does, and a second one is ignored" {
+  tab = copy_farm_4()
+  tab.tap("Cropland 9 deep")
+  tab.finger_down(css("#sketch"), center_of(15), center_of(4))
+  tab.finger_down(css("#sketch"), center_of(4), center_of(5), finger: 2)
+  tab.finger_up(finger: 2)
+  tab.finger_move(css("#sketch"), center_of(15), center_of(14))
+  tab.finger_up()
+  expect row_of(tab, 5) == "244444444442#9" and row_of(tab, 10) == "#############9"
+
+  tab.click("Done")
+  expect tab.is_visible("327 units of soil, 303 of them on the cropland.")
+}
+
+test "a field without cropland is refused and shown, and the drawing stays" {
+  tab = copy_farm_4()
+  drag_paint(tab, "Gate", [(5, 9)])
+  tab.click(css("dialog [role=tab]", text: "Second field"))
+  drag_paint(tab, "Grass", List.filled_by(16, i => (if i % 2 == 0 { 3 } else { 11 }, 2 + i / 2)))
+  tab.click(css("dialog [role=tab]", text: "Third field"))
+  tab.click("Done")
+  expect tab.is_visible("Second field has no cropland.") and row_of(tab, 9) == "22222222222###"
+  expect tab.stored_keys(:local).is_empty()
+  tab.click(css("dialog [role=tab]", text: "First field"))
+  expect has_ox_at(tab, 5, 9)
+}
+
+test "the field, the paints and Done are all in view, on a phone held either way" {
+  set_time_limit(2m)
+  tab = copy_farm_4()
+  for (width, height) in [(360, 640), (390, 844), (568, 320), (844, 390), (1280, 720)] {
+    tab.resize(width, height)
+    for box in tab.bounding_boxes(css("#sketch, dialog button, dialog input")) {
+      expect box.x >= 0.0 and box.x + box.width <= F64(width)
+      expect box.y >= 0.0 and box.y + box.height <= F64(height)
+    }
+  }
+}
