@@ -83,6 +83,8 @@ main {
 .fields [role=tab] span { padding: 2px 7px; overflow: hidden; text-overflow: ellipsis }
 
 @media (max-width: 1240px) {
+  .masthead nav { gap: 1px }
+  .masthead nav > button { width: 38px }
   main { grid-template-columns: 370px minmax(0, 1fr) }
   .brief { flex-wrap: wrap }
   .report { grid-template-columns: minmax(0, 1fr) }
@@ -108,6 +110,10 @@ main {
   .big-map > svg { max-height: 60dvh }
   .fields [role=tablist] { order: 1 }
   .editor { top: 12px; height: calc(100dvh - 82px); min-height: 290px }
+}
+
+@media (560px <= width <= 640px) and (height <= 570px) {
+  .masthead h1 { width: 5em; font-size: 1rem }
 }
 
 /* In one column, the large map stays at the top, so that the trail can be seen while editing. */

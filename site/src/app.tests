@@ -113,3 +113,11 @@ test "pressing things at random breaks nothing" {
   tab.set_frame_rate(4)
   tab.run_random_steps(80)
 }
+
+test "the masthead keeps to one row on a tablet, and on a phone held sideways" {
+  tab = open_tab("/")
+  for (width, height) in [(568, 320), (667, 375), (1024, 768)] {
+    tab.resize(width, height)
+    expect tab.bounding_box(css(".masthead")).height < 70.0
+  }
+}
