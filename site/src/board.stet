@@ -1,6 +1,7 @@
 // The drawing board. Nothing on it is saved until Done.
 import icons { Icon }
 import widgets/dialog
+import widgets/shortcuts { Command }
 import widgets/toasts
 import ./desk
 import ./drawing { Draft, Fault }
@@ -9,6 +10,19 @@ import ./my_farms
 import ./painting { Canvas, FieldTabs, Palette }
 import ./sketch { Paint }
 import ./words
+
+type Shortcut = undo | choose(Paint)
+
+fn choice(paint: Paint, keys: Str) -> Command<Shortcut> {
+  Command { id: :choose(paint), label: words.paint_words(paint), keys }
+}
+
+const commands: List<Command<Shortcut>> = [
+  Command { id: Shortcut.undo, label: "Undo", keys: "mod+z" },
+  choice(:hedge, "h"),
+  choice(:grass, "g"),
+  choice(:gate, "o"),
+] + List.filled_by(10, depth => choice(:cropland(depth), "{depth}"))
 
 // What the board was opened with.
 var opened: Draft? = none
@@ -31,6 +45,7 @@ view OpenBoard(start: Draft) {
   var easel = Easel(start.land)
   var paint = Paint.cropland(4)
   var fault: Fault? = none
+  var listener = shortcuts.Listener()
 
   live draft = Draft { name: @name, years: @years, land: @easel.land() }
 
@@ -45,7 +60,30 @@ view OpenBoard(start: Draft) {
     @opened = none
   }
 
-  <dialog.AlertDialog class="board" aria-label="Drawing board" on.close={@opened = none}>
+  fn press(event: KeyEvent) {
+    match @listener.press(event, commands) else return {
+      :undo => @easel.undo()
+      :choose(chosen) => @paint = chosen
+    }
+  }
+
+  // Escape, or a phone's Back, is easily pressed by mistake.
+  action escape() {
+    skip if running
+
+    question = "Throw your changes away?"
+    if @draft == start
+        or await dialog.confirm(question, accept: "Throw away", decline: "Keep drawing") {
+      @opened = none
+    }
+  }
+
+  <dialog.AlertDialog
+    class="board"
+    aria-label="Drawing board"
+    on.close={escape()}
+    on.keydown={press(event)}
+  >
     <div class="sheet">
       <h2 tabindex="-1" autofocus>"Drawing board"</h2>
       <div class="lease">
@@ -59,7 +97,17 @@ view OpenBoard(start: Draft) {
         </button>
       </div>
       <div class="field"><Canvas easel={edit @easel} paint={@paint}/></div>
-      <div class="tools"><Palette chosen={edit @paint}/></div>
+      <div class="tools">
+        <Palette chosen={edit @paint}/>
+        <p>
+          "Choose a paint, and press or drag on the field. The ox starts at the gate, facing east."
+        </p>
+        <p class="by-keys">
+          "On the field, the arrow keys move and " <kbd>"Space"</kbd> " paints. Hold it to drag. "
+          <kbd>"H"</kbd> " is hedge, " <kbd>"G"</kbd> " is grass, " <kbd>"O"</kbd>
+          " is the ox’s gate, and a digit is cropland."
+        </p>
+      </div>
       <footer>
         <p class="danger" role="alert">
           if @fault is some(fault) { {words.fault_words(fault)} }

@@ -1,5 +1,5 @@
-import test_tabs { BrowserTab, css, open_blank_tab }
-import ./helpers { center_of, drag_paint }
+import test_tabs { BrowserTab, css, open_blank_tab, open_tab }
+import ./helpers { cards_in, center_of, drag_paint, give_orders, orders_b }
 
 with test_tabs
 
@@ -77,4 +77,67 @@ test "the field, the paints and Done are all in view, on a phone held either way
       expect box.y >= 0.0 and box.y + box.height <= F64(height)
     }
   }
+}
+
+test "the gate can be moved by keys alone, and the ox then starts there" {
+  tab = copy_farm_4()
+  for _ in 0..8 {
+    if not tab.is_focused(css("#sketch")) { tab.press("tab") }
+  }
+
+  for key in ["o", "left", "up", "down", "down", "space"] { tab.press(key) }
+  expect has_ox_at(tab, 2, 4) and tab.has_text(css("dialog"), "Column 2, row 4: Gate")
+  expect row_of(tab, 2) == "244444444442##"
+
+  tab.press_in("Done", "enter")
+  give_orders(tab, orders_b)
+  tab.click("Harvest")
+  expect tab.texts(css(".field-crop")) == ["66%", "100%", "100%"]
+  expect tab.texts(css(".ledger td:nth-child(4)")) == ["20", "0", "0"]
+}
+
+test "Space that's held makes one stroke, and the board's keys don't reach the game" {
+  tab = open_tab("/")
+  for label in ["Add Back up", "Make a farm"] { tab.click(label) }
+  for key in ["7", "right", "enter", "right", "h"] { tab.press_in(css("#sketch"), key) }
+  tab.key_down("space")
+  for _ in 0..3 { tab.press("right") }
+  tab.key_up("space")
+  tab.press("right")
+  expect row_of(tab, 2) == "#7####2222####"
+  tab.press("ctrl+z")
+  expect row_of(tab, 2) == "#722222222####"
+  for _ in 0..2 { tab.press("ctrl+z") }
+
+  tab.type("Name", "go 5")
+  expect tab.attribute("Hedge", "aria-pressed") == "true"
+  tab.click("Cancel")
+  expect cards_in(tab).ends_with("Back up") and tab.is_visible("The plan")
+}
+
+test "the board keeps the keys once Undo has run out under the focus" {
+  tab = open_tab("/")
+  for label in ["Add Back up", "Make a farm"] { tab.click(label) }
+  drag_paint(tab, "Grass", [(5, 3)])
+  tab.click(undo_button())
+  for key in ["ctrl+z", "h"] { tab.press(key) }
+  expect tab.attribute("Hedge", "aria-pressed") == "true"
+  tab.click("Cancel")
+  expect cards_in(tab).ends_with("Back up") and tab.is_visible("The plan")
+}
+
+test "Escape asks before it throws changes away" {
+  tab = open_tab("/")
+  tab.click("Make a farm")
+  tab.press("escape")
+  expect not tab.is_visible("Drawing board")
+
+  tab.click("Make a farm")
+  tab.press_in(css("#sketch"), "space")
+  tab.press("escape")
+  tab.click("Keep drawing")
+  expect row_of(tab, 2) == "4222222222####"
+  tab.press("escape")
+  tab.click("Throw away")
+  expect not tab.is_visible("Drawing board") and tab.stored_keys(:local).is_empty()
 }

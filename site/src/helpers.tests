@@ -7,6 +7,7 @@ import ./grid { Spot }
 import ./notation
 import ./plan { Plot }
 import ./routine { Card, Routine }
+import ./saves
 
 // Makes a plot from its rows, and puts a hedge round them.
 pub fn plot_of(rows: [Str]) -> Plot {
@@ -79,6 +80,14 @@ pub fn go_to_mine(tab: BrowserTab, name: Str) {
 pub fn heading(tab: BrowserTab) -> Text { tab.texts(css(".brief h2")).join("") }
 
 pub fn cards_in(tab: BrowserTab) -> Text { tab.texts(css(".line .title")).join(", ") }
+
+// Gives the drawn farm that the tab is on these cards, as another tab might.
+pub fn give_orders(tab: BrowserTab, orders: Str) {
+  id = json.try_decode<Text>(tab.stored(:session, "ox.drawn_farm") else "") else panic("not drawn")
+  var saved = saves.read(tab.stored(:local, "ox.routines") else "").saved
+  saved.routines[id] = routine_of(orders)
+  tab.store(:local, "ox.routines", json.encode(saved))
+}
 
 // On the board, columns and rows are counted from 1.
 pub fn center_of(count: Int) -> F64 { F64(40 * (count - 1)) }

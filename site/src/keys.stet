@@ -1,6 +1,7 @@
 // The keyboard's shortcuts.
 import widgets/shortcuts { Command }
 import ./desk
+import ./grid { Heading }
 import ./playback
 
 pub type Shortcut = play | step | harvest | undo | redo
@@ -23,5 +24,15 @@ pub fn press(event: KeyEvent) {
     :harvest => playback.show_harvest(desk.farm.years - 1)
     :undo => desk.undo_change()
     :redo => desk.redo_change()
+  }
+}
+
+pub fn arrow_heading(event: KeyEvent) -> Heading? {
+  match event.key {
+    "ArrowUp" => Heading.north
+    "ArrowDown" => Heading.south
+    "ArrowLeft" => Heading.west
+    "ArrowRight" => Heading.east
+    else => none
   }
 }

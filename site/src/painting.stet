@@ -6,6 +6,7 @@ import ./field_map { Tile }
 import ./figures { OxFigure }
 import ./frame { center_x, center_y, onto, square_size }
 import ./grid { Spot }
+import ./keys { arrow_heading }
 import ./motion { Pose }
 import ./scenery { Hedge }
 import ./sketch { Paint, Sketch }
@@ -14,7 +15,7 @@ import ./words
 const all_spots = List.filled_by(grid.area, i => Spot.at(i))
 const field_numbers: List<FieldNumber> = [0, 1, 2]
 
-pub const paints: List<Paint> =
+const paints: List<Paint> =
   [Paint.hedge, Paint.grass, Paint.gate] + List.filled_by(10, depth => Paint.cropland(depth))
 
 pub view FieldTabs(edit easel: Easel) {
@@ -33,6 +34,9 @@ pub view Canvas(edit easel: Easel, paint: Paint) {
   // The pointer that's making a stroke, so that a second finger can't join in.
   var painter: Int? = none
 
+  // The square that the keys paint.
+  var cursor = Spot { column: 1, row: 1 }
+
   live sketch = @easel.sketch()
 
   fn press(event: PointerEvent) {
@@ -47,21 +51,43 @@ pub view Canvas(edit easel: Easel, paint: Paint) {
     @easel.lift()
   }
 
+  // A key that's held is a button that's held: the arrows then drag, and it's all one stroke.
+  fn press_key(event: KeyEvent) {
+    if is_paint_key(event) {
+      event.prevent_default()
+      if not event.repeat { @easel.press(Place.of(@cursor), paint) }
+    } else if arrow_heading(event) is some(heading) {
+      event.prevent_default()
+      if @cursor.step(heading).is_inner() { @cursor = @cursor.step(heading) }
+      if @painter is none { @easel.drag_to(Place.of(@cursor)) }
+    }
+  }
+
   <tabs.Panel id="sketches" class="canvas">
     <svg
       id="sketch"
       viewBox="-20 -20 {grid.columns * square_size} {grid.rows * square_size}"
       role="application"
-      aria-label="Field to paint"
+      aria-label="Field to paint. The arrow keys move, and Space paints."
+      tabindex="0"
+      on.keydown={press_key(event)}
+      on.keyup={if is_paint_key(event) { @easel.lift() }}
+      on.blur={if @painter is none { @easel.lift() }}
       on.pointerdown={press(event)}
       on.pointermove={if @painter == event.id { @easel.drag_to(place_of(event)) }}
       on.pointerup={release(event)}
       on.pointercancel={release(event)}
     >
       <Squares sketch={@sketch}/>
+      <rect class="nib" transform={onto(@cursor)} x="-20" y="-20" width="40" height="40"/>
     </svg>
+    <p class="sr-only" aria-live="polite">
+      "Column {@cursor.column + 1}, row {@cursor.row + 1}: {words.paint_words(@sketch.at(@cursor))}"
+    </p>
   </tabs.Panel>
 }
+
+fn is_paint_key(event: KeyEvent) -> Bool { event.key is " " | "Enter" }
 
 fn place_of(event: PointerEvent) -> Place {
   Place {

@@ -1,8 +1,9 @@
 // A close look at the soil: one square in words, and a cut through the field from north to south.
 import ./desk
 import ./frame { center_x, onto, open_spots }
-import ./grid { Heading, Spot }
+import ./grid { Spot }
 import ./harvest { Harvest, Patch }
+import ./keys { arrow_heading }
 import ./playback { Stage }
 import ./timeline
 
@@ -27,14 +28,7 @@ fn middle(cropland: [Spot]) -> Spot {
 }
 
 pub fn move_by_key(event: KeyEvent) {
-  heading: Heading = match event.key {
-    "ArrowUp" => :north
-    "ArrowDown" => :south
-    "ArrowLeft" => :west
-    "ArrowRight" => :east
-    else => return
-  }
-
+  heading = arrow_heading(event) else return
   event.prevent_default()
   if @outline.is_open(@spot.step(heading)) { @pointed_at = @spot.step(heading) }
 }
