@@ -58,7 +58,9 @@ pub view Commentary() {
   <p class="commentary" aria-live={if playback.is_playing { "off" } else { "polite" }}>
     <strong>{@heading}</strong>
     <span>{@remark}</span>
-    if playback.is_over { <em>{words.verdict_words(playback.ribbons_earned)}</em> }
+    if playback.is_over {
+      <em>{words.verdict_words(desk.has_marks, playback.ribbons_earned)}</em>
+    }
   </p>
 }
 

@@ -39,6 +39,7 @@ pub var cursor: Int? = none
 pub live farm_number: Size = @last_farm.value.clamp(0, farms.all.size - 1)
 pub live drawn: Drawing? = my_farms.all.drawings.get(@last_drawn.value)
 pub live farm: Farm = @drawn?.farm(@last_drawn.value) else farms.all[@farm_number]
+pub live has_marks = @farm.marks is not none
 pub live routine: Routine = @saved.value.routine_for(@farm)
 pub live has_saved_routine = @saved.value.routines.has(@farm.id)
 

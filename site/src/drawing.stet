@@ -32,7 +32,7 @@ fn is_name(text: Str) -> Bool {
 type Orders = Text where notation.read(it) is some(routine) and notation.write(routine) == it
 
 // Why a farm can't be saved as it was asked to be.
-pub type Fault = name | years | no_cropland(FieldNumber) | poor_crop | too_many | unsaved
+pub type Fault = name | years | no_cropland(FieldNumber) | poor_crop | too_many | gone | unsaved
 
 // What's on the drawing board, which needn't be a farm yet.
 pub data Draft { name: Text, years: Int?, land: Land }
@@ -110,7 +110,7 @@ pub fn Drawing.farm(self, id: Str) -> Farm {
     id,
     name: @name,
     story: "",
-    hint: "",
+    hint: none,
     years: @years,
     marks: marks_for(fields, example, @years),
     starter: Routine.empty(),

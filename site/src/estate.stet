@@ -22,3 +22,11 @@ pub fn Estate.add(edit self, id: Str, drawing: Drawing) fails Fault {
   if not @has_room() { fail Fault.too_many }
   @drawings[id] = drawing
 }
+
+pub fn Estate.replace(edit self, id: Str, drawing: Drawing) {
+  require @drawings.has(id)
+  claim @drawings.get(id) == drawing and @drawings.size == old @drawings.size
+  claim differ_only_in(old self, self, id)
+
+  @drawings[id] = drawing
+}

@@ -19,12 +19,12 @@ pub data Farm {
   key id: Text,
   name: Text,
   story: Text,
-  hint: Text,
+  hint: Text?,
   years: Size,
   // A farm without marks offers no ribbons, and no hint.
   marks: Marks?,
   starter: Routine,
-  // A routine that's easy to follow, and pays the rent.
+  // The plowman's routine. If there are marks, it pays the rent and can be borrowed.
   example: Routine,
   fields: List<Acre>,
 }

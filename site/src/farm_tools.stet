@@ -5,7 +5,7 @@ import ./guide { HintButton }
 
 pub view FarmTools() {
   <div class="farm-tools">
-    if desk.farm.marks is not none { <HintButton key={desk.farm.id}/> }
+    if desk.has_marks { <HintButton key={desk.farm.id}/> }
     <button class="link" on.click={board.make_farm()}>"Make a farm"</button>
   </div>
 }

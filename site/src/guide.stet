@@ -105,10 +105,15 @@ pub view HintButton() {
   <button class="link" on.click={@is_open = true}>"Ask the old plowman"</button>
   if @is_open {
     <Dialog aria-label="Hint" on.close={@is_open = false}>
-      <h2>"The old plowman says"</h2>
-      <p class="saying">"“{desk.farm.hint}”"</p>
+      if desk.farm.hint is some(saying) {
+        <h2>"The old plowman says"</h2>
+        <p class="saying">"“{saying}”"</p>
+      } else {
+        <h2>"The old plowman"</h2>
+      }
       <p class="muted">
-        "He can also lend you a routine that {words.promise_words(desk.farm.example_ribbons())}. "
+        if desk.farm.hint is none { "He can " } else { "He can also " }
+        "lend you a routine that {words.promise_words(desk.farm.example_ribbons())}. "
         "If it replaces one of your own, yours is kept as this farm’s spare. "
         "“Bring back my routine” returns it, even after a reload."
       </p>

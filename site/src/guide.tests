@@ -9,7 +9,7 @@ test "the old plowman's routine pays the rent on every farm, and wins just what 
   for number, farm in farms.all {
     tab.click("Farm {number + 1}: {farm.name}")
     tab.click("Ask the old plowman")
-    expect tab.is_visible("“{farm.hint}”")
+    expect tab.is_visible("“{farm.hint else ""}”")
     hint = tab.texts(css("dialog")).join("")
     tab.click("Borrow his routine")
     tab.click("Harvest")

@@ -102,3 +102,24 @@ pub fn drag_paint(tab: BrowserTab, paint: Str, squares: [(Int, Int)]) {
 
   tab.pointer_up()
 }
+
+// The rent, the prize and the count of cards.
+pub fn marks_in(tab: BrowserTab) -> Text {
+  goals = tab.texts(css(".goals small")).join(", ")
+  goals.replace(" in each field", "").replace("the prize in ", "")
+}
+
+pub fn ribbons_in(tab: BrowserTab) -> Int { tab.count(css(".goals .won")) }
+
+pub fn set_marks_with(tab: BrowserTab, orders: Str) {
+  give_orders(tab, orders)
+  tab.click("Harvest")
+  tab.click("Set the marks")
+}
+
+// A browser whose player has copied farm 1, and set its marks with routine A.
+pub fn open_marked_farm() -> BrowserTab {
+  tab = open_on([copy_of(1)])
+  set_marks_with(tab, orders_a)
+  tab
+}

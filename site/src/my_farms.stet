@@ -5,6 +5,8 @@ import storage
 import uuid
 import ./drawing { Draft, Drawing, Fault }
 import ./estate { Estate }
+import ./ribbons
+import ./routine { Routine }
 
 const id_prefix = "ox.drawn/"
 
@@ -51,4 +53,12 @@ pub fn add(draft: Draft) -> Text fails Fault {
   changed.add(id, Drawing.of(draft))
   save(changed, id)
   id
+}
+
+pub fn set_marks(id: Str, routine: Routine) fails Fault {
+  var changed = newest()
+  drawing = changed.drawings.get(id) else fail Fault.gone
+  changed.replace(id, drawing.with_plowman(routine))
+  save(changed, id)
+  ribbons.record(id, 3)
 }

@@ -119,7 +119,7 @@ fn go_to(new_year: Size, new_tick: Int) {
   @year = new_year
   @tick = new_tick.clamp(0, @year_length)
   @years_seen = max(@years_seen, @last_reaped_year + 1)
-  if @is_over { ribbons.record(desk.farm, @ribbons_earned) }
+  if @is_over { ribbons.record(desk.farm.id, @ribbons_earned) }
 }
 
 pub fn rewind() {

@@ -3,6 +3,7 @@
   border-radius: 8px; background: light-dark(#f7dcd0, #4a261a);
 }
 .verdict.paid { background: light-dark(#fbe8a6, #4a3c10) }
+.verdict.unjudged { background: var(--paper) }
 .verdict strong { display: block; font: 700 1.15rem var(--font-heading) }
 .verdict button { flex: none }
 

@@ -2,11 +2,13 @@
 import fields
 import icons { Icon }
 import extra/data_table
+import widgets/toasts
 import ./desk
 import ./farm { Farm, Ribbons }
 import ./farms
 import ./guide { MapKey }
 import ./harvest { Harvest }
+import ./my_farms
 import ./playback
 import ./words
 
@@ -30,12 +32,16 @@ view Verdict() {
   live ribbons = playback.ribbons_earned
   live next = desk.farm_number + 1
 
-  <div class="verdict" class.paid={@ribbons > 0} role="status">
+  <div class="verdict" class.paid={@ribbons > 0} class.unjudged={not desk.has_marks} role="status">
     <p>
-      <strong>{words.verdict_words(@ribbons)}</strong>
+      <strong>{words.verdict_words(desk.has_marks, @ribbons)}</strong>
       <span>{advice(desk.farm, @ribbons, playback.percents, desk.routine.card_count())}</span>
     </p>
-    if @ribbons > 0 and desk.drawn is none and @next < farms.all.size {
+    if desk.drawn is not none {
+      <button data-tip="Make this the plowman’s routine" on.click={set_marks()}>
+        <Icon name={icons.award}/>"Set the marks"
+      </button>
+    } else if @ribbons > 0 and @next < farms.all.size {
       <button on.click={desk.go_to_farm(@next)}>
         "Next farm" <Icon name={icons.arrow_right}/>
       </button>
@@ -43,10 +49,16 @@ view Verdict() {
   </div>
 }
 
+fn set_marks() {
+  my_farms.set_marks(desk.farm.id, desk.routine) catch fault {
+    toasts.show(words.fault_words(fault), kind: :warning)
+  }
+}
+
 fn advice(farm: Farm, ribbons: Ribbons, percents: [Int], card_count: Size) -> Text {
   lowest = percents.min() else return ""
   poorest = farm.fields[percents.find(lowest) else 0].name
-  marks = farm.marks else return "{poorest} gave {lowest}%, and no field gave less."
+  marks = farm.marks else return "The poorest field gave {lowest}%."
   match ribbons {
     0 => "{poorest} gave {lowest}%, and every field has to give {marks.rent}%."
     1 => "{poorest} gave {lowest}%, and the prize takes {marks.prize}%."

@@ -11,9 +11,9 @@ live won = storage.slot("ox.ribbons", Won {})
 
 pub fn best_for(id: Str) -> Ribbons { @won.value.by_farm.get(id) else 0 }
 
-pub fn record(farm: Farm, count: Ribbons) {
-  if count <= best_for(farm.id) { return }
-  @won.change(it => it.by_farm[farm.id] = max(count, it.by_farm.get(farm.id) else 0))
+pub fn record(id: Str, count: Ribbons) {
+  if count <= best_for(id) { return }
+  @won.change(it => it.by_farm[id] = max(count, it.by_farm.get(id) else 0))
 }
 
 pub view Goals(farm: Farm, marks: Marks) {

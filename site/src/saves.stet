@@ -11,7 +11,8 @@ pub fn Saved.routine_for(self, farm: Farm) -> Routine { @routines.get(farm.id) e
 // Puts a whole routine in the place of the farm's, which is kept if it was the player's own.
 pub fn Saved.replace(edit self, farm: Farm, other: Routine) {
   spec before = (old self).routine_for(farm)
-  spec is_given = before.cards() == farm.starter.cards() or before.cards() == farm.example.cards()
+  spec is_given = before.cards() == farm.starter.cards()
+    or (farm.marks is not none and before.cards() == farm.example.cards())
   claim @routine_for(farm) == other
 
   // The player's own cards are never lost, and nothing else takes the spare's place.
@@ -31,9 +32,11 @@ pub fn Saved.replace(edit self, farm: Farm, other: Routine) {
   @routines[farm.id] = other
 }
 
+// While there are no marks, the plowman's cards couldn't be borrowed back, so they're kept too.
 fn is_own(routine: Routine, farm: Farm) -> Bool {
   cards = routine.cards()
-  not cards.is_empty() and cards != farm.starter.cards() and cards != farm.example.cards()
+  can_be_borrowed = farm.marks is not none and cards == farm.example.cards()
+  not cards.is_empty() and cards != farm.starter.cards() and not can_be_borrowed
 }
 
 // As much of a saved text as could be read.

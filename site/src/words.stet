@@ -86,11 +86,12 @@ pub fn ending_words(ending: Ending) -> Text {
   }
 }
 
-pub table verdict_words(ribbons: Ribbons) -> Str {
-  0    => "The rent is short."
-  1    => "The rent is paid."
-  2    => "A prize crop!"
-  else => "All three ribbons!"
+pub table verdict_words(has_marks: Bool, ribbons: Ribbons) -> Str {
+  false | _ => "The harvest is in."
+  true  | 0 => "The rent is short."
+  true  | 1 => "The rent is paid."
+  true  | 2 => "A prize crop!"
+  true  | _ => "All three ribbons!"
 }
 
 pub table promise_words(ribbons: Ribbons) -> Str {
@@ -109,6 +110,7 @@ pub fn fault_words(fault: Fault) -> Text {
     :no_cropland(number) => "{field_names[number]} has no cropland."
     :poor_crop => "Every field has to give {least_prize}% first."
     :too_many => "You have {most_farms} farms. Delete one first."
+    :gone => "That farm is no longer there."
     :unsaved => "This browser couldn’t save the farm."
   }
 }
