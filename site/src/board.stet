@@ -24,22 +24,28 @@ const commands: List<Command<Shortcut>> = [
   choice(:gate, "o"),
 ] + List.filled_by(10, depth => choice(:cropland(depth), "{depth}"))
 
-// What the board was opened with.
-var opened: Draft? = none
+// What the board was opened with. A new farm has no id yet.
+data Job { id: Text?, start: Draft }
+
+var opened: Job? = none
 
 pub fn make_farm() {
   if my_farms.all.has_room() {
-    @opened = Draft.of(desk.farm, "My farm")
+    @opened = Job { id: none, start: Draft.of(desk.farm, "My farm") }
   } else {
     toasts.show(words.fault_words(:too_many), kind: :warning)
   }
 }
 
-pub view Board() {
-  if @opened is some(start) { <OpenBoard start={start}/> }
+pub fn redraw_farm() {
+  @opened = Job { id: desk.farm.id, start: Draft.of(desk.farm, desk.farm.name) }
 }
 
-view OpenBoard(start: Draft) {
+pub view Board() {
+  if @opened is some(job) { <OpenBoard farm_id={job.id} start={job.start}/> }
+}
+
+view OpenBoard(farm_id: Text?, start: Draft) {
   var name = start.name
   var years = start.years
   var easel = Easel(start.land)
@@ -49,8 +55,12 @@ view OpenBoard(start: Draft) {
 
   live draft = Draft { name: @name, years: @years, land: @easel.land() }
 
+  fn save() -> Text {
+    if farm_id is some(id) { my_farms.redraw(id, start, @draft) } else { my_farms.add(@draft) }
+  }
+
   fn finish() {
-    id = my_farms.add(@draft) catch refused {
+    id = save() catch refused {
       @fault = refused
       if refused is :no_cropland(number) { @easel.show(number) }
       return

@@ -70,6 +70,32 @@ pub fn Drawing.of(draft: Draft) -> Drawing fails Fault {
   Drawing { name, years, land: draft.land, plowman: "" }
 }
 
+// Takes only what was changed on the board, since another tab may have changed the rest meanwhile.
+pub fn Drawing.redrawn(self, start: Draft, finish: Draft) -> Drawing fails Fault {
+  claim if succeeds { result.plowman == @plowman }
+  claim if succeeds and start.land == @land { result.land == finish.land }
+  claim if succeeds and start.years == @years { result.years == finish.years }
+
+  // Renaming costs nothing.
+  claim if succeeds and finish.land == start.land and finish.years == start.years {
+    result.land == @land and result.years == @years
+  }
+
+  var merged = Draft { name: @name, years: @years, land: @land }
+  if finish.name != start.name { merged.name = finish.name }
+  if finish.years != start.years { merged.years = finish.years }
+  for number, sketch in finish.land {
+    if sketch != start.land[number] { merged.land[number] = sketch }
+  }
+
+  Drawing { ..Drawing.of(merged), plowman: @plowman }
+}
+
+// Whether a ribbon that's won on one holds for the other.
+pub fn Drawing.plays_like(self, other: Drawing) -> Bool {
+  @land == other.land and @years == other.years
+}
+
 pub fn Drawing.with_plowman(self, routine: Routine) -> Drawing fails Fault {
   claim if succeeds { result == Drawing { ..self, plowman: result.plowman } }
 

@@ -1,7 +1,8 @@
-import test_tabs { css, open_tab }
+import json
+import test_tabs { BrowserTab, css, open_tab }
 import ./helpers {
-  cards_in, give_orders, make_farm, marks_in, open_marked_farm, orders_a, ribbons_in,
-  set_marks_with,
+  cards_in, copy_of, drag_paint, drawn_id, give_orders, heading, make_farm, marks_in,
+  open_marked_farm, open_on, orders_a, orders_b, ribbons_in, set_marks_with,
 }
 
 with test_tabs
@@ -47,4 +48,86 @@ test "a drawn farm's hint has no saying, and lends the routine that set the mark
   expect tab.count(css(".saying")) == 0
   tab.click("Borrow his routine")
   expect cards_in(tab) == plowman
+}
+
+fn redraw_square(tab: BrowserTab, paint: Str) {
+  tab.click("Redraw")
+  drag_paint(tab, paint, [(6, 3)])
+  tab.click("Done")
+}
+
+fn retype(tab: BrowserTab, box: Str, text: Str, button: Str) {
+  tab.click("Redraw")
+  tab.type(box, text)
+  tab.click(button)
+}
+
+test "different land takes back the ribbons, and the marks follow it" {
+  set_time_limit(2m)
+  tab = open_marked_farm()
+  plowman = cards_in(tab)
+  redraw_square(tab, "Cropland 0 deep")
+  expect ribbons_in(tab) == 0 and cards_in(tab) == plowman and marks_in(tab) == "84%, 94%, 7 cards"
+  tab.click("Harvest")
+  expect tab.texts(css(".ledger tbody tr:first-child > *"))
+    == ["First field", "94%", "68 of 72", "0", "1", "1", "0"]
+  expect tab.has_text(css(".soil-total"), "170 units of soil") and ribbons_in(tab) == 3
+
+  redraw_square(tab, "Hedge")
+  tab.click("Harvest")
+  expect tab.is_visible("No marks yet.") and not tab.is_visible("Ask the old plowman")
+  expect tab.texts(css(".field-crop"))[0] == "17%" and tab.count(css(".verdict.paid")) == 0
+
+  redraw_square(tab, "Cropland 6 deep")
+  expect marks_in(tab) == "90%, 100%, 7 cards" and ribbons_in(tab) == 0
+}
+
+test "a new name or Cancel costs nothing, and different years cost only the ribbons" {
+  tab = open_on([copy_of(7)])
+  for label in ["Add Walk", "Clear the routine"] { tab.click(label) }
+  set_marks_with(tab, orders_b)
+  expect tab.texts(css(".field-crop")) == ["94%", "83%", "86%"]
+  retype(tab, "Name", "Gore Hill", "Done")
+  retype(tab, "Years", "1", "Cancel")
+  expect heading(tab) == "Gore Hill5 years"
+  expect marks_in(tab) == "73%, 83%, 12 cards" and ribbons_in(tab) == 3
+
+  retype(tab, "Years", "1", "Done")
+  expect tab.is_visible("The plan")
+  tab.reload()
+  expect marks_in(tab) == "84%, 94%, 12 cards" and ribbons_in(tab) == 0
+  tab.click("Bring back my routine")
+  expect cards_in(tab) == "Walk"
+}
+
+test "while the plowman's cards can't be borrowed, Clear keeps them as the spare" {
+  tab = open_marked_farm()
+  retype(tab, "Years", "8", "Done")
+  tab.click("Clear the routine")
+  tab.reload()
+  tab.click("Bring back my routine")
+  expect tab.is_visible("No marks yet.") and tab.is_visible("7 cards")
+}
+
+test "a renaming keeps the years, marks and ribbons that another tab saved meanwhile" {
+  tab = open_on([copy_of(1)])
+  tab.click("Redraw")
+  other = open_tab("/")
+  helpers.go_to_mine(other, "My farm")
+  retype(other, "Years", "1", "Done")
+  set_marks_with(other, orders_a)
+  tab.type("Name", "North")
+  tab.click("Done")
+  for either in [tab, other] {
+    expect heading(either) == "North1 year" and ribbons_in(either) == 3
+  }
+}
+
+test "no ribbon is won on land that another tab has redrawn" {
+  tab = open_marked_farm()
+  retype(tab, "Years", "1", "Done")
+  tab.click("Step")
+  tab.store(:local, drawn_id(0), json.encode(copy_of(4)), is_heard: each(true, false))
+  tab.click("Harvest")
+  expect tab.stored(:local, "ox.ribbons") == `{"by_farm":{}}`
 }

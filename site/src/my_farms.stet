@@ -24,11 +24,12 @@ fn new_id() -> Text {
   "{id_prefix}{uuid.v7_after(last, Clock.now(), Random.bytes(16))}"
 }
 
+fn read(id: Str) -> Drawing? { json.try_decode<Drawing>(try Storage.get(:local, id)) }
+
 fn read_all() -> Estate {
   var found = Estate {}
   for id in saved_ids() {
-    text = Storage.get(:local, id) else continue
-    if json.try_decode<Drawing>(text) is some(drawing) { found.drawings[id] = drawing }
+    if read(id) is some(drawing) { found.drawings[id] = drawing }
   }
 
   found
@@ -53,6 +54,23 @@ pub fn add(draft: Draft) -> Text fails Fault {
   changed.add(id, Drawing.of(draft))
   save(changed, id)
   id
+}
+
+// Returns the farm's id. If another tab has deleted the farm, the work is kept as a new one.
+pub fn redraw(id: Str, start: Draft, finish: Draft) -> Text fails Fault {
+  var changed = newest()
+  before = changed.drawings.get(id) else return add(finish)
+  after = before.redrawn(start, finish)
+  changed.replace(id, after)
+  save(changed, id)
+  if not after.plays_like(before) { ribbons.take_back(id) }
+  id
+}
+
+// A tab that hasn't heard of a redrawing mustn't win ribbons on the land that it still shows.
+pub fn is_out_of_date(id: Str) -> Bool {
+  shown = @all.drawings.get(id) else return false
+  read(id)?.plays_like(shown) != true
 }
 
 pub fn set_marks(id: Str, routine: Routine) fails Fault {

@@ -3,6 +3,7 @@ import ./desk
 import ./farm { Ribbons }
 import ./harvest { Harvest }
 import ./lease { Year }
+import ./my_farms
 import ./ribbons
 import ./season { Beat, Season }
 import ./timeline { ticks_per_pace }
@@ -119,7 +120,9 @@ fn go_to(new_year: Size, new_tick: Int) {
   @year = new_year
   @tick = new_tick.clamp(0, @year_length)
   @years_seen = max(@years_seen, @last_reaped_year + 1)
-  if @is_over { ribbons.record(desk.farm.id, @ribbons_earned) }
+  if @is_over and not my_farms.is_out_of_date(desk.farm.id) {
+    ribbons.record(desk.farm.id, @ribbons_earned)
+  }
 }
 
 pub fn rewind() {

@@ -16,6 +16,10 @@ pub fn record(id: Str, count: Ribbons) {
   @won.change(it => it.by_farm[id] = max(count, it.by_farm.get(id) else 0))
 }
 
+pub fn take_back(id: Str) {
+  @won.change(it => it.by_farm.retain((other, _) => other != id))
+}
+
 pub view Goals(farm: Farm, marks: Marks) {
   <ul class="goals" aria-label="Ribbons">
     <Goal title="Pay the rent" is_won={best_for(farm.id) >= 1}>"{marks.rent}% in each field"</Goal>
