@@ -18,6 +18,9 @@ import ./sharing { ShareButton }
 import ./survey { Survey }
 import ./words
 
+// A drawn farm is never deleted without a yes.
+claim before my_farms.delete(_) { dialog.confirm returned true }
+
 view Page() {
   <div class="page" on.keydown={keys.press(event)}>
     <header class="masthead">

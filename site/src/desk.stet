@@ -3,7 +3,7 @@ import json
 import storage
 import extra/undo
 import widgets/toasts
-import ./drawing { Drawing }
+import ./drawing { Drawing, Fault }
 import ./farm { Farm }
 import ./farms
 import ./my_farms
@@ -71,6 +71,13 @@ fn change_farm(number: Size, drawn_id: Str) {
   @last_drawn.set(drawn_id)
   @field_number = 0
   @cursor = none
+}
+
+pub fn delete_farm(id: Str) fails Fault {
+  my_farms.delete(id)
+  set_damage_aside()
+  @saved.change(it => it.forget(id))
+  go_to_farm(0)
 }
 
 pub fn show_field(number: Size) { @field_number = number }

@@ -30,3 +30,10 @@ pub fn Estate.replace(edit self, id: Str, drawing: Drawing) {
 
   @drawings[id] = drawing
 }
+
+pub fn Estate.remove(edit self, id: Str) {
+  claim not @drawings.has(id)
+  claim differ_only_in(old self, self, id)
+
+  @drawings.retain((other, _) => other != id)
+}

@@ -1,14 +1,32 @@
 // What can be done with the farm as a whole.
+import widgets/dialog
+import widgets/toasts
 import ./board
 import ./desk
 import ./guide { HintButton }
+import ./words
 
 pub view FarmTools() {
   <div class="farm-tools">
     if desk.has_marks { <HintButton key={desk.farm.id}/> }
     if desk.drawn is not none {
       <button class="link" on.click={board.redraw_farm()}>"Redraw"</button>
+      <button class="link" on.click={ask_to_delete(desk.farm.id, desk.farm.name)}>"Delete"</button>
     }
     <button class="link" on.click={board.make_farm()}>"Make a farm"</button>
   </div>
+}
+
+action ask_to_delete(id: Text, name: Text) {
+  skip if running
+
+  detail = "Its routine, spare and ribbons will go with it."
+  if await dialog.confirm(
+    "Delete {name}?",
+    detail: detail,
+    accept: "Delete it",
+    is_destructive: true,
+  ) {
+    desk.delete_farm(id) catch fault { toasts.show(words.fault_words(fault), kind: :error) }
+  }
 }

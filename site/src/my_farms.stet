@@ -80,3 +80,10 @@ pub fn set_marks(id: Str, routine: Routine) fails Fault {
   save(changed, id)
   ribbons.record(id, 3)
 }
+
+pub fn delete(id: Str) fails Fault {
+  var changed = newest()
+  changed.remove(id)
+  save(changed, id)
+  ribbons.take_back(id)
+}

@@ -1,6 +1,7 @@
-import test_tabs { css, open_tab }
+import test_tabs { BrowserTab, css, open_tab }
 import ./helpers {
-  cards_in, copy_of, drawn_id, go_to_mine, heading, make_farm, my_farms_in, open_on,
+  cards_in, copy_of, drawn_id, go_to_mine, heading, make_farm, my_farms_in, open_marked_farm,
+  open_on, orders_a, ribbons_in, set_marks_with,
 }
 
 with test_tabs
@@ -97,4 +98,47 @@ test "a drawn farm's damaged routine is told of by the farm's name" {
   tab.store(:local, "ox.routines", "\{\"routines\":\{\"{drawn_id(0)}\":7\}\}")
   tab.reload()
   expect tab.is_visible("Your routine for North couldn’t be read.")
+}
+
+fn all_stored(tab: BrowserTab) -> List<(Text, Text?)> {
+  tab.stored_keys(:local).map(key => (key, tab.stored(:local, key)))
+}
+
+test "a farm that's made, played, redrawn and deleted leaves no trace, and changes no other" {
+  set_time_limit(2m)
+  tab = open_marked_farm()
+  for label in ["Add Walk", "Clear the routine", "Farm 2: The Balks", "Add Walk"] {
+    tab.click(label)
+  }
+
+  before = all_stored(tab)
+
+  go_to_mine(tab, "My farm")
+  make_farm(tab, "South")
+  tab.click("Redraw")
+  tab.type("Years", "1")
+  for label in ["Done", "Add Walk", "Clear the routine"] { tab.click(label) }
+  set_marks_with(tab, orders_a)
+  for label in ["Delete", "Cancel"] { tab.click(label) }
+  expect heading(tab) == "South1 year" and ribbons_in(tab) == 3
+  expect tab.is_visible("Bring back my routine")
+
+  for label in ["Delete", "Delete it"] { tab.click(label) }
+  expect heading(tab) == "There and Back2 years" and all_stored(tab) == before
+  expect not tab.is_visible("Delete") and not tab.is_visible("Redraw")
+
+  make_farm(tab, "South")
+  expect cards_in(tab) == "" and not tab.is_visible("Bring back my routine")
+  tab.click("My farms")
+  expect tab.count(css("[aria-checked=true] .won")) == 0 and tab.count(css(".farm-list .won")) == 3
+}
+
+test "a tab whose farm is deleted in another goes to farm 1, and keeps what's on its board" {
+  (tab, other) = (open_on([copy_of(8, name: "North")]), open_tab("/"))
+  for label in ["Harvest", "Redraw"] { tab.click(label) }
+  go_to_mine(other, "North")
+  for label in ["Delete", "Delete it"] { other.click(label) }
+  expect heading(tab) == "There and Back2 years"
+  tab.click("Done")
+  expect heading(tab) == "North8 years" and my_farms_in(other) == ["North"]
 }

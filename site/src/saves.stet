@@ -32,6 +32,17 @@ pub fn Saved.replace(edit self, farm: Farm, other: Routine) {
   @routines[farm.id] = other
 }
 
+pub fn Saved.forget(edit self, farm_id: Str) {
+  claim not @routines.has(farm_id) and not @spares.has(farm_id)
+  claim every id: Text {
+    id == farm_id
+      or (@routines.get(id) == (old @routines).get(id) and @spares.get(id) == (old @spares).get(id))
+  }
+
+  @routines.retain((id, _) => id != farm_id)
+  @spares.retain((id, _) => id != farm_id)
+}
+
 // While there are no marks, the plowman's cards couldn't be borrowed back, so they're kept too.
 fn is_own(routine: Routine, farm: Farm) -> Bool {
   cards = routine.cards()
