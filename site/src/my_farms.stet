@@ -3,10 +3,12 @@
 import json
 import storage
 import uuid
+import widgets/toasts
 import ./drawing { Draft, Drawing, Fault }
 import ./estate { Estate }
 import ./ribbons
 import ./routine { Routine }
+import ./words
 
 const id_prefix = "ox.drawn/"
 
@@ -35,8 +37,27 @@ fn read_all() -> Estate {
   found
 }
 
+// While storage is full, damage can't be set aside, and is found again at each change.
+var reported_ids = Set<Text>()
+
+task look_for_damage { set_damage_aside() }
+
+fn set_damage_aside() {
+  damaged = saved_ids().filter(id => read(id) is none)
+  if damaged.any(id => not @reported_ids.has(id)) {
+    toasts.show("One of your farms couldn’t be read.", kind: :error, duration: 0s)
+  }
+
+  for id in damaged {
+    @reported_ids.add(id)
+    text = Storage.get(:local, id) else continue
+    if Storage.set(:local, "{id}.unread", text) { _ = Storage.set(:local, id, none) }
+  }
+}
+
 // Every change starts from this, in case another tab has saved and this one hasn't heard.
 fn newest() -> Estate {
+  set_damage_aside()
   @all = read_all()
   @all
 }

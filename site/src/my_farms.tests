@@ -142,3 +142,38 @@ test "a tab whose farm is deleted in another goes to farm 1, and keeps what's on
   tab.click("Done")
   expect heading(tab) == "North8 years" and my_farms_in(other) == ["North"]
 }
+
+const unread = "One of your farms couldn’t be read."
+
+test "however a drawing is damaged, only its farm is lost, and the page says so once" {
+  set_time_limit(2m)
+  tab = open_on([copy_of(1, name: "South"), copy_of(1, name: "North")])
+  tab.click("Add Walk")
+  whole = tab.stored(:local, drawn_id(1)) else ""
+  for damaged in [
+    "",
+    whole.first_bytes(300),
+    whole.replace(">", "."),
+    whole.replace(`"years":2`, `"years":0`),
+    whole.replace(`"plowman":""`, `"plowman":"repeat"`),
+  ] {
+    tab.store(:local, drawn_id(1), damaged)
+    tab.reload()
+    expect tab.is_visible(unread) and cards_in(tab) == "Walk"
+    tab.reload()
+    expect not tab.is_visible(unread) and my_farms_in(tab) == ["South"]
+    expect tab.stored(:local, "{drawn_id(1)}.unread") == damaged
+  }
+}
+
+test "a damaged drawing stays put until there's room to set it aside" {
+  tab = open_on([copy_of(1)])
+  tab.store(:local, drawn_id(0), "junk")
+  tab.set_storage_full(true)
+  tab.reload()
+  expect heading(tab) == "There and Back2 years" and tab.stored(:local, drawn_id(0)) == "junk"
+  tab.set_storage_full(false)
+  make_farm(tab, "North")
+  expect tab.is_visible(unread) and tab.count(css("[data-kind]")) == 1
+  expect tab.stored(:local, "{drawn_id(0)}.unread") == "junk"
+}
