@@ -1,4 +1,5 @@
 // A farm that a player has drawn. Its marks aren't kept, since they follow from the rest.
+import codec
 import json { Json }
 import unicode
 import ./farm { Acre, Farm, Marks, last_percents }
@@ -143,4 +144,16 @@ pub fn Drawing.farm(self, id: Str) -> Farm {
     example,
     fields,
   }
+}
+
+// The farm as it's put in a link. No part of a JSON object is one, so a cut is always noticed.
+pub fn Drawing.packed(self) -> Text { codec.base64_with(json.encode(self), codec.base64_url_safe) }
+
+pub fn Drawing.unpack(text: Str) -> Drawing? {
+  bytes = try codec.from_base64_exact(text, codec.base64_url_safe)
+  json.try_decode<Drawing>(try bytes.utf8())
+}
+
+pub proof fn a_link_holds_the_senders_farm(sent: Drawing) {
+  claim Drawing.unpack(sent.packed()) == sent
 }

@@ -48,3 +48,37 @@ test "just half a crop is enough for marks" {
   expect drawing.with_plowman(routine_of("lower walk")).farm("id").marks
     == Marks { rent: 40, prize: 50, par: 2 }
 }
+
+test "a packed farm that's cut short anywhere can't be unpacked" {
+  sent = copy_of(1, name: each("\}", "é", "Ox\}")).with_plowman(routine_of(orders_a))
+  text = sent.packed()
+  expect Drawing.unpack(text) == sent
+  for size in 0..text.size { expect Drawing.unpack(text.first_bytes(size)) is none }
+}
+
+test "a farm that couldn't have been drawn can't be unpacked" {
+  drawing = copy_of(1, name: "Ox")
+  (text, field) = (json.encode(drawing), json.encode(drawing.land[0]) + ",")
+  expect Drawing.unpack(codec.base64_url(text)) == drawing
+  forgeries: List<(Text, Text)> = [
+    ("Ox", ""),
+    ("Ox", " Ox"),
+    ("Ox", `O\nx`),
+    ("Ox", "x".repeat(31)),
+    (":2,", ":0,"),
+    (":2,", ":9,"),
+    (field, ""),
+    (field, field + field),
+    ("6", "."),
+    (">", "."),
+    (">6", ">>"),
+    (`:"#`, `:".`),
+    (`"plowman":""`, `"plowman":"repeat"`),
+    (`"plowman":"`, `"plowman":"walk` + " walk".repeat(60)),
+    (`,"plowman":""`, ""),
+  ]
+  for (part, forged) in forgeries {
+    expect text.contains(part)
+    expect Drawing.unpack(codec.base64_url(text.replace(part, forged))) is none
+  }
+}

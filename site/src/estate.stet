@@ -23,6 +23,23 @@ pub fn Estate.add(edit self, id: Str, drawing: Drawing) fails Fault {
   @drawings[id] = drawing
 }
 
+// Returns the id of a farm that's just like this one, which is added only if there's none.
+pub fn Estate.receive(edit self, new_id: Str, drawing: Drawing) -> Text fails Fault {
+  require not @drawings.has(new_id)
+  spec is_known = any _, other in old @drawings { other == drawing }
+  claim succeeds == (is_known or old @drawings.size < 20)
+  claim if succeeds { @drawings.get(result) == drawing }
+  claim if fails or is_known { identical(self, old self) }
+  claim differ_only_in(old self, self, new_id)
+
+  for id, other in @drawings {
+    if other == drawing { return id }
+  }
+
+  @add(new_id, drawing)
+  new_id
+}
+
 pub fn Estate.replace(edit self, id: Str, drawing: Drawing) {
   require @drawings.has(id)
   claim @drawings.get(id) == drawing and @drawings.size == old @drawings.size

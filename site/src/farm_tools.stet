@@ -4,6 +4,7 @@ import widgets/toasts
 import ./board
 import ./desk
 import ./guide { HintButton }
+import ./sharing { ShareFarmButton }
 import ./words
 
 pub view FarmTools() {
@@ -11,6 +12,7 @@ pub view FarmTools() {
     if desk.has_marks { <HintButton key={desk.farm.id}/> }
     if desk.drawn is not none {
       <button class="link" on.click={board.redraw_farm()}>"Redraw"</button>
+      <ShareFarmButton/>
       <button class="link" on.click={ask_to_delete(desk.farm.id, desk.farm.name)}>"Delete"</button>
     }
     <button class="link" on.click={board.make_farm()}>"Make a farm"</button>

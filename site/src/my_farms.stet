@@ -77,6 +77,14 @@ pub fn add(draft: Draft) -> Text fails Fault {
   id
 }
 
+// Returns the farm's id.
+pub fn receive(drawing: Drawing) -> Text fails Fault {
+  var changed = newest()
+  id = changed.receive(new_id(), drawing)
+  if changed != @all { save(changed, id) }
+  id
+}
+
 // Returns the farm's id. If another tab has deleted the farm, the work is kept as a new one.
 pub fn redraw(id: Str, start: Draft, finish: Draft) -> Text fails Fault {
   var changed = newest()

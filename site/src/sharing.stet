@@ -1,50 +1,94 @@
-// A routine can be sent to a friend as a link, which holds the farm and the cards.
+// A routine can be sent to a friend as a link, which holds the farm and the cards. One of the eight
+// farms goes by its id, and a drawn one goes whole.
 import browser
 import icons { Icon }
 import router
 import widgets/dialog
 import widgets/toasts
 import ./desk
+import ./drawing { Drawing }
 import ./farms
+import ./my_farms
 import ./notation
+import ./routine { Routine }
+import ./words
 
 pub view ShareButton() {
-  <button class="ghost" aria-label="Copy a link to this routine" on.click={copy_link()}>
+  <button
+    class="ghost"
+    aria-label="Copy a link to this routine"
+    on.click={copy_link("routine", routine_query())}
+  >
     <Icon name={icons.link}/>
     <span class="wide-only">"Share"</span>
   </button>
 }
 
-action copy_link() {
+pub view ShareFarmButton() {
+  <button class="link" on.click={copy_link("farm", farm_query())}>"Share this farm"</button>
+}
+
+fn farm_query() -> Text {
+  if desk.drawn is some(drawing) { "drawn={drawing.packed()}" } else { "farm={desk.farm.id}" }
+}
+
+fn routine_query() -> Text {
+  "{farm_query()}&orders={notation.write(desk.routine).replace(" ", "+")}"
+}
+
+action copy_link(what: Text, query: Text) {
   skip if running
 
-  orders = notation.write(desk.routine).replace(" ", "+")
-  link = "{window.location.origin}{window.location.pathname}?farm={desk.farm.id}&orders={orders}"
+  link = "{window.location.origin}{window.location.pathname}?{query}"
   if await Clipboard.write(link) {
-    toasts.show("A link to this routine is on your clipboard.", kind: :success)
+    toasts.show("A link to this {what} is on your clipboard.", kind: :success)
   } else {
     toasts.show("This browser wouldn’t copy the link: {link}", kind: :error, duration: 0s)
   }
 }
 
 task open_link {
-  farm_id = router.query("farm") else return
-  farm_number = farms.all.find_where(farm => farm.id == farm_id)
-  routine = notation.read(router.query("orders") else "")
+  (packed, farm_id, orders) = (router.query("drawn"), router.query("farm"), router.query("orders"))
+  if packed is none and farm_id is none { return }
 
   // Once the link has been dealt with, a reload shouldn't offer it again.
   router.replace("?")
-  (some(number), some(shared)) = (farm_number, routine) else {
-    toasts.show("That link doesn’t hold a routine that the ox can read.", kind: :error)
-    return
+  routine = notation.read(orders else "")
+  if packed is some(text) {
+    if not open_drawn_farm(text) or orders is none { return }
+    if routine is some(shared) { return await offer(shared) }
+  } else if routine is some(shared)
+      and farms.all.find_where(it => it.id == farm_id) is some(number) {
+    desk.go_to_farm(number)
+    return await offer(shared)
   }
 
-  desk.go_to_farm(number)
+  toasts.show("That link doesn’t hold a routine that the ox can read.", kind: :error)
+}
+
+// Returns false, and says why, if it can't.
+fn open_drawn_farm(packed: Str) -> Bool {
+  drawing = Drawing.unpack(packed) else {
+    toasts.show("That link doesn’t hold a farm that the ox can read.", kind: :error)
+    return false
+  }
+
+  id = my_farms.receive(drawing) catch fault {
+    toasts.show(words.fault_words(fault), kind: :warning)
+    return false
+  }
+
+  desk.go_to_drawn(id)
+  true
+}
+
+fn offer(shared: Routine) {
   if shared.lines.is_empty() {
     toasts.show("That link holds no cards, so the routine wasn’t changed.", kind: :warning)
     return
   }
 
+  farm_id = copy desk.farm.id
   if desk.has_saved_routine and notation.write(desk.routine) != notation.write(shared) {
     detail = "It will take the place of your own for {desk.farm.name}."
     if not await dialog.confirm("Use the routine in this link?", detail: detail, accept: "Use it") {
@@ -52,5 +96,6 @@ task open_link {
     }
   }
 
-  desk.replace_routine(shared)
+  // Another tab may have deleted the farm while the question was open.
+  if desk.farm.id == farm_id { desk.replace_routine(shared) }
 }

@@ -1,4 +1,8 @@
-import test_tabs { css, open_tab }
+import test_tabs { BrowserTab, css, open_tab }
+import ./helpers {
+  cards_in, copy_of, drawn_id, heading, marks_in, my_farms_in, open_marked_farm, open_on, orders_a,
+  ribbons_in, routine_of,
+}
 
 with test_tabs
 
@@ -73,4 +77,112 @@ test "a link can hold 60 lines, and no more" {
   expect open_tab("/?farm=balks&orders={"walk+".repeat(60)}").is_visible("60 cards")
   tab = open_tab("/?farm=balks&orders={"walk+".repeat(61)}", browser: "friend")
   expect tab.is_visible("That link doesn’t hold a routine that the ox can read.")
+}
+
+fn link_from(tab: BrowserTab, button: Str) -> Text {
+  tab.click(button)
+  "/?{(tab.copied() else "").cut('?').1 else ""}"
+}
+
+// Every square of every field, as the board shows it.
+fn land_in(tab: BrowserTab) -> List<Text> {
+  tab.click("Redraw")
+  var squares = List<Text>()
+  for name in ["First field", "Second field", "Third field"] {
+    tab.click(css("dialog [role=tab]", text: name))
+    squares.append(tab.texts(css("#sketch .label")))
+    squares.push(tab.attribute(css("#sketch .ox"), "transform") else "")
+  }
+
+  tab.click("Cancel")
+  squares
+}
+
+test "a drawn farm's link gives a friend that farm, once" {
+  set_time_limit(2m)
+  (tab, name) = (open_marked_farm(), "<b>Ox & Co</b> + 100% é")
+  tab.click("Redraw")
+  tab.type("Name", name)
+  tab.click("Done")
+  sent = link_from(tab, "Share this farm")
+
+  friend = open_tab(sent, browser: "friend")
+  expect heading(friend) == "{name}2 years" and friend.count(css("[data-kind]")) == 0
+  expect marks_in(friend) == "90%, 100%, 7 cards" and land_in(friend) == land_in(tab)
+  expect cards_in(friend) == ""
+    and ribbons_in(friend) == 0
+    and not friend.address().contains("drawn")
+  friend.click("Ask the old plowman")
+  expect friend.has_text(css("dialog"), "wins all three ribbons")
+  friend.click("Borrow his routine")
+  expect cards_in(friend) == cards_in(tab)
+
+  for label in ["Clear the routine", "Add Walk", "Farm 2: The Balks"] { friend.click(label) }
+  friend.visit(sent)
+  expect my_farms_in(friend) == [name] and cards_in(friend) == "Walk"
+}
+
+test "Share sends a drawn farm, and then offers the routine" {
+  set_time_limit(2m)
+  tab = open_marked_farm()
+  friend = open_tab(link_from(tab, "Share this farm"), browser: "friend")
+  friend.click("Add Walk")
+  tab.click("Add Lift plow")
+  sent = link_from(tab, "Copy a link to this routine")
+
+  friend.visit(sent)
+  friend.click("Use it")
+  expect my_farms_in(friend).size == 1 and friend.is_visible("8 cards")
+  friend.click("Bring back my routine")
+  expect cards_in(friend) == "Walk"
+
+  third = open_tab(sent, browser: "third")
+  third.click("Harvest")
+  expect third.is_visible("8 cards") and ribbons_in(third) == 2
+}
+
+test "a link whose farm is cut short changes nothing" {
+  packed = copy_of(1).with_plowman(routine_of(orders_a)).packed()
+  tab = open_tab("/")
+  for size in [0, packed.size / 2, packed.size - 1] {
+    for rest in ["", "&orders=walk"] {
+      tab.visit("/?drawn={packed.first_bytes(size)}{rest}")
+      expect tab.is_visible("That link doesn’t hold a farm that the ox can read.")
+      expect heading(tab) == "There and Back2 years" and tab.stored_keys(:local).is_empty()
+    }
+  }
+}
+
+test "a whole farm is added even if the routine after it is damaged or empty" {
+  (orders, message) = each(
+    ("repeat+walk", "That link doesn’t hold a routine that the ox can read."),
+    ("", "That link holds no cards, so the routine wasn’t changed."),
+  )
+  tab = open_tab("/?drawn={copy_of(1).packed()}&orders={orders}")
+  expect tab.is_visible(message) and heading(tab) == "My farm2 years" and cards_in(tab) == ""
+}
+
+test "a farm that differs only in its plowman's routine is added beside the other" {
+  tab = open_on([copy_of(1)])
+  before = tab.stored(:local, drawn_id(0))
+  tab.visit("/?drawn={copy_of(1).with_plowman(routine_of(orders_a)).packed()}")
+  expect my_farms_in(tab) == ["My farm", "My farm"] and marks_in(tab) == "90%, 100%, 7 cards"
+  expect tab.stored(:local, drawn_id(0)) == before
+}
+
+test "with 20 farms, a link to a new one is refused, and a link to one of them opens it" {
+  tab = open_on(List.filled_by(20, i => copy_of(1, name: "Farm ({i})")))
+  tab.visit("/?drawn={copy_of(1).packed()}&orders=walk")
+  expect tab.is_visible("You have 20 farms. Delete one first.") and cards_in(tab) == ""
+  tab.visit("/?drawn={copy_of(1, name: "Farm (12)").packed()}")
+  expect heading(tab) == "Farm (12)2 years" and tab.stored_keys(:local).size == 20
+}
+
+test "a routine that's offered for a farm doesn't land on another if that one is deleted" {
+  tab = open_on([copy_of(1)])
+  tab.click("Add Walk")
+  tab.visit("/?drawn={copy_of(1).packed()}&orders=lift")
+  tab.store(:local, drawn_id(0), none)
+  tab.click("Use it")
+  expect heading(tab) == "There and Back2 years" and tab.is_visible("3 cards")
 }
