@@ -60,6 +60,11 @@ pub fn Farm.example_ribbons(self) -> Ribbons {
 // What each field gives at the last harvest.
 pub fn last_percents(fields: [Acre], routine: Routine, years: Size) -> List<Int> {
   require years >= 1
+  claim result.size == fields.size
+  claim every i, acre in fields {
+    lease.work(acre.plot, routine, years).last() is some(year)
+      and result[i] == year.harvest.percent()
+  }
 
   fields.map(it => lease.work(it.plot, routine, years)[years - 1].harvest.percent())
 }

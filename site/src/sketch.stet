@@ -45,11 +45,15 @@ pub type Sketch { marks: Text }
   claim every i in 0..grid.area { @marks[i] is '#' | '.' | '>' | '0'..='9' }
   // allow(slow-guard): a sketch is small.
   claim every i in 0..grid.area { Spot.at(i).is_inner() or @marks[i] == '#' }
-  claim @marks.bytes.count(mark => mark == '>') == 1
+  // There's just one gate.
+  claim @marks.bytes.has('>') and @marks.bytes.find('>') == @marks.bytes.find_last('>')
 
 pub Sketch is Json
 
 pub fn Sketch.of(plot: Plot) -> Sketch {
+  // A copy keeps every square in its place.
+  claim every spot: Spot { result.at(spot) == paint_of(plot, spot) }
+
   marks = List.filled_by(grid.area, i => paint_of(plot, Spot.at(i)).mark())
   Sketch { marks: Text.of(marks) }
 }
@@ -72,7 +76,11 @@ pub fn Sketch.gate(self) -> Spot {
   Spot.at(@marks.bytes.find('>') else panic("every sketch has a gate"))
 }
 
-pub fn Sketch.has_cropland(self) -> Bool { @marks.bytes.any(mark => mark.is_digit()) }
+pub fn Sketch.has_cropland(self) -> Bool {
+  claim result == any i in 0..grid.area { @at(Spot.at(i)) is :cropland(_) }
+
+  @marks.bytes.any(mark => mark.is_digit())
+}
 
 // The field that's played is the one that was drawn.
 pub fn Sketch.plot(self) -> Plot {
