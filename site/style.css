@@ -17,7 +17,7 @@ html, body { background: var(--paper) }
 h1, h2, h3, p { margin: 0 }
 dialog { background: var(--panel); color: var(--foreground); overflow-wrap: break-word }
 dialog h2 { margin-bottom: 12px; font-size: 1.4rem }
-button:not(.primary, .ghost, .plain, .link, [role=tab], li *) { box-shadow: inset 0 0 0 1px var(--rule) }
+button:not(.primary, .ghost, .plain, .link, [role=tab], [role^=menuitem], li *) { box-shadow: inset 0 0 0 1px var(--rule) }
 h2, h3 { font-family: var(--font-heading) }
 
 /* The frame of the page */
@@ -39,6 +39,7 @@ h2, h3 { font-family: var(--font-heading) }
 .masthead nav > button:hover { background: #ffffff22 }
 .masthead nav > button[aria-current] { background: #f8f0d8; color: #2f4526 }
 .masthead nav > .my-farms { min-width: 46px; font-size: .8rem; line-height: 1.1; text-align: center; white-space: normal }
+.farm-list { --popover: var(--panel) }
 .farm-list .farm-name { flex: 1; max-width: 60vw; overflow: hidden; text-overflow: ellipsis; white-space: nowrap }
 .masthead :is(nav, .masthead-tools) > :focus-visible { outline-color: var(--gold) }
 

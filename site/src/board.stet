@@ -55,6 +55,12 @@ view OpenBoard(farm_id: Text?, start: Draft) {
 
   live draft = Draft { name: @name, years: @years, land: @easel.land() }
 
+  task forget_the_fault {
+    restart on @draft
+
+    @fault = none
+  }
+
   fn save() -> Text {
     if farm_id is some(id) { my_farms.redraw(id, start, @draft) } else { my_farms.add(@draft) }
   }

@@ -134,10 +134,18 @@ test "Escape asks before it throws changes away" {
 
   tab.click("Make a farm")
   tab.press_in(css("#sketch"), "space")
-  tab.press("escape")
+  for _ in 0..5 { tab.press("escape") }
   tab.click("Keep drawing")
   expect row_of(tab, 2) == "4222222222####"
   tab.press("escape")
   tab.click("Throw away")
   expect not tab.is_visible("Drawing board") and tab.stored_keys(:local).is_empty()
+}
+
+test "the keys go on from the square that was last pressed" {
+  tab = copy_farm_4()
+  drag_paint(tab, "Grass", [(6, 5)])
+  for key in ["right", "space"] { tab.press(key) }
+  expect row_of(tab, 5) == "244422444442##"
+  expect tab.attribute(css(".nib"), "transform") == "translate(240 160)"
 }

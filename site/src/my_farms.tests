@@ -89,6 +89,7 @@ test "Done refuses a name or a lease that's out of range, and says why" {
   }
 
   tab.type("Years", "1")
+  expect not tab.is_visible("The lease has to be 1 to 8 years.")
   tab.click("Done")
   expect heading(tab) == "North1 year"
 }

@@ -13,6 +13,9 @@ svg { stroke-linecap: round; stroke-linejoin: round }
 .label.stubble text { stroke: #fff6e0b0; stroke-width: 3; paint-order: stroke }
 .label.grass text { fill: #33501f; font-size: 17px; font-weight: 400 }
 
+.nib { fill: none; stroke-width: 4; filter: drop-shadow(0 0 2px #000) }
+svg:focus .nib { stroke: #fff }
+
 .paints { display: grid; align-content: start; gap: 4px }
 .paints small { color: var(--muted-foreground) }
 .grounds { display: grid; grid-template-columns: repeat(3, 1fr); gap: 4px }

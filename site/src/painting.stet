@@ -42,6 +42,7 @@ pub view Canvas(edit easel: Easel, paint: Paint) {
   fn press(event: PointerEvent) {
     if event.button != 0 or (@painter is some(id) and id != event.id) { return }
     @painter = event.id
+    if place_of(event).spot() is some(spot) and spot.is_inner() { @cursor = spot }
     @easel.press(place_of(event), paint)
   }
 
