@@ -98,7 +98,11 @@ pub fn Drawing.plays_like(self, other: Drawing) -> Bool {
 }
 
 pub fn Drawing.with_plowman(self, routine: Routine) -> Drawing fails Fault {
-  claim if succeeds { result == Drawing { ..self, plowman: result.plowman } }
+  claim succeeds == last_percents(@fields(), routine, @years).all(it => it >= 50)
+  claim if succeeds { result.plowman == notation.write(routine) }
+  claim if succeeds {
+    result.name == @name and result.years == @years and result.land == @land
+  }
 
   if marks_for(@fields(), routine, @years) is none { fail Fault.poor_crop }
   Drawing { ..self, plowman: notation.write(routine) }

@@ -86,6 +86,7 @@ pub fn Sketch.has_cropland(self) -> Bool {
 pub fn Sketch.plot(self) -> Plot {
   claim result.gate == @gate()
   claim every spot: Spot { result.field.at(spot) == @at(spot).square() }
+  claim never panics
 
   Plot.of(@marks.bytes.map(plan.square_for), @gate()) else panic("every sketch has its hedge")
 }
