@@ -3,8 +3,7 @@ import icons { Icon }
 import extra/sortable { Sortable }
 import widgets/toasts
 import ./desk
-import ./field { Ground }
-import ./ox { Check, Look }
+import ./ox { Check, Look, Sight }
 import ./playback
 import ./routine { Card, Line, Routine, max_lines }
 import ./words
@@ -16,8 +15,8 @@ const deck: List<Card> = [
   :order(:lower),
   :order(:back),
   :order(:lift),
-  :until(Check { ground: :grass, look: :ahead }),
-  :when(Check { ground: :hedge, look: :ahead }),
+  :until(Check { sight: :grass, look: :ahead }),
+  :when(Check { sight: :hedge, look: :ahead }),
   :repeat,
 ]
 
@@ -172,19 +171,19 @@ view RoutineRow(line: Line) {
 }
 
 view CheckFields(check: Check, title: Str, on.pick: Check) {
-  fn pick_ground(choice: Str) {
-    ground = Ground.from_name(choice.strip_prefix("no ") else choice) else return
-    on.pick(Check { ..check, ground, is_negated: choice.starts_with("no ") })
+  fn pick_sight(choice: Str) {
+    sight = Sight.from_name(choice.strip_prefix("no ") else choice) else return
+    on.pick(Check { ..check, sight, is_negated: choice.starts_with("no ") })
   }
 
   <select
     aria-label="Ground for {title}"
-    value={words.ground_words(check.ground, check.is_negated)}
-    on.change={pick_ground(value)}
+    value={words.sight_words(check.sight, check.is_negated)}
+    on.change={pick_sight(value)}
   >
     for is_negated in [false, true] {
-      for ground in Ground.all {
-        choice = words.ground_words(ground, is_negated)
+      for sight in Sight.all {
+        choice = words.sight_words(sight, is_negated)
         <option value={choice}>{choice}</option>
       }
     }

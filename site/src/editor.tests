@@ -166,6 +166,8 @@ test "every choice on a card gives the check that its words describe" {
     ("stubble", "ahead right", true),
     ("stubble", "on the right", false),
     ("no grass", "on the right", false),
+    ("puddle", "ahead", false),
+    ("no puddle", "on the left", true),
   ] {
     tab.type("Ground for If, line 1", ground)
     tab.type("Direction for If, line 1", look)

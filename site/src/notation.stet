@@ -1,7 +1,6 @@
 // A routine as one line of text, such as "lower until.grass.ahead walk end". A check that's negated
 // is written as in "if.no.hedge.right".
-import ./field { Ground }
-import ./ox { Check, Look, Order }
+import ./ox { Check, Look, Order, Sight }
 import ./routine { Card, Line, Routine }
 
 pub fn write(routine: Routine) -> Text { routine.lines.map(line => card_word(line.card)).join(" ") }
@@ -18,7 +17,7 @@ fn card_word(card: Card) -> Text {
 
 fn check_words(check: Check) -> Text {
   negation = if check.is_negated { "no." } else { "" }
-  "{negation}{check.ground.name}.{check.look.name}"
+  "{negation}{check.sight.name}.{check.look.name}"
 }
 
 pub fn read(text: Str) -> Routine? {
@@ -42,9 +41,9 @@ fn read_card(word: Str) -> Card? {
 }
 
 fn read_check(words: Str) -> Check? {
-  (ground, look) = (words.strip_prefix("no.") else words).cut('.')
+  (sight, look) = (words.strip_prefix("no.") else words).cut('.')
   Check {
-    ground: try Ground.from_name(ground),
+    sight: try Sight.from_name(sight),
     look: try Look.from_name(try look),
     is_negated: words.starts_with("no."),
   }

@@ -7,7 +7,13 @@ test "a routine reads back as it was written" (picks: List<(u8, Card)>) {
 
 test "a check names its ground and its direction" {
   expect read_card("if.no.hedge.ahead_left")
-    == Card.when(Check { ground: :hedge, look: :ahead_left, is_negated: true })
+    == Card.when(Check { sight: :hedge, look: :ahead_left, is_negated: true })
+}
+
+test "a puddle is written like any ground" {
+  expect read_card("if.puddle.ahead") == Card.when(Check { sight: :puddle, look: :ahead })
+  expect read_card("until.no.puddle.ahead_right")
+    == Card.until(Check { sight: :puddle, look: :ahead_right, is_negated: true })
 }
 
 test "faulty text is refused" {

@@ -1,6 +1,8 @@
 // The ox: how he moves, and what he can see.
-import ./field { Field, Ground }
+import json { Json }
+import ./field { Field }
 import ./grid { Heading, Offset, Spot }
+import ./water
 
 must only panic explicitly
 
@@ -15,8 +17,14 @@ pub table Look | onward: Offset | rightward: Offset {
   right        | 0              | 1
 }
 
+// What he can look for. A square that's under a puddle is still grass, stubble or furrow.
+pub type Sight = hedge | grass | stubble | furrow | puddle
+
 // A test on a card, such as "there is no hedge ahead".
-pub data Check { ground: Ground, look: Look, is_negated: Bool = false }
+pub data Check { sight: Sight, look: Look, is_negated: Bool = false }
+
+// Routines were being saved when he could only look for ground.
+pub Check is Json { sight as "ground" }
 
 pub data Ox { spot: Spot, heading: Heading = :east, is_plowing: Bool = false }
 
@@ -44,17 +52,41 @@ pub fn Team.looks_at(self, look: Look) -> Spot {
 }
 
 pub fn Team.answer(self, check: Check) -> Bool {
-  spec seen = @field.at(@looks_at(check.look)).ground
-  claim result == if check.is_negated { seen != check.ground } else { seen == check.ground }
+  spec spot = @looks_at(check.look)
+  spec seen = @field.at(spot).ground
+  spec is_there = match check.sight {
+    :hedge => seen == :hedge
+    :grass => seen == :grass
+    :stubble => seen == :stubble
+    :furrow => seen == :furrow
+    :puddle => water.levels(@field)[spot.index()] > @field.at(spot).depth
+  }
 
-  (@field.at(@looks_at(check.look)).ground == check.ground) != check.is_negated
+  claim result == if check.is_negated { not is_there } else { is_there }
+
+  is_at(check.sight, @field, @looks_at(check.look)) != check.is_negated
+}
+
+fn is_at(sight: Sight, field: Field, spot: Spot) -> Bool {
+  match (sight, field.at(spot).ground) {
+    (:puddle, _) => water.has_puddle(field, spot)
+    (:hedge, :hedge) | (:grass, :grass) | (:stubble, :stubble) | (:furrow, :furrow) => true
+    else => false
+  }
 }
 
 // However two fields differ, a check can't tell them apart if the ground next to the ox is alike.
+// For a puddle check, that ground has to be wet in the same places too.
 pub proof fn checks_see_only_adjacent_ground(one: Team, other: Team, check: Check) {
   require one.ox == other.ox
   require every spot: Spot {
     if spot.touches(one.ox.spot) { one.field.at(spot).ground == other.field.at(spot).ground }
+  }
+
+  require check.sight != :puddle or every spot: Spot {
+    if spot.touches(one.ox.spot) {
+      water.has_puddle(one.field, spot) == water.has_puddle(other.field, spot)
+    }
   }
 
   claim one.answer(check) == other.answer(check)

@@ -1,4 +1,4 @@
-import ./field { Square }
+import ./field { Ground, Square }
 import ./helpers { depths, plot_of, spot }
 
 fn team_after(rows: [Str], orders: [Order]) -> Team {
@@ -49,9 +49,35 @@ test "left and right are the ox's own" {
   team = team_after([">.", "4.", "4.."], [:right])
   expect Look.all.map(look => team.field.at(team.looks_at(look)).ground)
     == [:hedge, :grass, :grass, :stubble, :stubble]
-  expect team.answer(Check { ground: :hedge, look: :left })
-  expect not team.answer(Check { ground: :hedge, look: :left, is_negated: true })
-  expect not team.answer(Check { ground: :hedge, look: :right })
+  expect team.answer(Check { sight: :hedge, look: :left })
+  expect not team.answer(Check { sight: :hedge, look: :left, is_negated: true })
+  expect not team.answer(Check { sight: :hedge, look: :right })
+}
+
+fn sights(team: Team, look: Look) -> List<Sight> {
+  Sight.all.filter(sight => team.answer(Check { sight, look }))
+}
+
+test "a puddle can lie on grass or cropland, which is still that ground, but never on hedge" {
+  team = team_after(["..#9.", "9>.19", ".999."], [])
+  expect sights(team, :ahead) == [:grass] and sights(team, :ahead_left) == [:hedge]
+
+  rows = [".999.", "9>.19", ".999."]
+  expect sights(team_after(rows, []), :ahead) == [:grass, :puddle]
+  dammed = team_after(rows, [:walk])
+  expect sights(dammed, :ahead) == [:stubble, :puddle] and sights(dammed, :left) == [:stubble]
+  expect not dammed.answer(Check { sight: :puddle, look: :ahead, is_negated: true })
+  expect dammed.answer(Check { sight: :puddle, look: :left, is_negated: true })
+}
+
+test "he finds the puddle that he has just dug, and not one that he has just drained" {
+  expect sights(team_after([".4.", ">24", ".4."], []), :ahead) == [:stubble]
+  expect sights(team_after([".4.", ">24", ".4."], [:lower, :walk, :back]), :ahead)
+    == [:furrow, :puddle]
+
+  rows = [".44.", ">324", ".44."]
+  expect sights(team_after(rows, [:walk]), :ahead) == [:stubble, :puddle]
+  expect sights(team_after(rows, [:lower, :walk]), :ahead) == [:stubble]
 }
 
 // A plain model of the rules, on coordinates, that shares no code with the ox or the field.

@@ -1,4 +1,5 @@
 import test_tabs { BrowserTab, css, open_tab }
+import ./helpers { orders_a }
 
 with test_tabs
 
@@ -168,4 +169,19 @@ test "every button's label has just the figures that it shows, as the years go b
       expect figures_in(tab.name_of(css("button", text: shown))) == figures_in(shown)
     }
   }
+}
+
+test "there's no puddle on the hedge, and a puddle test counts as one card" {
+  tab = open_tab("/?farm=there-and-back&orders=until.puddle.ahead+walk+end")
+  for name in ["Home Piece", "The Pightle", "Long Tongue"] {
+    tab.click(css(".field-name", text: name))
+    expect tab.is_visible("He stops at line 2, because the hedge is in the way.")
+  }
+
+  tab.visit(
+    "/?farm=there-and-back&orders=if.no.puddle.ahead_right+{orders_a.replace(" ", "+")}+end"
+  )
+  for label in ["Use it", "Harvest"] { tab.click(label) }
+  expect tab.texts(css(".field-crop")) == ["100%", "100%", "100%"]
+  expect tab.is_visible("8 cards") and ribbons_won(tab) == 2
 }

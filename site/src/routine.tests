@@ -49,7 +49,7 @@ test "a card that has gone can't be moved, or moved to" {
 }
 
 test "only a card with a check can be given another" {
-  check = Check { ground: :furrow, look: :right }
+  check = Check { sight: :furrow, look: :right }
   expect shown(routine_of("if.hedge.left end").with_check(0, check)) == "if.furrow.right end"
   expect shown(sample().with_check(1, check)) == "refused"
 }

@@ -96,6 +96,15 @@ test "a save from before there were spares still opens" with test_tabs {
   expect tab.stored(:local, "ox.routines.unread") is none
 }
 
+test "a save from before there were puddle tests opens, and is written as it was" {
+  save = `{"routines":{"balks":{"lines":[`
+    + `{"id":0,"card":{"until":{"ground":"stubble","look":"ahead","is_negated":true}}},`
+    + `{"id":1,"card":"end"}]}},"spares":{}}`
+  saved = read(save).saved
+  expect saved.routines.get("balks") == routine_of("until.no.stubble.ahead end")
+  expect json.encode(saved) == save
+}
+
 const damaged_balks = `{"routines":{"balks":{"lines":[{"id":0,"card":"end"}]}}}`
 
 test "damage that comes while the page is open is told of before it's saved over" with test_tabs {

@@ -1,7 +1,6 @@
 import random
-import ./field { Ground }
 import ./helpers { depths, plot_of, routine_from, routine_of, spot }
-import ./ox { Look }
+import ./ox { Look, Sight }
 import ./routine { Card, Line }
 
 fn season_of(rows: [Str], orders: Str) -> Season {
@@ -122,7 +121,7 @@ fn random_steps(edit dice: random.Rng, depth: Int) -> List<Step> {
   var steps = List<Step>()
   for _ in 0..dice.below(5) {
     check = Check {
-      ground: Ground.all[dice.below(4)],
+      sight: Sight.all[dice.below(Sight.all.size)],
       look: Look.all[dice.below(5)],
       is_negated: dice.below(2) == 0,
     }

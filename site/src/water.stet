@@ -39,6 +39,10 @@ pub fn levels(field: Field) -> List<Int> {
   }
 }
 
+pub fn has_puddle(field: Field, spot: Spot) -> Bool {
+  levels(field)[spot.index()] > field.at(spot).depth
+}
+
 fn resting_level(field: Field, water: [Int], spot: Spot) -> Int {
   proved require water.size == grid.area
 

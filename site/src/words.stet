@@ -2,8 +2,7 @@
 import ./drawing { Fault, field_names, least_prize, longest_lease, longest_name }
 import ./estate { most_farms }
 import ./farm { Ribbons }
-import ./field { Ground }
-import ./ox { Check, Look, Order }
+import ./ox { Check, Look, Order, Sight }
 import ./routine { Card, Refusal }
 import ./season { Beat, Ending, orders_in_a_day }
 import ./sketch { Paint }
@@ -27,8 +26,8 @@ pub fn card_title(card: Card) -> Text {
   }
 }
 
-pub fn ground_words(ground: Ground, is_negated: Bool) -> Text {
-  if is_negated { "no {ground.name}" } else { ground.name }
+pub fn sight_words(sight: Sight, is_negated: Bool) -> Text {
+  if is_negated { "no {sight.name}" } else { sight.name }
 }
 
 pub table look_words(look: Look) -> Str {
@@ -40,7 +39,7 @@ pub table look_words(look: Look) -> Str {
 }
 
 pub fn check_words(check: Check) -> Text {
-  "{ground_words(check.ground, check.is_negated)} {look_words(check.look)}"
+  "{sight_words(check.sight, check.is_negated)} {look_words(check.look)}"
 }
 
 pub fn card_words(card: Card) -> Text {
