@@ -146,11 +146,13 @@ fn follow(routine: Routine, edit team: Team, edit beats: List<Beat>) -> Ending {
   claim stops_at_next_card(result, routine, beats)
 
   var line: Size = 0, orders_left = orders_in_a_day, idle_cards = 0
+  var known = Map<Check, Bool>()
   spec var read_lines = List<Size>()
   spec var passed = 0
   while line < routine.lines.size {
     invariant team == replayed(old team, beats)
     invariant is_as_written(routine, old team, beats) and line <= routine.lines.size
+    invariant are_true(known, team)
 
     // `passed` counts the Repeats and Ends since his last beat.
     invariant 0 <= passed <= idle_cards <= max_lines + 1
@@ -177,29 +179,55 @@ fn follow(routine: Routine, edit team: Team, edit beats: List<Beat>) -> Ending {
       if not team.obey(order) { return :hedge(line) }
       beats.push(Beat { line, deed: :obeyed(order) })
       (line, orders_left, idle_cards) = (line + 1, orders_left - 1, 0)
+      known.clear()
       spec read_lines = []
       spec passed = 0
     } else {
+      var is_seen = false
       if routine.lines[line].card.check() is some(check) {
-        beats.push(Beat { line, deed: :checked(check, team.answer(check)) })
+        is_seen = recall_or_look(team, check, edit known)
+        beats.push(Beat { line, deed: :checked(check, is_seen) })
       }
 
       spec passed = if routine.lines[line].card is :repeat | :end { passed + 1 } else { 0 }
       spec read_lines = if read_lines.has(line) { read_lines } else { read_lines + [line] }
-      (line, idle_cards) = (next_line(routine, line, team), idle_cards + 1)
+      (line, idle_cards) = (go_on(routine, line, is_seen), idle_cards + 1)
     }
   }
 
   :finished
 }
 
-fn next_line(routine: Routine, line: Size, team: Team) -> Size {
+spec fn are_true(answers: Map<Check, Bool>, team: Team) -> Bool {
+  every check, answer in answers { answer == team.answer(check) }
+}
+
+// Finding a puddle can take a search of the whole field, so that answer is kept in `known`.
+fn recall_or_look(team: Team, check: Check, edit known: Map<Check, Bool>) -> Bool {
+  proved require are_true(known, team)
+  claim result == team.answer(check) and are_true(known, team)
+
+  if check.sight != :puddle { return team.answer(check) }
+  if known.get(check) is some(answer) { return answer }
+  answer = team.answer(check)
+  known[check] = answer
+  answer
+}
+
+spec fn next_line(routine: Routine, line: Size, team: Team) -> Size {
+  require line < routine.lines.size
+
+  go_on(routine, line, routine.lines[line].card.check() is some(check) and team.answer(check))
+}
+
+// The line that comes next, given the answer to this card's check, if it has one.
+fn go_on(routine: Routine, line: Size, is_seen: Bool) -> Size {
   require line < routine.lines.size
 
   partner = routine.partner(line)
   match routine.lines[line].card {
-    :until(check) if team.answer(check) => partner + 1
-    :when(check) if not team.answer(check) => partner + 1
+    :until(_) if is_seen => partner + 1
+    :when(_) if not is_seen => partner + 1
     :end if routine.lines[partner].card is :until(_) | :repeat => partner
     else => line + 1
   }

@@ -34,6 +34,13 @@ test "a loop with nothing to do is given up, but a long row of checks isn't" {
   expect season_of([">4"], "if.no.hedge.ahead end ".repeat(29) + "walk").ending == :finished
 }
 
+test "a puddle test is answered afresh after each order" {
+  look = "if.puddle.ahead end "
+  season = season_of([".4.", ">24", ".4."], "{look}{look}lower walk back {look}{look}")
+  answers = season.beats.filter_map(it => if it.deed is :checked(_, seen) { seen } else { none })
+  expect answers == [false, false, true, true]
+}
+
 test "an empty routine leaves the field alone" {
   season = season_of([">4"], "")
   expect season.ending == :finished and season.finish == season.start

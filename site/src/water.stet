@@ -39,8 +39,32 @@ pub fn levels(field: Field) -> List<Int> {
   }
 }
 
+// The ox may ask this thousands of times a year, so it follows the rain from just the one square,
+// over all the ground that's no higher, until it finds the ditch.
 pub fn has_puddle(field: Field, spot: Spot) -> Bool {
-  levels(field)[spot.index()] > field.at(spot).depth
+  claim result == (levels(field)[spot.index()] > field.at(spot).depth)
+  claim terminates
+
+  if not field.is_open(spot) { return false }
+
+  height = field.at(spot).depth
+  var reached: List<Spot> = [spot], is_reached = List.filled(grid.area, false), done = 0
+  is_reached[spot.index()] = true
+  while done < reached.size {
+    here = reached[done]
+    for heading in Heading.all {
+      next = here.step(heading)
+      if not field.is_open(next) { return false }
+      if field.at(next).depth <= height and not is_reached[next.index()] {
+        is_reached[next.index()] = true
+        reached.push(next)
+      }
+    }
+
+    done += 1
+  }
+
+  true
 }
 
 fn resting_level(field: Field, water: [Int], spot: Spot) -> Int {
