@@ -42,6 +42,13 @@ pub const orders_a = "lower until.grass.ahead walk end right right until.grass.a
 pub const orders_b = "lower repeat until.grass.ahead walk end right back right "
   + "until.grass.ahead walk end left back left end"
 
+// This one looks for a puddle, and on farm 6 it takes a longer path after the first year.
+pub const orders_c = "if.no.puddle.ahead_right {orders_b} end lower until.grass.ahead walk end"
+
+pub fn link_to(farm_id: Str, orders: Str) -> Text {
+  "/?farm={farm_id}&orders={orders.replace(" ", "+")}"
+}
+
 // A copy of one of the eight farms, which are counted from 1.
 pub fn copy_of(number: Int, name: Str = "My farm") -> Drawing {
   Drawing.of(Draft.of(farms.all[number - 1], name)) catch _ { panic("the name is faulty") }

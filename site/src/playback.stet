@@ -158,5 +158,8 @@ pub fn scrub_to(new_tick: Int) {
 
 pub fn show_harvest(of_year: Size) {
   @is_playing = false
+
+  // Years differ in length, so he has to be in this one before its end is known.
+  go_to(of_year, 0)
   go_to(of_year, @year_length)
 }

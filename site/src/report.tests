@@ -1,5 +1,5 @@
 import test_tabs { BrowserTab, css, open_tab }
-import ./helpers { orders_a }
+import ./helpers { link_to, orders_a, orders_c }
 
 with test_tabs
 
@@ -178,10 +178,35 @@ test "there's no puddle on the hedge, and a puddle test counts as one card" {
     expect tab.is_visible("He stops at line 2, because the hedge is in the way.")
   }
 
-  tab.visit(
-    "/?farm=there-and-back&orders=if.no.puddle.ahead_right+{orders_a.replace(" ", "+")}+end"
-  )
+  tab.visit(link_to("there-and-back", "if.no.puddle.ahead_right {orders_a} end"))
   for label in ["Use it", "Harvest"] { tab.click(label) }
   expect tab.texts(css(".field-crop")) == ["100%", "100%", "100%"]
   expect tab.is_visible("8 cards") and ribbons_won(tab) == 2
+}
+
+fn crops(tab: BrowserTab) -> Text { tab.texts(css(".field-crop")).join(" ") }
+
+test "a year's button goes to its harvest, though that year is longer than the one on show" {
+  tab = open_tab(link_to("old-ridges", orders_c))
+  tab.click("Harvest")
+  expect crops(tab) == "62% 55% 57%" and tab.is_visible("Harvest 3 of 3")
+  tab.click("Harvest of year 1, 10%")
+  expect crops(tab) == "25% 10% 15%" and tab.is_visible("Harvest 1 of 3")
+  tab.click("Harvest of year 2, 55%")
+  expect crops(tab) == "62% 55% 57%" and tab.is_visible("Harvest 2 of 3")
+  expect tab.value("Time of year") == tab.attribute("Time of year", "max")
+}
+
+test "he stops short of the puddle that he made the year before" {
+  tab = open_tab(link_to("broad-acre", "walk right if.no.puddle.ahead lower walk end"))
+  for year in 1..=4 {
+    tab.click("Harvest of year {year}")
+    figures = tab.texts(css(".ledger tbody tr:first-child > *"))
+    expect figures[2] == (if year == 1 { "1 of 240" } else { "0 of 240" }) and figures[5] == "1"
+    expect tab.has_text(css(".soil-total"), "264 units of soil")
+
+    // Column 4 of row 4, counted from 1.
+    expect tab.count(css(".big-map .furrow")) == Int(year == 1)
+    expect tab.count(css(".big-map .furrow[transform='translate(120 120)']")) == Int(year == 1)
+  }
 }

@@ -186,3 +186,30 @@ test "a routine that's offered for a farm doesn't land on another if that one is
   tab.click("Use it")
   expect heading(tab) == "There and Back2 years" and tab.is_visible("3 cards")
 }
+
+test "a puddle test that's built from the menus is saved, followed and shared" {
+  set_time_limit(2m)
+  tab = open_tab("/")
+  tab.click("Farm 6: Grandfather’s Ridges")
+  for label in ["Clear the routine", "Add Lower plow", "Add Until", "Add Walk"] { tab.click(label) }
+  tab.type("Ground for Until, line 2", "no puddle")
+  tab.type("Direction for Until, line 2", "ahead right")
+  tab.reload()
+  expect cards_in(tab) == "Lower plow, Until, Walk, End" and tab.is_visible("3 cards")
+
+  tab.click("Harvest of year 1")
+  expect tab.texts(css(".field-crop")) == ["25%", "10%", "15%"]
+  expect tab.texts(css(".ledger tbody tr > :nth-child(6)")) == ["12", "24", "25"]
+  for year in [2, 3] {
+    tab.click("Harvest of year {year}")
+    expect tab.texts(css(".field-crop")) == ["0%", "0%", "0%"]
+    expect tab.count(css("[role=tab] .ox[transform='translate(40.0 40.0) rotate(0)']")) == 3
+  }
+
+  sent = link_from(tab, "Copy a link to this routine")
+  expect sent == "/?farm=old-ridges&orders=lower+until.no.puddle.ahead_right+walk+end"
+  friend = open_tab(sent, browser: "friend")
+  expect cards_in(friend) == cards_in(tab)
+  expect friend.value("Ground for Until, line 2") == "no puddle"
+  expect friend.value("Direction for Until, line 2") == "ahead_right"
+}
