@@ -7,7 +7,7 @@ import ./playback { Stage }
 import ./scenery { Scenery }
 
 // `outline` is the field before it was ever plowed, and `land` is how it lies now.
-pub view FieldMap(outline: Field, land: Harvest, stage: Stage, children: view(), ...svg) {
+pub view FieldMap(outline: Field, land: Harvest, stage: Stage, shows_puddles: Bool, children: view(), ...svg) {
   live frame = Frame.around(outline)
   live spots = open_spots(outline)
 
@@ -20,7 +20,7 @@ pub view FieldMap(outline: Field, land: Harvest, stage: Stage, children: view(),
         west_wall={rise(land, spot, :west)}
       />
     }
-    if stage != :plowing { <Puddles land={land} spots={@spots}/> }
+    if shows_puddles { <Puddles land={land} spots={@spots}/> }
     for spot in @spots key spot.index() {
       <Marks spot={spot} patch={land.patches[spot.index()]} stage={stage}/>
     }

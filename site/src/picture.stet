@@ -20,7 +20,13 @@ pub view Picture(number: Size, children: view(), ...svg) {
   live stride = Stride.between(@before.ox, @after.ox)
   live throws = motion.throws(@before.field, @after.field)
 
-  <FieldMap outline={desk.farm.fields[number].plot.field} land={@land} stage={playback.stage} ...>
+  <FieldMap
+    outline={desk.farm.fields[number].plot.field}
+    land={@land}
+    stage={playback.stage}
+    shows_puddles={playback.shows_puddles}
+    ...
+  >
     children()
     if playback.stage == :planning { <Trail season={@season}/> }
     if not playback.is_playing and timeline.beat_at(@season, playback.tick) is some(beat) {

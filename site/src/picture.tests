@@ -1,4 +1,5 @@
 import test_tabs { BrowserTab, css, open_tab }
+import ./helpers { link_to }
 
 with test_tabs
 
@@ -121,4 +122,49 @@ test "the key to the harvest map shows each mark beside its name" {
   expect tab.texts(css(".map-key li:has(.hoofprints)")) == ["Trampled"]
   expect [1, 2, 3, 4, 5].map(at => tab.count(css(".map-key li:nth-child({at}) .ear")))
     == [4, 0, 2, 2, 3]
+}
+
+fn remark(tab: BrowserTab) -> Text { tab.texts(css(".commentary > span")).join("") }
+
+test "with a puddle test, the maps keep their puddles while he works" {
+  orders = "if.puddle.right walk end if.puddle.left walk end if.puddle.ahead_right walk end "
+    + "if.puddle.right if.stubble.right walk end end"
+  tab = open_tab(link_to("old-ridges", orders))
+  for said in [
+    "Line 1: “puddle on the right” is false.",
+    "Line 4: “puddle on the left” is false.",
+    "Line 7: “puddle ahead right” is true.",
+    "Line 8: Walk.",
+    "Line 10: “puddle on the right” is true.",
+    "Line 11: “stubble on the right” is true.",
+    "Line 12: Walk.",
+  ] {
+    tab.click("Step")
+    expect remark(tab) == said and puddles(tab, ".big-map") == strip(2, 12) + strip(3, 12)
+    expect [1, 2, 3].map(number => puddles(tab, small_map(number)).size) == [24, 30, 36]
+  }
+
+  expect drawn(tab, ".ox", "transform") == "translate(120.0 40.0) rotate(0)"
+
+  for label in ["Clear the routine", "Add Walk", "Step"] { tab.click(label) }
+  expect remark(tab) == "Line 1: Walk." and tab.count(css(".fields .pool")) == 0
+}
+
+test "at every step, a puddle test's answer is what the map shows on that square" {
+  set_time_limit(2m)
+
+  // He looks at the same square before and after he plows it, and it's a puddle from the first cut.
+  orders = "walk right if.puddle.ahead end lower walk back if.puddle.ahead end if.puddle.left end"
+  tab = open_tab(link_to("broad-acre", orders))
+  var answers = List<Bool>()
+  while not tab.is_disabled("Step") {
+    tab.click("Step")
+    if not remark(tab).contains("“puddle") { continue }
+    wet = puddles(tab, ".big-map").map(((column, row)) => "translate({column * 40} {row * 40})")
+    answers.push(remark(tab).ends_with("is true."))
+    expect answers.last() == wet.has(drawn(tab, ".glance", "transform"))
+  }
+
+  expect answers.chunks(3).map(year => year.map(it => "{Int(it)}").join(""))
+    == ["010", "110", "110", "110"]
 }

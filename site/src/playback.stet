@@ -14,7 +14,7 @@ pub table Speed | label: Str | paces_per_second: Int {
   gallop        | "Gallop"   | 25
 }
 
-// Puddles are left out while the ox is at work, and the crop is only shown once he's done.
+// The crop is only shown once he's done.
 pub type Stage = planning | plowing | harvest
 
 // He takes the same path every year, so those after the first go by in a time lapse.
@@ -48,6 +48,9 @@ pub live stage: Stage = if @leases.is_empty() {
 } else {
   :harvest
 }
+
+// Puddles are left out while the ox is at work, unless he has orders to look for them.
+pub live shows_puddles = @stage != :plowing or desk.routine.has_puddle_check()
 
 pub live is_over = @stage == :harvest and @year + 1 == @leases[0].size
 

@@ -73,6 +73,10 @@ pub fn Routine.cards(self) -> List<Card> {
 // An `end` only marks where a block stops, so it isn't counted as a card.
 pub fn Routine.card_count(self) -> Size { @lines.count(line => line.card != :end) }
 
+pub fn Routine.has_puddle_check(self) -> Bool {
+  @lines.any(line => line.card.check()?.sight == :puddle)
+}
+
 pub fn Routine.position_of(self, id: Int) -> Size? { @lines.find_where(line => line.id == id) }
 
 // How many blocks are open just above this position.

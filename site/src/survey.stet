@@ -63,13 +63,13 @@ pub view Survey() {
     </header>
     <Section/>
     <p class="square-note" aria-live={if playback.is_playing { "off" } else { "polite" }}>
-      {describe(@patches[@spot.index()], playback.stage)}
+      {describe(@patches[@spot.index()], playback.stage, playback.shows_puddles)}
     </p>
     <p class="soil-total">"{@total} units of soil, {@on_cropland} of them on the cropland."</p>
   </section>
 }
 
-fn describe(patch: Patch, stage: Stage) -> Text {
+fn describe(patch: Patch, stage: Stage, shows_puddles: Bool) -> Text {
   square = patch.square
   name = match square.ground {
     :furrow => "Furrow"
@@ -78,7 +78,7 @@ fn describe(patch: Patch, stage: Stage) -> Text {
   }
 
   var facts: List<Text> = ["{name}, {square.depth} deep"]
-  if patch.water > 0 and stage != :plowing { facts.push("under a puddle") }
+  if patch.water > 0 and shows_puddles { facts.push("under a puddle") }
   if patch.is_trampled() {
     facts.push("trampled {square.tramplings.with_noun("time", "times")}")
   }
@@ -121,7 +121,7 @@ view Core(patch: Patch, width: F64, unit: F64) {
   live height = F64(patch.square.depth) * unit
   live surface = F64(patch.square.depth + patch.water) * unit
 
-  if patch.water > 0 and playback.stage != :plowing {
+  if patch.water > 0 and playback.shows_puddles {
     <rect class="water" y={-@surface} width={width} height={@surface}/>
   }
   <rect class="earth" y={-@height} width={width} height={@height}/>

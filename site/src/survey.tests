@@ -87,3 +87,12 @@ test "the cut draws the soil and the water on it to one scale" {
   expect tab.attribute(css(".section .chosen .earth"), "height") == "7.8"
   expect tab.attribute(css(".section .chosen .water"), "height") == "15.6"
 }
+
+test "while he works, the cut and the note show a puddle only if the routine looks for one" {
+  (sight, is_shown) = each(("puddle", true), ("hedge", false))
+  tab = open_tab("/?farm=old-ridges&orders=walk+until.no.{sight}.ahead+end")
+  tab.hover(css(".peg[transform='translate(120 80)']"))
+  tab.click("Step")
+  expect tab.count(css(".section .water")) == if is_shown { 2 } else { 0 }
+  expect note(tab) == if is_shown { "Stubble, 1 deep, under a puddle." } else { "Stubble, 1 deep." }
+}
