@@ -36,6 +36,18 @@ fn along(start: Int, corner: Int, end: Int, part: F64, bend: F64) -> F64 {
   F64(start) + F64(end - start) * part + bend * bulge
 }
 
+// The ox after each order that moves him. Checks, and orders that leave him standing, aren't in it.
+pub fn path_of(season: Season) -> List<Ox> {
+  var team = copy season.start, path = List<Ox>()
+  for beat in season.beats {
+    :obeyed(order) = beat.deed else continue
+    _ = team.obey(order)
+    if order is not :lower | :lift { path.push(team.ox) }
+  }
+
+  path
+}
+
 // An SVG path of all the ground that he covers with the plow down, or else with it up.
 pub fn trail(season: Season, is_plowing: Bool) -> Text {
   var team = copy season.start, pieces = Set<Text>()

@@ -3,6 +3,7 @@ import ./desk
 import ./farm { Ribbons }
 import ./harvest { Harvest }
 import ./lease { Year }
+import ./motion { path_of }
 import ./my_farms
 import ./ribbons
 import ./season { Beat, Season }
@@ -17,7 +18,6 @@ pub table Speed | label: Str | paces_per_second: Int {
 // The crop is only shown once he's done.
 pub type Stage = planning | plowing | harvest
 
-// He takes the same path every year, so those after the first go by in a time lapse.
 const lapse_ms = 1300
 const harvest_pause = 1100ms
 
@@ -51,6 +51,10 @@ pub live stage: Stage = if @leases.is_empty() {
 
 // Puddles are left out while the ox is at work, unless he has orders to look for them.
 pub live shows_puddles = @stage != :plowing or desk.routine.has_puddle_check()
+
+// A year in which he takes the last one's path in every field has nothing new to watch.
+live is_time_lapse = @year > 0
+  and @leases.all(years => path_of(years[@year].season) == path_of(years[@year - 1].season))
 
 pub live is_over = @stage == :harvest and @year + 1 == @leases[0].size
 
@@ -110,7 +114,7 @@ fn play_to_harvest() {
     ms = (now - last_frame).to_int_clamped(1, 250)
     last_frame = now
     usual = @speed.paces_per_second * ticks_per_pace * ms / 1000
-    lapse = if @year > 0 { @year_length * ms / lapse_ms } else { 0 }
+    lapse = if @is_time_lapse { @year_length * ms / lapse_ms } else { 0 }
     go_to(@year, @tick + max(max(usual, lapse), 1))
   }
 }

@@ -1,4 +1,7 @@
 import test_tabs { BrowserTab, css, open_tab, wait }
+import ./drawing { Draft, Drawing }
+import ./helpers { give_orders, link_to, open_on, orders_c, plot_of }
+import ./sketch { Sketch }
 
 with test_tabs
 
@@ -158,4 +161,43 @@ test "when another tab changes the routine, the old one's plowing wins no ribbon
   other.click("Undo")
   one.click("Harvest")
   expect one.count(css(".goals .won")) == 3 and other.count(css(".goals .won")) == 3
+}
+
+// How many whole paces go by in a second, from the start of the year after this one.
+fn paces_after(tab: BrowserTab, year: Int) -> Int {
+  tab.click(css(".years button:nth-child({year})"))
+  tab.click("Go on")
+  wait(1s)
+  expect commentary(tab).starts_with("Year {year + 1} of")
+  (tab.value("Time of year").to_int() else panic("the slider has no number")) / 100
+}
+
+test "a year with a new path plays at the chosen speed, and one that repeats it is a time lapse" {
+  set_time_limit(2m)
+  tab = open_tab(link_to("old-ridges", orders_c))
+  tab.set_frame_rate(10)
+  tab.type("Speed", "Amble")
+  tab.click("Plow")
+  wait(1s)
+  expect tab.value("Time of year").to_int().map(ticks => ticks / 100) == 2
+  expect paces_after(tab, 1) == 2
+  expect paces_after(tab, 2) > 50
+  wait(1s)
+  expect commentary(tab).starts_with("Harvest 3 of 3")
+}
+
+test "one field's new path slows the year, and so does a lifted plow, but a new answer doesn't" {
+  set_time_limit(2m)
+  (if_wet, is_new_path) =
+    each(("walk back", true), ("lift", true), ("", false), ("lift lower", false))
+
+  // Only in the third field, which isn't on the large map, does his first year leave a puddle.
+  (dry, wet) = (plot_of([">94", "..."]), plot_of([".4.", ">24", ".4."]))
+  land = [Sketch.of(dry), Sketch.of(dry), Sketch.of(wet)]
+  tab = open_on([Drawing.of(Draft { name: "Dip", years: 2, land })])
+  give_orders(tab, "lower if.puddle.ahead {if_wet} end {"walk back ".repeat(10)}")
+  tab.set_frame_rate(10)
+  tab.type("Speed", "Amble")
+  paces = paces_after(tab, 1)
+  expect if is_new_path { paces == 2 } else { paces > 10 }
 }
