@@ -57,9 +57,14 @@ view Rules() {
       <p>
         "Press a card to add it. In the routine, press one to add under it, or drag it to move it. "
         "Drag an End to take more cards into its "
-        "block. The line on the map shows where the ox will go, and is dotted where the plow is up."
+        "block. The line on the map shows where the ox will go in the first year, and is dotted "
+        "where the plow is up."
       </p>
       <p>"Until and If look at one square next to him. Left and right are his, and not yours."</p>
+      <p>
+        "They can look for a puddle too, even one that he has just made. Then the maps show the "
+        "puddles while he works, and his path can change from year to year."
+      </p>
     </section>
     <section>
       <h3>"The ox"</h3>

@@ -74,3 +74,9 @@ test "the hint says beforehand how much his routine wins" {
     expect tab.count(css(".pips .won")) == 0
   }
 }
+
+test "the rules tell of the puddle test" {
+  tab = open_tab("/")
+  tab.click("How to play")
+  expect tab.has_text(css("dialog"), "They can look for a puddle too")
+}
