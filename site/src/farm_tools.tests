@@ -1,7 +1,7 @@
 import json
 import test_tabs { BrowserTab, css, open_tab }
 import ./helpers {
-  cards_in, copy_of, drag_paint, drawn_id, give_orders, heading, make_farm, marks_in,
+  cards_in, copy_of, drag_paint, drawn_id, give_orders, heading, link_from, make_farm, marks_in,
   open_marked_farm, open_on, orders_a, orders_b, ribbons_in, set_marks_with,
 }
 
@@ -130,4 +130,37 @@ test "no ribbon is won on land that another tab has redrawn" {
   tab.store(:local, drawn_id(0), json.encode(copy_of(4)), is_heard: each(true, false))
   tab.click("Harvest")
   expect tab.stored(:local, "ox.ribbons") == `{"by_farm":{}}`
+}
+
+test "he finds a puddle on drawn grass, and a routine that looks for one can set the marks" {
+  set_time_limit(2m)
+  tab = open_on([copy_of(1)])
+  tab.click("Redraw")
+  for column in [3, 11] { drag_paint(tab, "Cropland 6 deep", [(column, 4)]) }
+  tab.click("Done")
+  give_orders(tab, "until.puddle.right walk end if.grass.right walk end")
+  tab.click("Harvest")
+  expect tab.attribute(css(".big-map .ox"), "transform") == "translate(160.0 80.0) rotate(0)"
+
+  set_marks_with(tab, "if.no.puddle.ahead_right {orders_a} end")
+  expect tab.texts(css(".field-crop")) == ["90%", "100%", "100%"]
+  expect marks_in(tab) == "80%, 90%, 8 cards"
+  friend = open_tab(link_from(tab, "Share this farm"), browser: "friend")
+  expect marks_in(friend) == "80%, 90%, 8 cards"
+
+  redraw_third_field(tab, "Cropland 0 deep")
+  tab.click("Harvest")
+  expect tab.texts(css(".field-crop")) == ["90%", "100%", "0%"] and tab.is_visible("No marks yet.")
+
+  redraw_third_field(tab, "Grass")
+  expect marks_in(tab) == "80%, 90%, 8 cards" and ribbons_in(tab) == 0
+  tab.click("Harvest")
+  expect ribbons_in(tab) == 3
+}
+
+fn redraw_third_field(tab: BrowserTab, paint: Str) {
+  tab.click("Redraw")
+  tab.click(css("dialog [role=tab]", text: "Third field"))
+  drag_paint(tab, paint, [(5, 4)])
+  tab.click("Done")
 }

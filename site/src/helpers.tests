@@ -124,6 +124,12 @@ pub fn set_marks_with(tab: BrowserTab, orders: Str) {
   tab.click("Set the marks")
 }
 
+// Presses a button that copies a link, and gives the address to visit.
+pub fn link_from(tab: BrowserTab, button: Str) -> Text {
+  tab.click(button)
+  "/?{(tab.copied() else "").cut('?').1 else ""}"
+}
+
 // A browser whose player has copied farm 1, and set its marks with routine A.
 pub fn open_marked_farm() -> BrowserTab {
   tab = open_on([copy_of(1)])

@@ -1,7 +1,7 @@
 import test_tabs { BrowserTab, css, open_tab }
 import ./helpers {
-  cards_in, copy_of, drawn_id, heading, marks_in, my_farms_in, open_marked_farm, open_on, orders_a,
-  ribbons_in, routine_of,
+  cards_in, copy_of, drawn_id, heading, link_from, marks_in, my_farms_in, open_marked_farm, open_on,
+  orders_a, ribbons_in, routine_of,
 }
 
 with test_tabs
@@ -77,11 +77,6 @@ test "a link can hold 60 lines, and no more" {
   expect open_tab("/?farm=balks&orders={"walk+".repeat(60)}").is_visible("60 cards")
   tab = open_tab("/?farm=balks&orders={"walk+".repeat(61)}", browser: "friend")
   expect tab.is_visible("That link doesn’t hold a routine that the ox can read.")
-}
-
-fn link_from(tab: BrowserTab, button: Str) -> Text {
-  tab.click(button)
-  "/?{(tab.copied() else "").cut('?').1 else ""}"
 }
 
 // Every square of every field, as the board shows it.
