@@ -130,6 +130,16 @@ main {
   .editor { position: static; height: auto; max-height: 60dvh; min-height: 340px }
 }
 
+/* A name needs a small map's whole width, so the percentage sits on the map's corner. */
+@media (width < 560px) {
+  .fields [role=tab] { position: relative; align-content: start }
+  .fields [role=tab] .field-name { padding-inline: 5px; white-space: normal }
+  .fields [role=tab] .field-crop {
+    position: absolute; top: 0; right: 0; padding: 0 4px;
+    border-bottom-left-radius: 6px; background: var(--panel);
+  }
+}
+
 @media (prefers-reduced-motion: reduce) {
   *, ::before, ::after { animation: none !important; transition: none !important }
 }

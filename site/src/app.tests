@@ -1,4 +1,5 @@
 import test_tabs { BoundingBox, BrowserTab, css, open_tab }
+import ./helpers { copy_of, open_on }
 
 with test_tabs
 
@@ -120,4 +121,34 @@ test "the masthead keeps to one row on a tablet, and on a phone held sideways" {
     tab.resize(width, height)
     expect tab.bounding_box(css(".masthead")).height < 70.0
   }
+}
+
+fn expect_whole_names_and_crops(tab: BrowserTab) {
+  for number in 1..=3 {
+    map = "[role=tab]:nth-child({number})"
+    (name, crop) = (css("{map} .field-name"), css("{map} .field-crop"))
+    for part in [name, crop] {
+      expect not tab.overflows_horizontally(part)
+      expect is_inside(tab.bounding_box(part), tab.bounding_box(css(map)))
+    }
+
+    expect not tab.bounding_box(name).overlaps(tab.bounding_box(crop))
+  }
+}
+
+test "on an upright phone, the small maps show their names whole beside their percentages" {
+  set_time_limit(2m)
+  tab = open_on([copy_of(2)])
+  tab.resize(each(320, 390), 844)
+  tab.click("Harvest")
+  expect tab.texts(css(".field-name")) == ["First field", "Second field", "Third field"]
+  expect_whole_names_and_crops(tab)
+
+  for label in ["Farm 2: The Balks", "Ask the old plowman", "Borrow his routine", "Harvest"] {
+    tab.click(label)
+  }
+
+  expect tab.texts(css(".field-name")) == ["Four Lands", "Church Furlong", "The Steps"]
+  expect tab.texts(css(".field-crop")) == ["100%", "100%", "100%"]
+  expect_whole_names_and_crops(tab)
 }
