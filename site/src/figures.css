@@ -24,3 +24,4 @@
 .clod { fill: #5a3418; stroke: #e9c99a; stroke-width: 1 }
 .glance { fill: #fff4; stroke: #fff; stroke-width: 3; stroke-dasharray: 4 5 }
 .glance.yes { fill: #ffe16666; stroke: #ffe166; stroke-dasharray: none }
+.glance.untinted { fill: none }

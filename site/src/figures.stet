@@ -59,9 +59,9 @@ pub view Clod(spot: Spot, heading: Heading, part: F64) {
   </g>
 }
 
-// Marks the square that a check is looking at.
-pub view Glance(spot: Spot, answer: Bool) {
-  <g class="glance" class.yes={answer} transform={onto(spot)}>
+// Marks the square that a check is looking at. Its tint would hide the blue of a puddle.
+pub view Glance(spot: Spot, answer: Bool, is_for_puddle: Bool) {
+  <g class="glance" class.yes={answer} class.untinted={is_for_puddle} transform={onto(spot)}>
     <rect x="-18" y="-18" width="36" height="36" rx="6"/>
   </g>
 }

@@ -31,7 +31,11 @@ pub view Picture(number: Size, children: view(), ...svg) {
     if playback.stage == :planning { <Trail season={@season}/> }
     if not playback.is_playing and timeline.beat_at(@season, playback.tick) is some(beat) {
       if beat.deed is :checked(check, answer) {
-        <Glance spot={@before.looks_at(check.look)} answer={answer}/>
+        <Glance
+          spot={@before.looks_at(check.look)}
+          answer={answer}
+          is_for_puddle={check.sight == :puddle}
+        />
       }
     }
     if @progress.part > 0.4 {

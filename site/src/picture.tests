@@ -162,7 +162,7 @@ test "at every step, a puddle test's answer is what the map shows on that square
     if not remark(tab).contains("“puddle") { continue }
     wet = puddles(tab, ".big-map").map(((column, row)) => "translate({column * 40} {row * 40})")
     answers.push(remark(tab).ends_with("is true."))
-    expect answers.last() == wet.has(drawn(tab, ".glance", "transform"))
+    expect answers.last() == wet.has(drawn(tab, ".glance.untinted", "transform"))
   }
 
   expect answers.chunks(3).map(year => year.map(it => "{Int(it)}").join(""))
