@@ -7,7 +7,14 @@ import ./playback { Stage }
 import ./scenery { Scenery }
 
 // `outline` is the field before it was ever plowed, and `land` is how it lies now.
-pub view FieldMap(outline: Field, land: Harvest, stage: Stage, shows_puddles: Bool, children: view(), ...svg) {
+pub view FieldMap(
+  outline: Field,
+  land: Harvest,
+  stage: Stage,
+  shows_puddles: Bool,
+  children: view(),
+  ...svg,
+) {
   live frame = Frame.around(outline)
   live spots = open_spots(outline)
 

@@ -2,6 +2,7 @@
 import json { Json }
 import ./field { Field }
 import ./grid { Heading, Offset, Spot }
+import ./harvest { Harvest }
 import ./water
 
 must only panic explicitly
@@ -90,6 +91,14 @@ pub proof fn checks_see_only_adjacent_ground(one: Team, other: Team, check: Chec
   }
 
   claim one.answer(check) == other.answer(check)
+}
+
+// He never tells of a puddle that the map doesn't have, or misses one that it has.
+pub proof fn puddle_checks_agree_with_the_map(team: Team, look: Look) {
+  spec patch = Harvest.of(team.field).patches[team.looks_at(look).index()]
+  claim team.answer(Check { sight: :puddle, look }) == (patch.water > 0)
+  claim team.answer(Check { sight: :puddle, look, is_negated: true }) == (patch.water == 0)
+  claim if patch.square.ground == :hedge { not team.answer(Check { sight: :puddle, look }) }
 }
 
 // Returns false, and stays where he is, if the hedge is in the way.

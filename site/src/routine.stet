@@ -74,6 +74,10 @@ pub fn Routine.cards(self) -> List<Card> {
 pub fn Routine.card_count(self) -> Size { @lines.count(line => line.card != :end) }
 
 pub fn Routine.has_puddle_check(self) -> Bool {
+  claim result == any line in @lines {
+    line.card is :until(check) | :when(check) and check.sight == :puddle
+  }
+
   @lines.any(line => line.card.check()?.sight == :puddle)
 }
 

@@ -44,6 +44,7 @@ pub fn levels(field: Field) -> List<Int> {
 pub fn has_puddle(field: Field, spot: Spot) -> Bool {
   claim result == (levels(field)[spot.index()] > field.at(spot).depth)
   claim terminates
+  claim never panics
 
   if not field.is_open(spot) { return false }
 
@@ -51,8 +52,23 @@ pub fn has_puddle(field: Field, spot: Spot) -> Bool {
   var reached: List<Spot> = [spot], is_reached = List.filled(grid.area, false), done = 0
   is_reached[spot.index()] = true
   while done < reached.size {
+    invariant is_flood(field, spot, reached, is_reached) and 0 <= done <= reached.size
+    invariant every it in reached[..done] {
+      every heading: Heading { is_held(field, reached, it.step(heading), height) }
+    }
+
+    decreases grid.area - done
+
     here = reached[done]
-    for heading in Heading.all {
+    for turn, heading in Heading.all {
+      invariant is_flood(field, spot, reached, is_reached) and done < reached.size
+      invariant reached[done] == here
+      invariant every it in reached[..done] {
+        every way: Heading { is_held(field, reached, it.step(way), height) }
+      }
+
+      invariant every way in Heading.all[..turn] { is_held(field, reached, here.step(way), height) }
+
       next = here.step(heading)
       if not field.is_open(next) { return false }
       if field.at(next).depth <= height and not is_reached[next.index()] {
@@ -64,7 +80,27 @@ pub fn has_puddle(field: Field, spot: Spot) -> Bool {
     done += 1
   }
 
+  // The rain has nowhere left to go.
+  proof walled_in_squares_are_wet(field, reached, spot)
   true
+}
+
+// The squares that rain has run to from `spot`. If water stands there, it stands on all of them.
+spec fn is_flood(field: Field, spot: Spot, reached: [Spot], marks: [Bool]) -> Bool {
+  height = field.at(spot).depth
+  marks.size == grid.area
+    and marks.count(it => it) == reached.size
+    and reached.has(spot)
+    and (every it: Spot { marks[it.index()] == reached.has(it) })
+    and (every it in reached { field.is_open(it) and field.at(it).depth <= height })
+    and if levels(field) returns water {
+      water[spot.index()] <= height or every it in reached { water[it.index()] > height }
+    }
+}
+
+// Whether rain that comes to `next` stays among these squares, or meets higher soil.
+spec fn is_held(field: Field, reached: [Spot], next: Spot, height: Int) -> Bool {
+  reached.has(next) or (field.is_open(next) and field.at(next).depth > height)
 }
 
 fn resting_level(field: Field, water: [Int], spot: Spot) -> Int {
@@ -106,6 +142,17 @@ spec fn fills_every_basin(field: Field, water: [Int]) -> Bool {
       }
     }
   }
+}
+
+// A square of a hollow is under water if there's deeper soil than its own all round the hollow.
+proof fn walled_in_squares_are_wet(field: Field, hollow: List<Spot>, spot: Spot) {
+  spec rim = field.at(spot).depth + 1
+
+  require hollow.has(spot) and is_basin(field, hollow, rim)
+
+  claim if levels(field) returns water { water[spot.index()] >= rim }
+
+  no_rim_is_above_the_flood(field, hollow, rim, spot)
 }
 
 // West of any square of a basin there's a wall, and that's made of the field's soil.
