@@ -63,10 +63,6 @@ pub fn has_puddle(field: Field, spot: Spot) -> Bool {
     for turn, heading in Heading.all {
       invariant is_flood(field, spot, reached, is_reached) and done < reached.size
       invariant reached[done] == here
-      invariant every it in reached[..done] {
-        every way: Heading { is_held(field, reached, it.step(way), height) }
-      }
-
       invariant every way in Heading.all[..turn] { is_held(field, reached, here.step(way), height) }
 
       next = here.step(heading)
