@@ -1,5 +1,8 @@
 import test_tabs { BrowserTab, css, open_tab }
-import ./helpers { link_to }
+import ./drawing { Draft, Drawing }
+import ./farms
+import ./helpers { give_orders, link_to, open_on, plot_of }
+import ./sketch { Sketch }
 
 with test_tabs
 
@@ -167,4 +170,63 @@ test "at every step, a puddle test's answer is what the map shows on that square
 
   expect answers.chunks(3).map(year => year.map(it => "{Int(it)}").join(""))
     == ["010", "110", "110", "110"]
+}
+
+// Where the ox is on the large map, counted from 1 as on the drawing board.
+fn is_ox_at(tab: BrowserTab, column: Int, row: Int) -> Bool {
+  drawn(tab, ".ox", "transform").starts_with("translate({column * 40 - 40}.0 {row * 40 - 40}.0)")
+}
+
+// Steps from one harvest to the next, and gives the answers to his puddle tests. All the while, the
+// large map and the first small one have to show just these squares wet.
+fn step_through_year(tab: BrowserTab, wet: [(Int, Int)]) -> List<Bool> {
+  var answers = List<Bool>()
+  loop {
+    tab.click("Step")
+    if tab.has_text(css(".commentary > strong"), "Harvest") { return answers }
+    expect puddles(tab, ".big-map") == wet and puddles(tab, small_map(1)) == wet
+    if remark(tab).contains("puddle") { answers.push(remark(tab).ends_with("is true.")) }
+  }
+}
+
+test "a puddle that he drains from eight squares away is still there until the harvest" {
+  set_time_limit(2m)
+
+  // The first square of cropland is all that holds the water on the grass.
+  var draft = Draft.of(farms.all[0], "Trough")
+  draft.land[0] = Sketch.of(plot_of([".999999999999.", ">3..........9.", ".999999999999."]))
+  tab = open_on([Drawing.of(draft)])
+  (first_pace, is_drained) = each(("walk", false), ("lower walk lift", true))
+  give_orders(tab, "{first_pace} {"walk ".repeat(8)} if.puddle.ahead walk end")
+
+  trough = List.filled_by(10, i => (i + 3, 2))
+  expect step_through_year(tab, trough) == [true] and is_ox_at(tab, 12, 3)
+  left: List<(Int, Int)> = if is_drained { [] } else { trough }
+  expect puddles(tab, ".big-map") == left
+  expect step_through_year(tab, left) == [not is_drained]
+  expect is_ox_at(tab, if is_drained { 11 } else { 12 }, 3)
+}
+
+test "he plows along a puddle that his own soil is filling" {
+  set_time_limit(2m)
+  tab = open_tab(link_to("old-ridges", "lower walk until.no.puddle.right walk end"))
+  _ = step_through_year(tab, strip(2, 12) + strip(3, 12))
+  expect tab.texts(css(".field-crop")) == ["25%", "10%", "15%"]
+  expect tab.texts(css(".ledger tbody tr > :nth-child(6)")) == ["12", "24", "25"]
+
+  _ = step_through_year(tab, strip(3, 12))
+  expect tab.texts(css(".field-crop")) == ["2%", "1%", "1%"]
+  tab.click("Harvest")
+  expect tab.texts(css(".field-crop")) == ["2%", "1%", "1%"]
+}
+
+test "he finds a puddle that he has made only the next year" {
+  set_time_limit(2m)
+  tab = open_tab(link_to("broad-acre", "walk right lower walk back if.puddle.ahead back end"))
+  for year in 1..=4 {
+    wet: List<(Int, Int)> = if year == 1 { [] } else { [(3, 3)] }
+    expect step_through_year(tab, wet) == [year > 1]
+    expect is_ox_at(tab, 4, if year == 1 { 3 } else { 2 }) and puddles(tab, ".big-map") == [(3, 3)]
+    expect tab.has_text(css(".soil-total"), "264 units of soil")
+  }
 }
