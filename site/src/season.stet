@@ -50,6 +50,25 @@ spec fn replayed(start: Team, beats: [Beat]) -> Team {
   if last.deed is :obeyed(order) { tried(team, order).0 } else { team }
 }
 
+// Of any two ways to spend a year so far, no check can tell one from the other if he stands in the
+// same place and the ground that touches him is alike.
+pub proof fn nothing_done_elsewhere_changes_an_answer(
+  spring: Team,
+  one_way: [Beat],
+  other_way: [Beat],
+  check: Check,
+) {
+  spec one = replayed(spring, one_way)
+  spec other = replayed(spring, other_way)
+
+  require one.ox.spot == other.ox.spot and one.ox.heading == other.ox.heading
+  require every spot: Spot {
+    if spot.touches(one.ox.spot) { one.field.at(spot).ground == other.field.at(spot).ground }
+  }
+
+  claim one.answer(check) == other.answer(check)
+}
+
 spec fn order_count(beats: [Beat]) -> Int { beats.count(beat => beat.deed is :obeyed(_)) }
 
 // A year is never cut short without the cause that the player is told.
