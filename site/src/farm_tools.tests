@@ -1,9 +1,11 @@
 import json
 import test_tabs { BrowserTab, css, open_tab }
+import ./drawing { Draft, Drawing }
 import ./helpers {
   cards_in, copy_of, drag_paint, drawn_id, give_orders, heading, link_from, make_farm, marks_in,
-  open_marked_farm, open_on, orders_a, orders_b, ribbons_in, set_marks_with,
+  open_marked_farm, open_on, orders_a, orders_b, plot_of, ribbons_in, set_marks_with,
 }
+import ./sketch { Sketch }
 
 with test_tabs
 
@@ -163,4 +165,21 @@ fn redraw_third_field(tab: BrowserTab, paint: Str) {
   tab.click(css("dialog [role=tab]", text: "Third field"))
   drag_paint(tab, paint, [(5, 4)])
   tab.click("Done")
+}
+
+test "a saved farm's marks go by the year's rain, and its ribbons stay even if it has none" {
+  // This plowman digs a hollow, and plows the rest only if he then finds a puddle there.
+  plowman = "lower walk lift back if.puddle.ahead walk lower repeat walk end end"
+  sketch = Sketch.of(plot_of(["........", ">2999999", "........"]))
+  (years, marks) = each((1, ""), (2, "75%, 85%, 9 cards"))
+  drawing = Drawing.of(Draft { name: "Dip", years, land: [sketch, sketch, sketch] })
+  tab = open_on([drawing])
+  saved = json.encode(drawing).replace(`"plowman":""`, "\"plowman\":\"{plowman}\"")
+  tab.store(:local, drawn_id(0), saved)
+  tab.store(:local, "ox.ribbons", "\{\"by_farm\":\{\"{drawn_id(0)}\":3\}\}")
+  tab.reload()
+  tab.click("Harvest")
+  expect marks_in(tab) == marks
+  tab.click("My farms")
+  expect tab.count(css(".farm-list .won")) == 3
 }

@@ -62,8 +62,8 @@ view Rules() {
       </p>
       <p>"Until and If look at one square next to him. Left and right are his, and not yours."</p>
       <p>
-        "They can look for a puddle too, even one that he has just made. Then the maps show the "
-        "puddles while he works, and his path can change from year to year."
+        "They can look for a puddle too. Then the maps show the puddles while he works, and his "
+        "path can change from year to year."
       </p>
     </section>
     <section>
@@ -84,7 +84,9 @@ view Rules() {
         "plowed, but soil can land on it. The soil stays where it’s left, and the years add up."
       </p>
       <p>
-        "Rain runs downhill to the ditch under the hedge. Where it can’t get out, it’s a puddle."
+        "Rain runs downhill to the ditch under the hedge. Where it can’t get out, it’s a puddle. "
+        "It falls once a year, and the same squares stay wet until the harvest, whatever he plows. "
+        "So he finds a puddle that he has made only next year."
       </p>
     </section>
     <section>

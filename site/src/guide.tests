@@ -79,4 +79,5 @@ test "the rules tell of the puddle test" {
   tab = open_tab("/")
   tab.click("How to play")
   expect tab.has_text(css("dialog"), "They can look for a puddle too")
+  expect tab.has_text(css("dialog"), "he finds a puddle that he has made only next year")
 }

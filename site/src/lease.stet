@@ -5,6 +5,7 @@ import ./harvest { Harvest }
 import ./plan { Plot }
 import ./routine { Routine }
 import ./season { Season }
+import ./water
 
 must only panic explicitly
 
@@ -28,6 +29,10 @@ pub fn work(plot: Plot, routine: Routine, year_count: Size) -> List<Year> {
     }
   }
 
+  // The first year's rain lies as on the plot, and each later one's as on the last harvest map.
+  claim if result.first() is some(first) { has_rain_of(first, Harvest.of(plot.field)) }
+  claim every i in 1..result.size { has_rain_of(result[i], result[i - 1].harvest) }
+
   // Every year has the same gate and routine, and its harvest is of the field as he left it.
   claim every year in result {
     year.season == Season(year.season.start.field, plot.gate, routine)
@@ -39,6 +44,13 @@ pub fn work(plot: Plot, routine: Routine, year_count: Size) -> List<Year> {
   for _ in 0..year_count {
     invariant field == field_after(plot, years)
     invariant field.total_soil == plot.field.total_soil and field.is_open(plot.gate)
+    invariant if years.first() is some(first) { has_rain_of(first, Harvest.of(plot.field)) }
+    invariant every i in 1..years.size { has_rain_of(years[i], years[i - 1].harvest) }
+    invariant if years.last() is some(last) {
+      if Harvest.of(field) returns map {
+        last.harvest.patches.map(it => it.water) == map.patches.map(it => it.water)
+      }
+    }
 
     // The prover can find these two for itself, but has been slow to.
     invariant every i, year in years { year.season.start.field == field_after(plot, years[..i]) }
@@ -50,10 +62,16 @@ pub fn work(plot: Plot, routine: Routine, year_count: Size) -> List<Year> {
 
     season = Season(field, plot.gate, routine)
     field = season.finish.field.next_spring()
+    proof water.like_soil_holds_like_water(season.finish.field, field)
     years.push(Year { harvest: Harvest.of(season.finish.field), season })
   }
 
   years
+}
+
+spec fn has_rain_of(year: Year, map: Harvest) -> Bool {
+  map.patches.size == grid.area
+    and every at, patch in map.patches { year.season.start.rain[at] == patch.water }
 }
 
 spec fn field_after(plot: Plot, years: [Year]) -> Field {

@@ -1,9 +1,8 @@
 // The ox: how he moves, and what he can see.
 import json { Json }
-import ./field { Field }
+import ./field { Count, Field }
 import ./grid { Heading, Offset, Spot }
-import ./harvest { Harvest }
-import ./water
+import ./harvest { Harvest, Patch }
 
 must only panic explicitly
 
@@ -29,14 +28,31 @@ pub Check is Json { sight as "ground" }
 
 pub data Ox { spot: Spot, heading: Heading = :east, is_plowing: Bool = false }
 
-// The ox in a field.
-pub type Team { pub readonly field: Field, pub readonly ox: Ox }
+// The ox in a field, in one year. The rain falls once, before he starts, and `rain` has how deep it
+// stands on each square. Nothing that he does changes that.
+pub type Team { pub readonly field: Field, pub readonly ox: Ox, pub readonly rain: List<Count> }
   claim @field.is_open(@ox.spot)
+  claim @rain.size == grid.area
+  claim every spot: Spot { @field.is_open(spot) or @rain[spot.index()] == 0 }
 
 pub fn Team.new(take field: Field, ox: Ox) -> Team {
   require field.is_open(ox.spot)
+  claim result.field == field and result.ox == ox
+  claim every i, patch in Harvest.of(field).patches { result.rain[i] == patch.water }
 
-  Team { field, ox }
+  Team { rain: Harvest.of(field).patches.map(patch => patch.water), field, ox }
+}
+
+pub fn Team.is_wet(self, spot: Spot) -> Bool { @rain[spot.index()] > 0 }
+
+// The map while he works: the soil as it now lies, under the year's rain.
+pub fn Team.land(self) -> Harvest {
+  claim result.patches.size == grid.area
+  claim every i, patch in result.patches {
+    patch.square == @field.squares[i] and patch.water == @rain[i]
+  }
+
+  Harvest { patches: List.filled_by(grid.area, i => Patch(@field.squares[i], @rain[i])) }
 }
 
 pub fn Team.looks_at(self, look: Look) -> Spot {
@@ -60,33 +76,29 @@ pub fn Team.answer(self, check: Check) -> Bool {
     :grass => seen == :grass
     :stubble => seen == :stubble
     :furrow => seen == :furrow
-    :puddle => water.levels(@field)[spot.index()] > @field.at(spot).depth
+    :puddle => @rain[spot.index()] > 0
   }
 
   claim result == if check.is_negated { not is_there } else { is_there }
 
-  is_at(check.sight, @field, @looks_at(check.look)) != check.is_negated
+  @is_at(check.sight, @looks_at(check.look)) != check.is_negated
 }
 
-fn is_at(sight: Sight, field: Field, spot: Spot) -> Bool {
-  match (sight, field.at(spot).ground) {
-    (:puddle, _) => water.has_puddle(field, spot)
+fn Team.is_at(self, sight: Sight, spot: Spot) -> Bool {
+  match (sight, @field.at(spot).ground) {
+    (:puddle, _) => @is_wet(spot)
     (:hedge, :hedge) | (:grass, :grass) | (:stubble, :stubble) | (:furrow, :furrow) => true
     else => false
   }
 }
 
-// However two fields differ, a check can't tell them apart if the ground next to the ox is alike.
-// For a puddle check, that ground has to be wet in the same places too.
+// However two fields differ, a check can't tell them apart if the squares next to the ox are alike.
 pub proof fn checks_see_only_adjacent_ground(one: Team, other: Team, check: Check) {
   require one.ox == other.ox
   require every spot: Spot {
-    if spot.touches(one.ox.spot) { one.field.at(spot).ground == other.field.at(spot).ground }
-  }
-
-  require check.sight != :puddle or every spot: Spot {
     if spot.touches(one.ox.spot) {
-      water.has_puddle(one.field, spot) == water.has_puddle(other.field, spot)
+      one.field.at(spot).ground == other.field.at(spot).ground
+        and one.is_wet(spot) == other.is_wet(spot)
     }
   }
 
@@ -95,7 +107,7 @@ pub proof fn checks_see_only_adjacent_ground(one: Team, other: Team, check: Chec
 
 // He never tells of a puddle that the map doesn't have, or misses one that it has.
 pub proof fn puddle_checks_agree_with_the_map(team: Team, look: Look) {
-  spec patch = Harvest.of(team.field).patches[team.looks_at(look).index()]
+  spec patch = team.land().patches[team.looks_at(look).index()]
   claim team.answer(Check { sight: :puddle, look }) == (patch.water > 0)
   claim team.answer(Check { sight: :puddle, look, is_negated: true }) == (patch.water == 0)
   claim if patch.square.ground == :hedge { not team.answer(Check { sight: :puddle, look }) }
@@ -104,6 +116,7 @@ pub proof fn puddle_checks_agree_with_the_map(team: Team, look: Look) {
 // Returns false, and stays where he is, if the hedge is in the way.
 pub fn Team.obey(edit self, order: Order) -> Bool {
   claim @field.total_soil == old @field.total_soil
+  claim @rain == old @rain
   claim if not result { identical(self, old self) }
 
   spec before = old @field

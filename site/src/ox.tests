@@ -70,14 +70,19 @@ test "a puddle can lie on grass or cropland, which is still that ground, but nev
   expect dammed.answer(Check { sight: :puddle, look: :left, is_negated: true })
 }
 
-test "he finds the puddle that he has just dug, and not one that he has just drained" {
+// The same ox on the same soil, after the next rain.
+fn rained_on(team: Team) -> Team { Team(team.field, team.ox) }
+
+test "a puddle that he digs or drains is as it was until the next rain" {
   expect sights(team_after([".4.", ">24", ".4."], []), :ahead) == [:stubble]
-  expect sights(team_after([".4.", ">24", ".4."], [:lower, :walk, :back]), :ahead)
-    == [:furrow, :puddle]
+  dug = team_after([".4.", ">24", ".4."], [:lower, :walk, :back])
+  expect sights(dug, :ahead) == [:furrow] and sights(rained_on(dug), :ahead) == [:furrow, :puddle]
 
   rows = [".44.", ">324", ".44."]
   expect sights(team_after(rows, [:walk]), :ahead) == [:stubble, :puddle]
-  expect sights(team_after(rows, [:lower, :walk]), :ahead) == [:stubble]
+  drained = team_after(rows, [:lower, :walk])
+  expect sights(drained, :ahead) == [:stubble, :puddle]
+  expect sights(rained_on(drained), :ahead) == [:stubble]
 }
 
 // A plain model of the rules, on coordinates, that shares no code with the ox or the field.

@@ -2,7 +2,6 @@
 import ./desk
 import ./field_map { FieldMap }
 import ./figures { Clod, Glance, OxFigure, Trail }
-import ./harvest { Harvest }
 import ./motion { Stride }
 import ./playback
 import ./timeline
@@ -15,8 +14,7 @@ pub view Picture(number: Size, children: view(), ...svg) {
   live done = @progress.done
   live before = @season.team_after(@done)
   live after = @season.team_after(min(@done + 1, @season.beats.size))
-  live field = @before.field
-  live land = Harvest.of(@field)
+  live land = playback.land_of(@before)
   live stride = Stride.between(@before.ox, @after.ox)
   live throws = motion.throws(@before.field, @after.field)
 

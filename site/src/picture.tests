@@ -156,7 +156,7 @@ test "with a puddle test, the maps keep their puddles while he works" {
 test "at every step, a puddle test's answer is what the map shows on that square" {
   set_time_limit(2m)
 
-  // He looks at the same square before and after he plows it, and it's a puddle from the first cut.
+  // He looks at the same square before and after he plows it, and it's a puddle from year 2.
   orders = "walk right if.puddle.ahead end lower walk back if.puddle.ahead end if.puddle.left end"
   tab = open_tab(link_to("broad-acre", orders))
   var answers = List<Bool>()
@@ -169,7 +169,7 @@ test "at every step, a puddle test's answer is what the map shows on that square
   }
 
   expect answers.chunks(3).map(year => year.map(it => "{Int(it)}").join(""))
-    == ["010", "110", "110", "110"]
+    == ["000", "110", "110", "110"]
 }
 
 // Where the ox is on the large map, counted from 1 as on the drawing board.

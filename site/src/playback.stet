@@ -5,6 +5,7 @@ import ./harvest { Harvest }
 import ./lease { Year }
 import ./motion { path_of }
 import ./my_farms
+import ./ox { Team }
 import ./ribbons
 import ./season { Beat, Season }
 import ./timeline { ticks_per_pace }
@@ -51,6 +52,11 @@ pub live stage: Stage = if @leases.is_empty() {
 
 // Puddles are left out while the ox is at work, unless he has orders to look for them.
 pub live shows_puddles = @stage != :plowing or desk.routine.has_puddle_check()
+
+// What the maps and the cut show. The rain stays where it fell until the harvest.
+pub fn land_of(team: Team) -> Harvest {
+  if @stage == :harvest { Harvest.of(team.field) } else { team.land() }
+}
 
 // A year in which he takes the last one's path in every field has nothing new to watch.
 live is_time_lapse = @year > 0

@@ -1,6 +1,7 @@
 // One year's plowing: the ox follows a routine through a field, and each thing he does is recorded.
 import ./field { Field }
 import ./grid { Spot }
+import ./harvest { Harvest }
 import ./ox { Check, Order, Ox, Team }
 import ./routine { Routine, max_lines }
 
@@ -21,6 +22,7 @@ pub data Season { start: Team, beats: List<Beat>, finish: Team, ending: Ending }
 pub fn Season.new(field: Field, gate: Spot, routine: Routine) -> Season {
   require field.is_open(gate)
   claim result.start.field == field and result.start.ox == Ox { spot: gate }
+  claim every i, patch in Harvest.of(field).patches { result.start.rain[i] == patch.water }
   claim result.finish.field.total_soil == field.total_soil
   claim every spot: Spot { result.finish.field.is_open(spot) == field.is_open(spot) }
   claim result.finish == replayed(result.start, result.beats)
@@ -53,13 +55,17 @@ spec fn replayed(start: Team, beats: [Beat]) -> Team {
 // Of any two ways to spend a year so far, no check can tell one from the other if he stands in the
 // same place and the ground that touches him is alike.
 pub proof fn nothing_done_elsewhere_changes_an_answer(
-  spring: Team,
-  one_way: [Beat],
-  other_way: [Beat],
+  one_way: Season,
+  one_moment: Size,
+  other_way: Season,
+  other_moment: Size,
   check: Check,
 ) {
-  spec one = replayed(spring, one_way)
-  spec other = replayed(spring, other_way)
+  require one_way.start == other_way.start
+  require one_moment <= one_way.beats.size and other_moment <= other_way.beats.size
+
+  spec one = one_way.team_after(one_moment)
+  spec other = other_way.team_after(other_moment)
 
   require one.ox.spot == other.ox.spot and one.ox.heading == other.ox.heading
   require every spot: Spot {
@@ -165,13 +171,11 @@ fn follow(routine: Routine, edit team: Team, edit beats: List<Beat>) -> Ending {
   claim stops_at_next_card(result, routine, beats)
 
   var line: Size = 0, orders_left = orders_in_a_day, idle_cards = 0
-  var known = Map<Check, Bool>()
   spec var read_lines = List<Size>()
   spec var passed = 0
   while line < routine.lines.size {
     invariant team == replayed(old team, beats)
     invariant is_as_written(routine, old team, beats) and line <= routine.lines.size
-    invariant are_true(known, team)
 
     // `passed` counts the Repeats and Ends since his last beat.
     invariant 0 <= passed <= idle_cards <= max_lines + 1
@@ -198,13 +202,12 @@ fn follow(routine: Routine, edit team: Team, edit beats: List<Beat>) -> Ending {
       if not team.obey(order) { return :hedge(line) }
       beats.push(Beat { line, deed: :obeyed(order) })
       (line, orders_left, idle_cards) = (line + 1, orders_left - 1, 0)
-      known.clear()
       spec read_lines = []
       spec passed = 0
     } else {
       var is_seen = false
       if routine.lines[line].card.check() is some(check) {
-        is_seen = recall_or_look(team, check, edit known)
+        is_seen = team.answer(check)
         beats.push(Beat { line, deed: :checked(check, is_seen) })
       }
 
@@ -215,22 +218,6 @@ fn follow(routine: Routine, edit team: Team, edit beats: List<Beat>) -> Ending {
   }
 
   :finished
-}
-
-spec fn are_true(answers: Map<Check, Bool>, team: Team) -> Bool {
-  every check, answer in answers { answer == team.answer(check) }
-}
-
-// Finding a puddle can take a search of the whole field, so that answer is kept in `known`.
-fn recall_or_look(team: Team, check: Check, edit known: Map<Check, Bool>) -> Bool {
-  proved require are_true(known, team)
-  claim result == team.answer(check) and are_true(known, team)
-
-  if check.sight != :puddle { return team.answer(check) }
-  if known.get(check) is some(answer) { return answer }
-  answer = team.answer(check)
-  known[check] = answer
-  answer
 }
 
 spec fn next_line(routine: Routine, line: Size, team: Team) -> Size {
@@ -256,6 +243,7 @@ fn go_on(routine: Routine, line: Size, is_seen: Bool) -> Size {
 pub fn Season.team_after(self, beat_count: Size) -> Team {
   require beat_count <= @beats.size
   claim result.field.total_soil == @start.field.total_soil
+  claim result.rain == @start.rain
   claim result == replayed(@start, @beats[..beat_count])
 
   var team = @start

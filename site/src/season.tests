@@ -36,9 +36,9 @@ test "a loop with nothing to do is given up, but a long row of checks isn't" {
 
 test "a puddle test is answered afresh after each order" {
   look = "if.puddle.ahead end "
-  season = season_of([".4.", ">24", ".4."], "{look}{look}lower walk back {look}{look}")
+  season = season_of([".44.", ">324", ".44."], "{look}{look}lower walk {look}{look}back {look}")
   answers = season.beats.filter_map(it => if it.deed is :checked(_, seen) { seen } else { none })
-  expect answers == [false, false, true, true]
+  expect answers == [false, false, true, true, false]
 }
 
 test "an empty routine leaves the field alone" {

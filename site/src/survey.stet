@@ -2,7 +2,7 @@
 import ./desk
 import ./frame { center_x, onto, open_spots }
 import ./grid { Spot }
-import ./harvest { Harvest, Patch }
+import ./harvest { Patch }
 import ./keys { arrow_heading }
 import ./playback { Stage }
 import ./timeline
@@ -13,7 +13,7 @@ var shows_depths = false
 live outline = desk.farm.fields[desk.field_number].plot.field
 live spots = open_spots(@outline)
 live beats_done = timeline.progress(playback.season, playback.tick).done
-live land = Harvest.of(playback.season.team_after(@beats_done).field)
+live land = playback.land_of(playback.season.team_after(@beats_done))
 
 // Until a square of this field has been pointed at, the survey is of one in its middle.
 live spot: Spot = if @pointed_at is some(chosen) and @outline.is_open(chosen) {

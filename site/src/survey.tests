@@ -96,3 +96,28 @@ test "while he works, the cut and the note show a puddle only if the routine loo
   expect tab.count(css(".section .water")) == if is_shown { 2 } else { 0 }
   expect note(tab) == if is_shown { "Stubble, 1 deep, under a puddle." } else { "Stubble, 1 deep." }
 }
+
+test "the cut and the note keep the year's puddles, whatever he plows, until the harvest" {
+  // He fills the first of these squares to the brim, and digs a hollow in the second.
+  (link, place, while_working, at_harvest) = each(
+    (
+      "old-ridges&orders=lower+walk+if.puddle.right+end",
+      "80 80",
+      "Stubble, 2 deep, under a puddle.",
+      "Missed, 2 deep: 0 sheaves.",
+    ),
+    (
+      "broad-acre&orders=walk+right+lower+walk+if.puddle.right+end",
+      "120 120",
+      "Furrow, 3 deep.",
+      "Furrow, 3 deep, under a puddle: 1 sheaf.",
+    ),
+  )
+  tab = open_tab("/?farm={link}")
+  tab.hover(css(".peg[transform='translate({place})']"))
+  while not tab.has_text(css(".commentary"), "puddle") { tab.click("Step") }
+  water = css(".section .chosen .water")
+  expect note(tab) == while_working and tab.count(water) == Int(while_working.contains("puddle"))
+  tab.click("Harvest of year 1")
+  expect note(tab) == at_harvest and tab.count(water) == Int(at_harvest.contains("puddle"))
+}

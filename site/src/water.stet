@@ -39,66 +39,6 @@ pub fn levels(field: Field) -> List<Int> {
   }
 }
 
-// The ox may ask this thousands of times a year, so it follows the rain from just the one square,
-// over all the ground that's no higher, until it finds the ditch.
-pub fn has_puddle(field: Field, spot: Spot) -> Bool {
-  claim result == (levels(field)[spot.index()] > field.at(spot).depth)
-  claim terminates
-  claim never panics
-
-  if not field.is_open(spot) { return false }
-
-  height = field.at(spot).depth
-  var reached: List<Spot> = [spot], is_reached = List.filled(grid.area, false), done = 0
-  is_reached[spot.index()] = true
-  while done < reached.size {
-    invariant is_flood(field, spot, reached, is_reached) and 0 <= done <= reached.size
-    invariant every it in reached[..done] {
-      every heading: Heading { is_held(field, reached, it.step(heading), height) }
-    }
-
-    decreases grid.area - done
-
-    here = reached[done]
-    for turn, heading in Heading.all {
-      invariant is_flood(field, spot, reached, is_reached) and done < reached.size
-      invariant reached[done] == here
-      invariant every way in Heading.all[..turn] { is_held(field, reached, here.step(way), height) }
-
-      next = here.step(heading)
-      if not field.is_open(next) { return false }
-      if field.at(next).depth <= height and not is_reached[next.index()] {
-        is_reached[next.index()] = true
-        reached.push(next)
-      }
-    }
-
-    done += 1
-  }
-
-  // The rain has nowhere left to go.
-  proof walled_in_squares_are_wet(field, reached, spot)
-  true
-}
-
-// The squares that rain has run to from `spot`. If water stands there, it stands on all of them.
-spec fn is_flood(field: Field, spot: Spot, reached: [Spot], marks: [Bool]) -> Bool {
-  height = field.at(spot).depth
-  marks.size == grid.area
-    and marks.count(it => it) == reached.size
-    and reached.has(spot)
-    and (every it: Spot { marks[it.index()] == reached.has(it) })
-    and (every it in reached { field.is_open(it) and field.at(it).depth <= height })
-    and if levels(field) returns water {
-      water[spot.index()] <= height or every it in reached { water[it.index()] > height }
-    }
-}
-
-// Whether rain that comes to `next` stays among these squares, or meets higher soil.
-spec fn is_held(field: Field, reached: [Spot], next: Spot, height: Int) -> Bool {
-  reached.has(next) or (field.is_open(next) and field.at(next).depth > height)
-}
-
 fn resting_level(field: Field, water: [Int], spot: Spot) -> Int {
   proved require water.size == grid.area
 
@@ -140,17 +80,6 @@ spec fn fills_every_basin(field: Field, water: [Int]) -> Bool {
   }
 }
 
-// A square of a hollow is under water if there's deeper soil than its own all round the hollow.
-proof fn walled_in_squares_are_wet(field: Field, hollow: List<Spot>, spot: Spot) {
-  spec rim = field.at(spot).depth + 1
-
-  require hollow.has(spot) and is_basin(field, hollow, rim)
-
-  claim if levels(field) returns water { water[spot.index()] >= rim }
-
-  no_rim_is_above_the_flood(field, hollow, rim, spot)
-}
-
 // West of any square of a basin there's a wall, and that's made of the field's soil.
 proof fn no_rim_is_above_the_flood(field: Field, basin: [Spot], rim: Int, spot: Spot) {
   require is_basin(field, basin, rim) and basin.has(spot)
@@ -176,6 +105,40 @@ pub proof fn water_takes_any_way_out(field: Field, spot: Spot, way: [Heading], h
   if field.is_open(spot) {
     water_takes_any_way_out(field, spot.step(way[0]), way[1..], height)
   }
+}
+
+// Water goes by the soil's depth and the hedge alone, so winter doesn't move a puddle.
+pub proof fn like_soil_holds_like_water(one: Field, other: Field) {
+  require have_like_soil(one, other)
+  claim every at in 0..grid.area { levels(one)[at] == levels(other)[at] }
+
+  prove every at in 0..grid.area { levels(one)[at] == levels(other)[at] } by {
+    like_soil_holds_no_less(one, other, Spot.at(at))
+    like_soil_holds_no_less(other, one, Spot.at(at))
+  }
+}
+
+pub spec fn have_like_soil(one: Field, other: Field) -> Bool {
+  every spot: Spot {
+    one.at(spot).depth == other.at(spot).depth and one.is_open(spot) == other.is_open(spot)
+  }
+}
+
+// The squares that are flooded to this one's level are a basin, in either field.
+proof fn like_soil_holds_no_less(one: Field, other: Field, spot: Spot) {
+  require have_like_soil(one, other)
+  claim levels(one)[spot.index()] <= levels(other)[spot.index()]
+
+  water = levels(one)
+  rim = water[spot.index()]
+  basin = List
+    .filled_by(grid.area, i => Spot.at(i))
+    .filter(it => one.at(it).depth < rim <= water[it.index()])
+  prove every it: Spot {
+    basin.has(it) == (one.at(it).depth < rim <= water[it.index()])
+  }
+
+  prove is_basin(other, basin, rim)
 }
 
 // Water is never left standing where it could run on to a neighbor.

@@ -1,5 +1,4 @@
 import random
-import ./harvest { Harvest }
 import ./helpers { plot_of, spot }
 
 fn middle_level(rows: [Str]) -> Int { levels(plot_of(rows).field)[spot(2, 2).index()] }
@@ -37,15 +36,5 @@ test "water stands at the least height from which it can escape" (seed: u32) {
     var height = field.squares[i].depth
     while not escapes(field, Spot.at(i), height) { height += 1 }
     expect level == height
-  }
-}
-
-test "a square has a puddle just when the harvest map has water on it" (seed: u32) {
-  var dice = random.new(seed)
-  marks = "#..0123456789999"
-  rows = List.filled_by(8, _ => List.filled_by(14, _ => "{Char(marks[dice.below(16)])}").join(""))
-  field = plot_of([">"] + rows.map(row => row[..])).field
-  for i, patch in Harvest.of(field).patches {
-    expect has_puddle(field, Spot.at(i)) == (patch.water > 0)
   }
 }
