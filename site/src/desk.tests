@@ -210,3 +210,37 @@ test "after a change of farm, new cards go at the bottom" {
   tab.click("Add Back up")
   expect cards(tab) == "{starting_cards}, Back up"
 }
+
+// On farm 7, which starts with no cards, the routine is Walk and the spare is Lower plow, Back up.
+fn open_with_a_spare() -> BrowserTab {
+  tab = open_tab("/")
+  go_to(tab, 6)
+  for label in ["Add Lower plow", "Add Back up", "Clear the routine", "Add Walk"] {
+    tab.click(label)
+  }
+
+  tab
+}
+
+test "Undo puts back the spare that was brought back, and Redo takes it again" {
+  (is_redone, routine_cards, spare_cards) =
+    each((false, "Walk", "Lower plow, Back up"), (true, "Lower plow, Back up", "Walk"))
+  tab = open_with_a_spare()
+  for label in [bring_back, "Undo"] { tab.click(label) }
+  expect cards(tab) == "Walk" and tab.is_visible(bring_back)
+
+  if is_redone { tab.click("Redo") }
+  tab.reload()
+  expect cards(tab) == routine_cards
+  tab.click(bring_back)
+  expect cards(tab) == spare_cards
+}
+
+test "Undo puts back the spare that Clear replaced" {
+  tab = open_with_a_spare()
+  for label in ["Clear the routine", "Undo", "Undo"] { tab.click(label) }
+  tab.reload()
+  expect cards(tab) == ""
+  tab.click(bring_back)
+  expect cards(tab) == "Lower plow, Back up"
+}
