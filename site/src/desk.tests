@@ -1,6 +1,7 @@
 import random
 import test_tabs { BrowserTab, css, open_tab }
 import ./farms
+import ./helpers { routine_of }
 import ./words
 
 with test_tabs
@@ -243,4 +244,67 @@ test "Undo puts back the spare that Clear replaced" {
   expect cards(tab) == ""
   tab.click(bring_back)
   expect cards(tab) == "Lower plow, Back up"
+}
+
+fn saved_in(tab: BrowserTab) -> Saved { saves.read(tab.stored(:local, save_key) else "").saved }
+
+// Farm 7's routine and spare, as a reload would find them.
+fn stored_pair(tab: BrowserTab) -> (Routine, Routine?) {
+  (stored, gores) = (saved_in(tab), farms.all[6])
+  (stored.routine_for(gores), stored.spares.get(gores.id))
+}
+
+// As another tab might, which leaves the routine as it was.
+fn store_spare(tab: BrowserTab, orders: Str, is_heard: Bool) {
+  var stored = saved_in(tab)
+  stored.spares[farms.all[6].id] = routine_of(orders)
+  tab.store(:local, save_key, json.encode(stored), is_heard: is_heard)
+}
+
+// Presses Undo or Redo, which has to save the pair that's on top of `from`, or else change nothing.
+fn expect_step(
+  tab: BrowserTab,
+  keys: Str,
+  edit from: List<(Routine, Routine?)>,
+  edit to: List<(Routine, Routine?)>,
+) {
+  var expected = stored_pair(tab)
+  if from.pop() is some(pair) {
+    to.push(expected)
+    expected = pair
+  }
+
+  tab.press(keys)
+  expect stored_pair(tab) == expected and cards(tab) == titles_of(expected.0)
+}
+
+test "Undo and Redo save each routine and spare that there was, but never over another tab's" {
+  set_time_limit(2m)
+  var dice = random.new(each(0..6))
+  tab = open_tab("/")
+  go_to(tab, 6)
+  var done = List<(Routine, Routine?)>(), undone = List<(Routine, Routine?)>()
+  for turn in 1..=24 {
+    before = stored_pair(tab)
+    match dice.below(10) {
+      0 | 1 => expect_step(tab, "ctrl+z", edit done, edit undone)
+      2 => expect_step(tab, "ctrl+shift+z", edit undone, edit done)
+      3 => {
+        store_spare(tab, "lift ".repeat(turn), dice.below(2) == 0)
+        (done, undone) = ([], [])
+      }
+      step => {
+        if step <= 5 and tab.is_visible(bring_back) {
+          tab.click(bring_back)
+        } else {
+          change_somehow(tab, edit dice)
+        }
+
+        if stored_pair(tab) != before { (done, undone) = (done + [before], []) }
+      }
+    }
+  }
+
+  for _ in 0..=done.size { expect_step(tab, "ctrl+z", edit done, edit undone) }
+  for _ in 0..=undone.size { expect_step(tab, "ctrl+shift+z", edit undone, edit done) }
 }
