@@ -9,7 +9,7 @@ import ./farms
 import ./my_farms
 import ./ox { Check }
 import ./routine { Card, Refusal, Routine }
-import ./saves { Saved }
+import ./saves { Holding, Saved }
 
 const save_key = "ox.routines"
 
@@ -20,8 +20,8 @@ fn salvage(text: Str) -> Saved? { saves.read(text).saved }
 // While storage is full, damage can't be mended, and is found again at each edit.
 var reported_text: Text? = none
 
-// What this tab has done on a farm: the routine that it left there, and the steps that led to it.
-data Work { left: Routine, steps: undo.History<Routine> }
+// What this tab has done on a farm: what it left there, and the steps that led to that.
+data Work { left: Holding, steps: undo.History<Holding> }
 
 var work_by_farm = Map<Text, Work>()
 
@@ -43,13 +43,17 @@ pub live has_marks = @farm.marks is not none
 pub live routine: Routine = @saved.value.routine_for(@farm)
 pub live has_saved_routine = @saved.value.routines.has(@farm.id)
 
-live spare: Routine? = @saved.value.spares.get(@farm.id)
-pub live can_bring_back = @spare is some(spare) and spare.cards() != @routine.cards()
+live holding: Holding = @saved.value.holding_for(@farm)
+pub live can_bring_back = @holding.spare is some(spare) and spare.cards() != @routine.cards()
 
-// Undo would erase another tab's work, so the steps only count while the routine is as it was left.
-live history: undo.History<Routine> = match @work_by_farm.get(@farm.id) {
-  some(work) if work.left == @routine => work.steps
-  else => undo.History<Routine>.new()
+live history = steps_to(@holding)
+
+// Undo would erase another tab's work, so the steps only count while the farm is as it was left.
+fn steps_to(found: Holding) -> undo.History<Holding> {
+  match @work_by_farm.get(@farm.id) {
+    some(work) if work.left == found => work.steps
+    else => undo.History<Holding>.new()
+  }
 }
 
 pub live can_undo = @history.can_undo()
@@ -112,46 +116,50 @@ pub fn move(id: Int, before: Int?) fails Refusal { change_to(@routine.with_move(
 pub fn replace_routine(other: Routine) {
   @cursor = none
   if other == @routine { return }
-  record_step_to(other)
-  set_damage_aside()
   here = @farm
-  @saved.change(it => it.replace(here, other))
+  save_step(it => it.replace(here, other))
 }
 
-pub fn bring_back_spare() { replace_routine(@spare else return) }
+pub fn bring_back_spare() { replace_routine(@holding.spare else return) }
 
 pub fn undo_change() {
-  var steps = copy @history, earlier = copy @routine
+  var steps = copy @history, earlier = copy @holding
   if steps.undo(edit earlier) { restore(earlier, steps) }
 }
 
 pub fn redo_change() {
-  var steps = copy @history, later = copy @routine
+  var steps = copy @history, later = copy @holding
   if steps.redo(edit later) { restore(later, steps) }
 }
 
-fn restore(other: Routine, take steps: undo.History<Routine>) {
-  if gap_under(other, @cursor) is none { @cursor = none }
-  @work_by_farm[@farm.id] = Work { left: other, steps }
-  save(other)
+fn restore(other: Holding, take steps: undo.History<Holding>) {
+  set_damage_aside()
+  (here, left) = (@farm, @holding)
+  if not @saved.change(it => it.restore(here, left, other)) { return }
+  if gap_under(other.routine, @cursor) is none { @cursor = none }
+  @work_by_farm[here.id] = Work { left: other, steps }
 }
 
 fn change_to(changed: Routine) {
   if changed == @routine { return }
-  record_step_to(changed)
-  save(changed)
-}
-
-fn record_step_to(changed: Routine) {
-  var steps = copy @history
-  steps.record(@routine)
-  @work_by_farm[@farm.id] = Work { left: changed, steps }
-}
-
-fn save(changed: Routine) {
-  set_damage_aside()
   id = @farm.id
-  @saved.change(it => it.routines[id] = changed)
+  save_step(it => it.routines[id] = changed)
+}
+
+// The step is recorded from the save itself, which may be newer than what this tab has heard of.
+fn save_step(make_change: pure fn(edit Saved)) {
+  set_damage_aside()
+  here = @farm
+  (before, after) = @saved.change(it => {
+    found = it.holding_for(here)
+    make_change(edit it)
+    (found, it.holding_for(here))
+  })
+
+  if after == before { return }
+  var steps = steps_to(before)
+  steps.record(before)
+  @work_by_farm[here.id] = Work { left: after, steps }
 }
 
 // What's left of a damaged save is saved at once, so that the next visit has nothing to report. The

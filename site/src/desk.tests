@@ -113,6 +113,9 @@ test "a routine that a link replaced can be brought back, and the two then chang
 // A farm's routine and its spare as the player knows them, by their cards.
 data Remembered { routine: Text = starting_cards, spare: Text? = none }
 
+// What one tab's Undo and Redo would bring back on one farm.
+data Trail { done: List<Remembered> = [], undone: List<Remembered> = [] }
+
 fn titles_of(cards: Routine) -> Text { cards.lines.map(it => words.card_title(it.card)).join(", ") }
 
 fn follow_link(tab: BrowserTab, number: Size, orders: Str) {
@@ -125,10 +128,14 @@ test "whatever is done, in either tab, the last routine of one's own to be repla
   var dice = random.new(each(0..6))
   tabs = [open_tab("/"), open_tab("/")]
   var remembered = [Remembered {}, Remembered {}]
+  var trails = Map<(Int, Int), Trail>()
   for _ in 0..30 {
-    (tab, number) = (tabs[Int(dice.below(4) == 0)], dice.below(2))
+    (which, number) = (Int(dice.below(4) == 0), dice.below(2))
+    tab = tabs[which]
     go_to(tab, number)
     edit known = remembered[number]
+    edit trail = trails.get_or_insert((which, number), Trail {})
+    (before, was_saved) = (copy known, saved_in(tab).holding_for(farms.all[number]))
     expect cards(tab) == known.routine
     has_other_spare = known.spare is some(spare) and spare != known.routine
     expect tab.is_visible(bring_back) == has_other_spare
@@ -146,10 +153,24 @@ test "whatever is done, in either tab, the last routine of one's own to be repla
         tab.click(bring_back)
         expect cards(tab) == known.spare
       }
-      5 => tab.press("ctrl+z")
-      6 => tab.press("ctrl+shift+z")
+      5 => if tab.is_enabled("Undo") {
+        tab.press("ctrl+z")
+        known = trail.done.pop() else panic("nothing was done")
+        trail.undone.push(before)
+      }
+      6 => if tab.is_enabled("Redo") {
+        tab.press("ctrl+shift+z")
+        known = trail.undone.pop() else panic("nothing was undone")
+        trail.done.push(before)
+      }
       7 => tab.reload()
       else => tab.click("Add Back up")
+    }
+
+    if step is 5 | 6 {
+      expect cards(tab) == known.routine
+    } else if saved_in(tab).holding_for(farms.all[number]) != was_saved {
+      trail.done.push(before)
     }
 
     is_own = not ["", starting_cards, titles_of(farms.all[number].example)].has(known.routine)
@@ -307,4 +328,31 @@ test "Undo and Redo save each routine and spare that there was, but never over a
 
   for _ in 0..=done.size { expect_step(tab, "ctrl+z", edit done, edit undone) }
   for _ in 0..=undone.size { expect_step(tab, "ctrl+shift+z", edit undone, edit done) }
+}
+
+test "a spare that another tab has saved ends Undo and Redo, though the routine is as it was" {
+  (tab, other) = (open_tab("/"), open_tab("/"))
+  for label in ["Add Back up", "Clear the routine", "Add Walk", "Undo"] { tab.click(label) }
+  for label in ["Add Lift plow", "Clear the routine"] { other.click(label) }
+  expect cards(tab) == "" and tab.is_disabled("Undo") and tab.is_disabled("Redo")
+}
+
+test "a tab that hasn't heard of another's spare doesn't erase it, even after an edit of its own" {
+  tab = open_with_a_spare()
+  for label in ["Clear the routine", "Add Walk", "Undo"] { tab.click(label) }
+  store_spare(tab, "lift", false)
+  for label in each(["Undo"], ["Redo"], ["Add If", "Undo"]) { tab.click(label) }
+  expect cards(tab) == "" and tab.is_disabled("Undo")
+  tab.reload()
+  tab.click(bring_back)
+  expect cards(tab) == "Lift plow"
+}
+
+test "while storage is full, Undo still gives back the routine and the spare" {
+  tab = open_with_a_spare()
+  tab.set_storage_full(true)
+  for label in [bring_back, "Add Walk", "Undo", "Undo"] { tab.click(label) }
+  expect cards(tab) == "Walk"
+  tab.click(bring_back)
+  expect cards(tab) == "Lower plow, Back up"
 }

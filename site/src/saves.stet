@@ -8,6 +8,42 @@ pub Saved is Json
 
 pub fn Saved.routine_for(self, farm: Farm) -> Routine { @routines.get(farm.id) else farm.starter }
 
+// All that's saved for one farm, and so all that a step of Undo has to put back.
+pub data Holding { routine: Routine, spare: Routine? }
+
+pub fn Saved.holding_for(self, farm: Farm) -> Holding {
+  Holding { routine: @routine_for(farm), spare: @spares.get(farm.id) }
+}
+
+spec fn differ_only_in(before: Saved, after: Saved, farm_id: Str) -> Bool {
+  every id: Text {
+    id == farm_id
+      or (after.routines.get(id) == before.routines.get(id)
+        and after.spares.get(id) == before.spares.get(id))
+  }
+}
+
+// For Undo and Redo. Returns false if the farm isn't as it was `left`, since that's someone's work.
+pub fn Saved.restore(edit self, farm: Farm, left: Holding, other: Holding) -> Bool {
+  claim result
+    == ((old self).routine_for(farm) == left.routine and (old @spares).get(farm.id) == left.spare)
+  claim if result {
+    @routine_for(farm) == other.routine and @spares.get(farm.id) == other.spare
+  }
+
+  claim if not result { identical(self, old self) }
+  claim differ_only_in(old self, self, farm.id)
+
+  if @holding_for(farm) != left { return false }
+  @routines[farm.id] = other.routine
+  match other.spare {
+    some(spare) => @spares[farm.id] = spare
+    none => @spares.retain((id, _) => id != farm.id)
+  }
+
+  true
+}
+
 // Puts a whole routine in the place of the farm's, which is kept if it was the player's own.
 pub fn Saved.replace(edit self, farm: Farm, other: Routine) {
   spec before = (old self).routine_for(farm)
@@ -22,10 +58,7 @@ pub fn Saved.replace(edit self, farm: Farm, other: Routine) {
     identical(@spares, old @spares)
   }
 
-  claim every id: Text {
-    id == farm.id
-      or (@routines.get(id) == (old @routines).get(id) and @spares.get(id) == (old @spares).get(id))
-  }
+  claim differ_only_in(old self, self, farm.id)
 
   replaced = @routine_for(farm)
   if is_own(replaced, farm) and replaced.cards() != other.cards() { @spares[farm.id] = replaced }
@@ -34,10 +67,7 @@ pub fn Saved.replace(edit self, farm: Farm, other: Routine) {
 
 pub fn Saved.forget(edit self, farm_id: Str) {
   claim not @routines.has(farm_id) and not @spares.has(farm_id)
-  claim every id: Text {
-    id == farm_id
-      or (@routines.get(id) == (old @routines).get(id) and @spares.get(id) == (old @spares).get(id))
-  }
+  claim differ_only_in(old self, self, farm_id)
 
   @routines.retain((id, _) => id != farm_id)
   @spares.retain((id, _) => id != farm_id)
