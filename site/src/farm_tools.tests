@@ -3,7 +3,7 @@ import test_tabs { BrowserTab, css, open_tab }
 import ./drawing { Draft, Drawing }
 import ./helpers {
   cards_in, copy_of, drag_paint, drawn_id, give_orders, heading, link_from, make_farm, marks_in,
-  open_marked_farm, open_on, orders_a, orders_b, plot_of, ribbons_in, set_marks_with,
+  open_marked_farm, open_on, orders_a, orders_b, orders_d, plot_of, ribbons_in, set_marks_with,
 }
 import ./sketch { Sketch }
 
@@ -182,4 +182,42 @@ test "a saved farm's marks go by the year's rain, and its ribbons stay even if i
   expect marks_in(tab) == marks
   tab.click("My farms")
   expect tab.count(css(".farm-list .won")) == 3
+}
+
+const question = "Replace the marks?"
+const replace_them = "Replace them"
+const old_marks = "90%, 100%, 7 cards"
+const new_marks = "58%, 68%, 9 cards"
+
+fn is_asking(tab: BrowserTab) -> Bool { tab.is_visible(question) }
+
+test "Set the marks asks before it replaces a friend's, and only a yes changes them" {
+  set_time_limit(2m)
+  tab = open_marked_farm()
+  tab.click("Set the marks")
+  expect not is_asking(tab) and marks_in(tab) == old_marks
+
+  friend = open_tab(link_from(tab, "Share this farm"), browser: "friend")
+  set_marks_with(friend, orders_d)
+  expect marks_in(friend) == old_marks and is_asking(friend)
+  expect friend.texts(css("dialog p")) == [
+    "The plowman’s routine will be replaced by yours. "
+      + "The marks are now 90% for the rent, 100% for the prize and 7 cards. "
+      + "They will be 58% for the rent, 68% for the prize and 9 cards.",
+  ]
+
+  if each(true, false) { friend.click("Cancel") } else { friend.press("escape") }
+  expect friend.texts(css(".field-crop")) == ["77%", "100%", "68%"]
+  friend.reload()
+  expect marks_in(friend) == old_marks and ribbons_in(friend) == 0
+  for label in ["Ask the old plowman", "Borrow his routine"] { friend.click(label) }
+  expect cards_in(friend) == cards_in(tab)
+
+  set_marks_with(friend, orders_d)
+  friend.click(replace_them)
+  friend.reload()
+  expect marks_in(friend) == new_marks and ribbons_in(friend) == 3
+
+  set_marks_with(friend, "walk")
+  expect friend.is_visible("Every field has to give 50% first.") and not is_asking(friend)
 }

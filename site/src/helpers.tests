@@ -45,6 +45,9 @@ pub const orders_b = "lower repeat until.grass.ahead walk end right back right "
 // This one looks for a puddle, and on farm 6 it takes a longer path after the first year.
 pub const orders_c = "if.no.puddle.ahead_right {orders_b} end lower until.grass.ahead walk end"
 
+// On farm 1, this one leaves part of the second strip unplowed.
+pub const orders_d = "lower until.grass.ahead walk end right right walk walk walk walk"
+
 pub fn link_to(farm_id: Str, orders: Str) -> Text {
   "/?farm={farm_id}&orders={orders.replace(" ", "+")}"
 }
