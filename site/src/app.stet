@@ -5,7 +5,9 @@ import widgets/tooltips
 import ./board { Board }
 import ./controls { Controls }
 import ./desk
+import ./drawing { Drawing }
 import ./editor { Editor }
+import ./estate { Estate }
 import ./farms
 import ./farm_tools { FarmTools }
 import ./fields_panel { FieldsPanel }
@@ -20,6 +22,13 @@ import ./words
 
 // A drawn farm is never deleted without a yes.
 claim before my_farms.delete(_) { dialog.confirm returned true }
+
+// A farm's marks are never replaced by another routine's without a yes.
+claim before Estate.replace(estate, id, drawing) {
+  if estate.drawings.get(id) is some(was) and was.plowman != drawing.plowman {
+    Drawing.marks(was) returned none or dialog.confirm returned true
+  }
+}
 
 view Page() {
   <div class="page" on.keydown={keys.press(event)}>

@@ -118,7 +118,9 @@ fn marks_for(fields: [Acre], plowman: Routine, years: Years) -> Marks? {
   Marks { rent: prize - rent_below_prize, prize, par: plowman.card_count() }
 }
 
-// This plows every year of the lease, so it's only for the farm that's being played.
+// These two plow every year of the lease, so they're only for the farm that's being played.
+pub fn Drawing.marks(self) -> Marks? { marks_for(@fields(), farm.orders(@plowman), @years) }
+
 pub fn Drawing.farm(self, id: Str) -> Farm {
   claim result.years == @years and result.fields.size == 3
   claim every number in 0..3 { result.fields[number].plot == @land[number].plot() }
@@ -135,18 +137,16 @@ pub fn Drawing.farm(self, id: Str) -> Farm {
   // Nobody is sent a ribbon that can't be won.
   claim result.marks is none or result.example_ribbons() == 3
 
-  fields = @fields()
-  example = farm.orders(@plowman)
   Farm {
     id,
     name: @name,
     story: "",
     hint: none,
     years: @years,
-    marks: marks_for(fields, example, @years),
+    marks: @marks(),
     starter: Routine.empty(),
-    example,
-    fields,
+    example: farm.orders(@plowman),
+    fields: @fields(),
   }
 }
 
