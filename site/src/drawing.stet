@@ -33,7 +33,7 @@ fn is_name(text: Str) -> Bool {
 type Orders = Text where notation.read(it) is some(routine) and notation.write(routine) == it
 
 // Why a farm can't be saved as it was asked to be.
-pub type Fault = name | years | no_cropland(FieldNumber) | poor_crop | too_many | gone | unsaved
+pub type Fault = name | years | no_cropland(FieldNumber) | poor_crop | too_many | gone | changed | unsaved
 
 // What's on the drawing board, which needn't be a farm yet.
 pub data Draft { name: Text, years: Int?, land: Land }
@@ -106,6 +106,17 @@ pub fn Drawing.with_plowman(self, routine: Routine) -> Drawing fails Fault {
 
   if marks_for(@fields(), routine, @years) is none { fail Fault.poor_crop }
   Drawing { ..self, plowman: notation.write(routine) }
+}
+
+// The marks that a farm has, and those that a new plowman would put in their place.
+pub data Swap { before: Marks, after: Marks }
+
+// Returns none if this routine would replace no other's marks, so that there's nothing to ask.
+pub fn Drawing.swap_for(self, routine: Routine) -> Swap? fails Fault {
+  if notation.write(routine) == @plowman { return none }
+  before = try @marks()
+  after = marks_for(@fields(), routine, @years) else fail Fault.poor_crop
+  Swap { before, after }
 }
 
 fn Drawing.fields(self) -> List<Acre> {

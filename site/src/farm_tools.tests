@@ -3,7 +3,8 @@ import test_tabs { BrowserTab, css, open_tab }
 import ./drawing { Draft, Drawing }
 import ./helpers {
   cards_in, copy_of, drag_paint, drawn_id, give_orders, heading, link_from, make_farm, marks_in,
-  open_marked_farm, open_on, orders_a, orders_b, orders_d, plot_of, ribbons_in, set_marks_with,
+  open_marked_farm, open_on, orders_a, orders_b, orders_d, plot_of, ribbons_in, routine_of,
+  set_marks_with,
 }
 import ./sketch { Sketch }
 
@@ -38,6 +39,7 @@ test "the marks can be set again, and a refusal keeps the old ones" {
   set_marks_with(tab, "walk")
   expect marks_in(tab) == "90%, 100%, 7 cards"
   set_marks_with(tab, "{orders_a} lift")
+  tab.click(replace_them)
   tab.reload()
   expect marks_in(tab) == "90%, 100%, 8 cards" and ribbons_in(tab) == 3
 }
@@ -220,4 +222,61 @@ test "Set the marks asks before it replaces a friend's, and only a yes changes t
 
   set_marks_with(friend, "walk")
   expect friend.is_visible("Every field has to give 50% first.") and not is_asking(friend)
+}
+
+fn marked_copy(orders: Str, name: Str = "My farm", years: Int = 2) -> Text {
+  drawing = Drawing.of(Draft { name, years, land: copy_of(1).land })
+  json.encode(drawing.with_plowman(routine_of(orders)))
+}
+
+test "a yes sets no marks if another tab has made the question untrue" {
+  set_time_limit(2m)
+  tab = open_marked_farm()
+  set_marks_with(tab, orders_d)
+  (saved, message) = match each(0..5) {
+    0 => (some(marked_copy("{orders_a} lift")), "The farm has changed, so the marks weren’t set.")
+    1 => (some(marked_copy(orders_a, years: 3)), "The farm has changed, so the marks weren’t set.")
+    2 => (some(json.encode(copy_of(1))), "The farm has changed, so the marks weren’t set.")
+    3 => (some(marked_copy(orders_a, years: 4)), "Every field has to give 50% first.")
+    else => (none, "That farm is no longer there.")
+  }
+
+  tab.store(:local, drawn_id(0), saved, is_heard: each(true, false))
+  tab.click(replace_them)
+  expect tab.is_visible(message) and tab.stored(:local, drawn_id(0)) == saved
+}
+
+test "a yes sets the marks that were shown, though another tab has changed the name and the cards" {
+  tab = open_marked_farm()
+  set_marks_with(tab, orders_d)
+  tab.store(:local, drawn_id(0), marked_copy(orders_a, name: "North"))
+  give_orders(tab, "{orders_a} lift")
+  tab.click(replace_them)
+  expect marks_in(tab) == new_marks
+  expect tab.stored(:local, drawn_id(0)) == marked_copy(orders_d, name: "North")
+}
+
+test "a tab that hasn't heard of another's marks asks about them" {
+  tab = open_on([copy_of(1)])
+  give_orders(tab, orders_d)
+  tab.click("Harvest")
+  tab.store(:local, drawn_id(0), marked_copy(orders_a), is_heard: false)
+  tab.click("Set the marks")
+  expect tab.has_text(css("dialog"), "now 90% for the rent, 100% for the prize and 7 cards")
+  tab.click("Cancel")
+  expect marks_in(tab) == old_marks
+}
+
+test "other cards are asked about even if their marks would be the same" {
+  tab = open_marked_farm()
+  set_marks_with(tab, orders_a.replace("until.grass", "until.no.stubble"))
+  expect tab.has_text(css("dialog"), "will be 90% for the rent, 100% for the prize and 7 cards")
+}
+
+test "nothing is asked while the plowman's routine gives the farm no marks" {
+  tab = open_on([copy_of(1)])
+  saved = marked_copy(orders_a).replace(orders_a, "walk")
+  tab.store(:local, drawn_id(0), saved)
+  set_marks_with(tab, orders_d)
+  expect not is_asking(tab) and marks_in(tab) == new_marks
 }

@@ -4,7 +4,7 @@ import json
 import storage
 import uuid
 import widgets/toasts
-import ./drawing { Draft, Drawing, Fault }
+import ./drawing { Draft, Drawing, Fault, Swap }
 import ./estate { Estate }
 import ./ribbons
 import ./routine { Routine }
@@ -102,9 +102,16 @@ pub fn is_out_of_date(id: Str) -> Bool {
   read(id)?.plays_like(shown) != true
 }
 
-pub fn set_marks(id: Str, routine: Routine) fails Fault {
+pub fn swap_for(id: Str, routine: Routine) -> Swap? fails Fault {
+  drawing = newest().drawings.get(id) else fail Fault.gone
+  drawing.swap_for(routine)
+}
+
+// `agreed` is what the player said yes to, which another tab may have made untrue since.
+pub fn set_marks(id: Str, routine: Routine, agreed: Swap?) fails Fault {
   var changed = newest()
   drawing = changed.drawings.get(id) else fail Fault.gone
+  if drawing.swap_for(routine) != agreed { fail Fault.changed }
   changed.replace(id, drawing.with_plowman(routine))
   save(changed, id)
   ribbons.record(id, 3)

@@ -2,6 +2,7 @@
 import fields
 import icons { Icon }
 import extra/data_table
+import widgets/dialog
 import widgets/toasts
 import ./desk
 import ./farm { Farm, Ribbons }
@@ -10,6 +11,7 @@ import ./guide { MapKey }
 import ./harvest { Harvest }
 import ./my_farms
 import ./playback
+import ./routine { Routine }
 import ./words
 
 pub view Report() {
@@ -38,7 +40,7 @@ view Verdict() {
       <span>{advice(desk.farm, @ribbons, playback.percents, desk.routine.card_count())}</span>
     </p>
     if desk.drawn is not none {
-      <button data-tip="Make this the plowman’s routine" on.click={set_marks()}>
+      <button data-tip="Make this the plowman’s routine" on.click={set_marks(desk.farm.id, desk.routine)}>
         <Icon name={icons.award}/>"Set the marks"
       </button>
     } else if @ribbons > 0 and @next < farms.all.size {
@@ -49,8 +51,22 @@ view Verdict() {
   </div>
 }
 
-fn set_marks() {
-  my_farms.set_marks(desk.farm.id, desk.routine) catch fault {
+action set_marks(id: Text, routine: Routine) {
+  skip if running
+
+  {
+    swap = my_farms.swap_for(id, routine)
+    if swap is some(shown) and not await dialog.confirm(
+      "Replace the marks?",
+      detail: words.swap_words(shown),
+      accept: "Replace them",
+      is_destructive: true,
+    ) {
+      return
+    }
+
+    my_farms.set_marks(id, routine, swap)
+  } catch fault {
     toasts.show(words.fault_words(fault), kind: :warning)
   }
 }

@@ -1,7 +1,7 @@
 // The words that the page uses for cards, and for what the ox does with them.
-import ./drawing { Fault, field_names, least_prize, longest_lease, longest_name }
+import ./drawing { Fault, Swap, field_names, least_prize, longest_lease, longest_name }
 import ./estate { most_farms }
-import ./farm { Ribbons }
+import ./farm { Marks, Ribbons }
 import ./ox { Check, Look, Order, Sight }
 import ./routine { Card, Refusal }
 import ./season { Beat, Ending, orders_in_a_day }
@@ -102,6 +102,16 @@ pub table promise_words(ribbons: Ribbons) -> Str {
 
 pub fn years_words(years: Int) -> Text { years.with_noun("year", "years") }
 
+pub fn swap_words(swap: Swap) -> Text {
+  "The plowman’s routine will be replaced by yours. "
+    + "The marks are now {marks_words(swap.before)}. They will be {marks_words(swap.after)}."
+}
+
+fn marks_words(marks: Marks) -> Text {
+  cards = marks.par.with_noun("card", "cards")
+  "{marks.rent}% for the rent, {marks.prize}% for the prize and {cards}"
+}
+
 pub fn fault_words(fault: Fault) -> Text {
   match fault {
     :name => "The name has to have 1 to {longest_name} characters."
@@ -110,6 +120,7 @@ pub fn fault_words(fault: Fault) -> Text {
     :poor_crop => "Every field has to give {least_prize}% first."
     :too_many => "You have {most_farms} farms. Delete one first."
     :gone => "That farm is no longer there."
+    :changed => "The farm has changed, so the marks weren’t set."
     :unsaved => "This browser couldn’t save the farm."
   }
 }
