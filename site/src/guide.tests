@@ -56,12 +56,6 @@ test "the keys that the rules list work, but not behind the rules" {
   expect tab.is_visible("Harvest 2 of 2")
 }
 
-test "a letter that's typed to choose a card's ground isn't taken as a shortcut" {
-  tab = open_tab("/")
-  tab.press_in("Direction for Until, line 2", "h")
-  expect tab.is_visible("The plan")
-}
-
 test "the hint says beforehand how much his routine wins" {
   set_time_limit(2m)
   (all, prize, rent) = ("wins all three ribbons", "wins the prize", "pays the rent")

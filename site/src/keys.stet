@@ -17,7 +17,9 @@ pub const commands: List<Command<Shortcut>> = [
 var listener = shortcuts.Listener()
 
 pub fn press(event: KeyEvent) {
-  shortcut = @listener.press(event, commands) else return
+  // A closed menu has to leave the shortcuts' letters alone. An open one's never reach the page.
+  is_typing = event.in_text_field and Window.find("select:focus", "").is_empty()
+  shortcut = @listener.press(KeyEvent { ..event, in_text_field: is_typing }, commands) else return
   match shortcut {
     :play => playback.play_or_pause()
     :step => playback.step()

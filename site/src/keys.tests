@@ -42,3 +42,28 @@ test "in every field that Tab comes to, the three keys work and save nothing" {
 
   expect fields_met == tab.count(css("select, input"))
 }
+
+test "a key that's held down doesn't reach the menu either" {
+  tab = open_tab("/")
+  tab.focus(ground)
+  tab.key_down("s")
+  tab.key_repeat("s")
+  tab.key_up("s")
+  expect tab.value(ground) == "grass" and tab.is_visible("Year 1 of 2")
+}
+
+test "the arrow keys still choose, and an open menu and the Name box still take letters" {
+  tab = open_tab("/")
+  tab.press_in(ground, "down")
+  expect tab.value(ground) == "stubble"
+
+  tab.click(ground)
+  for key in ["p", "enter"] { tab.press(key) }
+  expect tab.value(ground) == "puddle" and tab.is_visible("The plan")
+
+  tab.click("Make a farm")
+  tab.type("Name", "shop")
+  expect tab.value("Name") == "shop"
+  tab.click("Cancel")
+  expect tab.is_visible("The plan")
+}
