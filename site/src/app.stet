@@ -16,9 +16,11 @@ import ./keys
 import ./my_farms
 import ./report { Report }
 import ./ribbons { Goals, Pips }
-import ./sharing { ShareButton }
+import ./sharing { BrowserCopier, Copier, ShareButton }
 import ./survey { Survey }
 import ./words
+
+with Copier = BrowserCopier {}
 
 // A drawn farm is never deleted without a yes.
 claim before my_farms.delete(_) { dialog.confirm returned true }

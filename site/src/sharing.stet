@@ -13,6 +13,19 @@ import ./notation
 import ./routine { Routine }
 import ./words
 
+// The clipboard is behind a port, because a test's browser can't be made to refuse it.
+pub port Copier {
+  write(text: Str) within forever -> copied | refused
+}
+
+pub data BrowserCopier {}
+
+pub BrowserCopier is Copier {
+  fn write(self, text: Str) -> Copier.write {
+    if await Clipboard.write(text) { :copied } else { :refused }
+  }
+}
+
 pub view ShareButton() {
   <button
     class="ghost"
@@ -40,7 +53,7 @@ action copy_link(what: Text, query: Text) {
   skip if running
 
   link = "{window.location.origin}{window.location.pathname}?{query}"
-  if await Clipboard.write(link) {
+  if await Copier.write(link) is :copied {
     toasts.show("A link to this {what} is on your clipboard.", kind: :success)
   } else {
     toasts.show("This browser wouldn’t copy the link: {link}", kind: :error, duration: 0s)

@@ -208,3 +208,19 @@ test "a puddle test that's built from the menus is saved, followed and shared" {
   expect friend.value("Ground for Until, line 2") == "no puddle"
   expect friend.value("Direction for Until, line 2") == "ahead_right"
 }
+
+type RefusingCopier {}
+
+RefusingCopier is Copier {
+  fn write(self, _text: Str) -> Copier.write { :refused }
+}
+
+const any_message = ":is(dialog, [data-kind])"
+
+test "the message with a link that can't be copied can be closed" with Copier = RefusingCopier {} {
+  tab = open_on([copy_of(4)])
+  tab.resize(1400, 900)
+  tab.click("Share this farm")
+  button = tab.bounding_box(css("{any_message} button"))
+  expect button.x + button.width <= 1400.0 and not tab.overflows_horizontally(css(any_message))
+}
