@@ -1,7 +1,7 @@
-import test_tabs { BrowserTab, css, open_tab }
+import test_tabs { BrowserTab, css, open_tab, wait }
 import ./helpers {
-  cards_in, copy_of, drawn_id, heading, link_from, marks_in, my_farms_in, open_marked_farm, open_on,
-  orders_a, ribbons_in, routine_of,
+  cards_in, copy_of, drawn_id, give_orders, heading, link_from, marks_in, my_farms_in,
+  open_marked_farm, open_on, orders_a, ribbons_in, routine_of,
 }
 
 with test_tabs
@@ -223,4 +223,39 @@ test "the message with a link that can't be copied can be closed" with Copier = 
   tab.click("Share this farm")
   button = tab.bounding_box(css("{any_message} button"))
   expect button.x + button.width <= 1400.0 and not tab.overflows_horizontally(css(any_message))
+}
+
+const screens: List<(Int, Int)> = [(1400, 900), (390, 844), (667, 375), (320, 568), (568, 320)]
+
+// It has 60 lines, and the longest words that there are.
+const long_orders = "until.no.stubble.ahead_right end ".repeat(30)
+
+// Nothing in the message sticks out sideways, and it and its buttons are all on the screen.
+fn expect_message_to_fit(tab: BrowserTab, width: Int, height: Int) {
+  expect not tab.overflows_horizontally(css("{any_message}, {any_message} :is(h2, p, textarea)"))
+  for box in tab.bounding_boxes(css("{any_message}, {any_message} button")) {
+    expect 0.0 <= box.x and box.x + box.width <= F64(width)
+    expect 0.0 <= box.y and box.y + box.height <= F64(height)
+  }
+}
+
+test "every message that quotes the player fits the screen" with Copier = RefusingCopier {} {
+  set_time_limit(2m)
+  (width, height) = screens[each(0..screens.size)]
+  drawing = copy_of(4, name: "W".repeat(30))
+  tab = open_on([drawing])
+  tab.resize(width, height)
+  tab.store(:local, "ox.routines", "\{\"routines\":\{\"{drawn_id(0)}\":7\}\}")
+  tab.reload()
+  wait(1s)
+  expect_message_to_fit(tab, width, height)
+
+  give_orders(tab, long_orders)
+  tab.visit("/?drawn={drawing.packed()}&orders=walk")
+  for button in ["", "Delete", "Share this farm", "Copy a link to this routine"] {
+    if button != "" { tab.click(button) }
+    wait(1s)
+    expect_message_to_fit(tab, width, height)
+    tab.press("escape")
+  }
 }
