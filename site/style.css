@@ -16,6 +16,7 @@
 html, body { background: var(--paper) }
 h1, h2, h3, p { margin: 0 }
 dialog { background: var(--panel); color: var(--foreground); overflow-wrap: break-word }
+.toast { overflow-wrap: anywhere }
 dialog h2 { margin-bottom: 12px; font-size: 1.4rem }
 button:not(.primary, .ghost, .plain, .link, [role=tab], [role^=menuitem], li *) { box-shadow: inset 0 0 0 1px var(--rule) }
 h2, h3 { font-family: var(--font-heading) }

@@ -16,7 +16,7 @@ import ./keys
 import ./my_farms
 import ./report { Report }
 import ./ribbons { Goals, Pips }
-import ./sharing { BrowserCopier, Copier, ShareButton }
+import ./sharing { BrowserCopier, Copier, ShareButton, UncopiedLink }
 import ./survey { Survey }
 import ./words
 
@@ -49,6 +49,7 @@ view Page() {
       <div class="report"><Report/><Survey/></div>
     </main>
     <Board/>
+    <UncopiedLink/>
     <dialog.ConfirmDialog/>
     <toasts.ToastList/>
     <tooltips.Tooltips/>

@@ -49,6 +49,8 @@ fn routine_query() -> Text {
   "{farm_query()}&orders={notation.write(desk.routine).replace(" ", "+")}"
 }
 
+var uncopied_link: Text? = none
+
 action copy_link(what: Text, query: Text) {
   skip if running
 
@@ -56,7 +58,21 @@ action copy_link(what: Text, query: Text) {
   if await Copier.write(link) is :copied {
     toasts.show("A link to this {what} is on your clipboard.", kind: :success)
   } else {
-    toasts.show("This browser wouldn’t copy the link: {link}", kind: :error, duration: 0s)
+    @uncopied_link = link
+  }
+}
+
+pub view UncopiedLink() {
+  if @uncopied_link is some(link) {
+    <dialog.AlertDialog
+      class="uncopied"
+      aria-label="Copy the link"
+      on.close={@uncopied_link = none}
+    >
+      <p>"This browser wouldn’t copy the link. Select all of it, and copy it yourself."</p>
+      <textarea aria-label="Link" readonly autofocus value={link}></textarea>
+      <footer><button class="primary" on.click={@uncopied_link = none}>"Dismiss"</button></footer>
+    </dialog.AlertDialog>
   }
 }
 

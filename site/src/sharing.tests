@@ -259,3 +259,20 @@ test "every message that quotes the player fits the screen" with Copier = Refusi
     tab.press("escape")
   }
 }
+
+test "a link that can't be copied is shown whole, and works for a friend"
+    with Copier = RefusingCopier {} {
+  set_time_limit(2m)
+  tab = open_on([copy_of(4)])
+  give_orders(tab, long_orders)
+  (button, cards) =
+    each(("Share this farm", "0 cards"), ("Copy a link to this routine", "30 cards"))
+  tab.click(button)
+  shown = tab.value("Link")
+  expect tab.is_focused("Link") and shown.starts_with("http")
+  tab.click("Dismiss")
+  expect not tab.is_visible("Link") and tab.is_focused(button)
+
+  friend = open_tab("/?{shown.cut('?').1 else ""}", browser: "friend")
+  expect land_in(friend) == land_in(tab) and friend.is_visible(cards)
+}
