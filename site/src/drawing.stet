@@ -33,7 +33,15 @@ fn is_name(text: Str) -> Bool {
 type Orders = Text where notation.read(it) is some(routine) and notation.write(routine) == it
 
 // Why a farm can't be saved as it was asked to be.
-pub type Fault = name | years | no_cropland(FieldNumber) | poor_crop | too_many | gone | changed | unsaved
+pub type Fault =
+  | name
+  | years
+  | no_cropland(FieldNumber)
+  | poor_crop
+  | too_many
+  | gone
+  | changed
+  | unsaved
 
 // What's on the drawing board, which needn't be a farm yet.
 pub data Draft { name: Text, years: Int?, land: Land }

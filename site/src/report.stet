@@ -40,7 +40,10 @@ view Verdict() {
       <span>{advice(desk.farm, @ribbons, playback.percents, desk.routine.card_count())}</span>
     </p>
     if desk.drawn is not none {
-      <button data-tip="Make this the plowman’s routine" on.click={set_marks(desk.farm.id, desk.routine)}>
+      <button
+        data-tip="Make this the plowman’s routine"
+        on.click={set_marks(desk.farm.id, desk.routine)}
+      >
         <Icon name={icons.award}/>"Set the marks"
       </button>
     } else if @ribbons > 0 and @next < farms.all.size {
@@ -56,12 +59,13 @@ action set_marks(id: Text, routine: Routine) {
 
   {
     swap = my_farms.swap_for(id, routine)
-    if swap is some(shown) and not await dialog.confirm(
-      "Replace the marks?",
-      detail: words.swap_words(shown),
-      accept: "Replace them",
-      is_destructive: true,
-    ) {
+    if swap is some(shown)
+        and not await dialog.confirm(
+          "Replace the marks?",
+          detail: words.swap_words(shown),
+          accept: "Replace them",
+          is_destructive: true,
+        ) {
       return
     }
 

@@ -179,6 +179,7 @@ pub fn Routine.with_card(self, at: Size, card: Card) -> Routine? {
     prove lines[..cut] == @lines[..at] + lines[at..at + added] + @lines[at..cut - added]
   }
 
+  // So no block ends before it has begun.
   prove every cut in 0..lines.size {
     if card != :end { open_blocks(lines[..cut]) >= 0 }
   }

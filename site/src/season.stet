@@ -175,6 +175,8 @@ fn follow(routine: Routine, edit team: Team, edit beats: List<Beat>) -> Ending {
   spec var passed = 0
   while line < routine.lines.size {
     invariant team == replayed(old team, beats)
+
+    // Every beat so far is of the card that he had come to.
     invariant is_as_written(routine, old team, beats) and line <= routine.lines.size
 
     // `passed` counts the Repeats and Ends since his last beat.
