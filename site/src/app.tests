@@ -1,5 +1,5 @@
 import test_tabs { BoundingBox, BrowserTab, css, open_tab }
-import ./helpers { copy_of, open_on }
+import ./helpers { cards_in, copy_of, drawn_id, go_to_mine, open_on }
 
 with test_tabs
 
@@ -13,6 +13,27 @@ test "each farm shows its own fields, and the large map follows the tabs" {
   tab.click("Farm 6: Grandfather’s Ridges")
   expect tab.count(css(".big-map .stubble")) == 48
   expect tab.attribute(css(".big-map .pool"), "d")?.starts_with("M80 80h40v40h-40z") == true
+}
+
+fn stored_farm(tab: BrowserTab) -> List<Text> {
+  ["ox.farm", "ox.drawn_farm"].map(key => tab.stored(:session, key) else "nothing")
+}
+
+test "a tab's farm is saved as a number and a drawn farm's id" {
+  tab = open_on([copy_of(1)])
+  tab.click("Farm 3: The Crooked Mile")
+  expect stored_farm(tab) == ["2", `""`]
+  go_to_mine(tab, "My farm")
+  expect stored_farm(tab) == ["0", "\"{drawn_id(0)}\""]
+}
+
+test "choosing the farm that's already open leaves its field and its cursor where they were" {
+  tab = open_tab("/")
+  tab.click(css(".field-name", text: "The Pightle"))
+  tab.click(css(".title", text: "Lower plow"))
+  for label in ["Farm 1: There and Back", "Add Back up"] { tab.click(label) }
+  expect cards_in(tab) == "Lower plow, Back up, Until, Walk, End"
+  expect tab.texts(css("[aria-selected=true] .field-name")) == ["The Pightle"]
 }
 
 test "the trail follows the routine as it's edited" {

@@ -2,9 +2,9 @@ import json
 import test_tabs { BrowserTab, css, open_tab }
 import ./drawing { Draft, Drawing }
 import ./helpers {
-  cards_in, copy_of, drag_paint, drawn_id, give_orders, heading, link_from, make_farm, marks_in,
-  open_marked_farm, open_on, orders_a, orders_b, orders_d, plot_of, ribbons_in, routine_of,
-  set_marks_with,
+  cards_in, copy_of, drag_paint, drawn_id, give_orders, go_to_mine, heading, link_from, link_to_dip,
+  make_farm, marks_in, open_marked_farm, open_on, orders_a, orders_b, orders_d, plot_of, ribbons_in,
+  routine_of, set_marks_with,
 }
 import ./sketch { Sketch }
 
@@ -42,6 +42,25 @@ test "the marks can be set again, and a refusal keeps the old ones" {
   tab.click(replace_them)
   tab.reload()
   expect marks_in(tab) == "90%, 100%, 8 cards" and ribbons_in(tab) == 3
+}
+
+test "a copy of a friend's farm gets marks of its own, once there's room to save them" {
+  tab = open_tab(link_to_dip())
+  make_farm(tab, "Copy")
+  expect tab.is_visible("No marks yet.")
+  give_orders(tab, "lower walk walk")
+  tab.click("Harvest")
+  expect tab.texts(css(".verdict p > *")) == ["The harvest is in.", "The poorest field gave 100%."]
+
+  tab.set_storage_full(true)
+  tab.click("Set the marks")
+  expect tab.is_visible("This browser couldn’t save the farm.") and tab.is_visible("No marks yet.")
+
+  tab.set_storage_full(false)
+  tab.click("Set the marks")
+  expect not is_asking(tab) and marks_in(tab) == "90%, 100%, 3 cards" and ribbons_in(tab) == 3
+  go_to_mine(tab, "Dip")
+  expect marks_in(tab) == "40%, 50%, 2 cards" and ribbons_in(tab) == 0
 }
 
 test "a drawn farm's hint has no saying, and lends the routine that set the marks" {
@@ -104,6 +123,24 @@ test "a new name or Cancel costs nothing, and different years cost only the ribb
   expect cards_in(tab) == "Walk"
 }
 
+test "after a redrawing, Undo brings back the routine and leaves the years" {
+  tab = open_tab("/")
+  make_farm(tab, "My farm")
+  for card in ["Lower plow", "Until", "Walk"] { tab.click("Add {card}") }
+  tab.click(css(".title", text: "End"))
+  for card in ["Turn right", "Turn right", "Until", "Walk"] { tab.click("Add {card}") }
+  for label in ["Harvest", "Set the marks", "Clear the routine"] { tab.click(label) }
+  retype(tab, "Years", "3", "Done")
+  expect marks_in(tab) == "65%, 75%, 7 cards" and ribbons_in(tab) == 0
+  expect cards_in(tab) == "" and not tab.is_visible("Bring back my routine")
+
+  tab.click("Undo")
+  expect cards_in(tab) == "Lower plow, Until, Walk, End, Turn right, Turn right, Until, Walk, End"
+  expect heading(tab) == "My farm3 years"
+  tab.click("Harvest")
+  expect tab.texts(css(".field-crop")) == ["75%", "75%", "75%"] and ribbons_in(tab) == 3
+}
+
 test "while the plowman's cards can't be borrowed, Clear keeps them as the spare" {
   tab = open_marked_farm()
   retype(tab, "Years", "8", "Done")
@@ -117,7 +154,7 @@ test "a renaming keeps the years, marks and ribbons that another tab saved meanw
   tab = open_on([copy_of(1)])
   tab.click("Redraw")
   other = open_tab("/")
-  helpers.go_to_mine(other, "My farm")
+  go_to_mine(other, "My farm")
   retype(other, "Years", "1", "Done")
   set_marks_with(other, orders_a)
   tab.type("Name", "North")

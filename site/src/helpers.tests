@@ -1,3 +1,4 @@
+import codec
 import json
 import test_tabs { BrowserTab, css, open_blank_tab }
 import ./drawing { Draft, Drawing }
@@ -138,4 +139,11 @@ pub fn open_marked_farm() -> BrowserTab {
   tab = open_on([copy_of(1)])
   set_marks_with(tab, orders_a)
   tab
+}
+
+// The link to a farm called Dip. It's spelled out, so that it can't follow a change of format.
+pub fn link_to_dip() -> Text {
+  sketch = `{"marks":"` + "#".repeat(17) + ">99" + "#".repeat(156) + `"}`
+  dip = `{"name":"Dip","years":1,"land":[F,F,F],"plowman":"lower walk"}`.replace("F", sketch)
+  "/?drawn={codec.base64_url(dip)}"
 }

@@ -89,6 +89,13 @@ test "the slider moves through the year, both ways" {
   expect commentary(tab).starts_with("The plan")
 }
 
+test "with the slider back at the year's start, he's at the gate" {
+  tab = open_tab("/")
+  tab.click("Step")
+  tab.type("Time of year", "0")
+  expect commentary(tab) == "Year 1 of 2: He’s at the gate."
+}
+
 test "the furrows and the flying soil are drawn the way that he's going" {
   tab = open_tab("/?farm=broad-acre&orders=walk+walk+right+lower+walk+walk")
 

@@ -210,3 +210,25 @@ test "he stops short of the puddle that he made the year before" {
     expect tab.count(css(".big-map .furrow[transform='translate(120 120)']")) == Int(year == 1)
   }
 }
+
+test "an ox who goes to and fro until dusk wears out one square, and misses the rest" {
+  dusk = "He stops at dusk, after 400 orders."
+  tab = open_tab(link_to("there-and-back", "lower repeat walk back end"))
+  expect tab.is_visible("The plan") and tab.is_visible(dusk)
+  tab.click("Harvest")
+  expect tab.is_visible("Harvest 2 of 2") and tab.is_visible(dusk)
+  expect ledger(tab) == [
+    "Home Piece | 0% | 0 of 72 | 17 | 1 | 1 | 1",
+    "The Pightle | 0% | 0 of 40 | 9 | 1 | 0 | 1",
+    "Long Tongue | 0% | 0 of 88 | 21 | 1 | 0 | 1",
+  ]
+  expect tab.is_visible("176 units of soil, 102 of them on the cropland.")
+}
+
+test "with no cards, every square is missed, and the verdict names the first field" {
+  tab = open_tab("/")
+  for label in ["Farm 5: The Deep Side", "Harvest"] { tab.click(label) }
+  expect tab.is_visible("Harvest 5 of 5")
+  expect tab.texts(css(".ledger td:nth-child(4)")) == ["36", "35", "63"]
+  expect verdict(tab) == "The rent is short. The Slip gave 0%, and every field has to give 90%."
+}

@@ -1,6 +1,6 @@
 import test_tabs { BrowserTab, css, open_tab, wait }
 import ./helpers {
-  cards_in, copy_of, drawn_id, give_orders, heading, link_from, marks_in, my_farms_in,
+  cards_in, copy_of, drawn_id, give_orders, heading, link_from, link_to_dip, marks_in, my_farms_in,
   open_marked_farm, open_on, orders_a, ribbons_in, routine_of,
 }
 
@@ -134,6 +134,35 @@ test "Share sends a drawn farm, and then offers the routine" {
   third = open_tab(sent, browser: "third")
   third.click("Harvest")
   expect third.is_visible("8 cards") and ribbons_in(third) == 2
+}
+
+test "a farm's link is written just as it's read, and each button says what it has copied" {
+  tab = open_tab(link_to_dip())
+  expect heading(tab) == "Dip1 year" and marks_in(tab) == "40%, 50%, 2 cards"
+  expect link_from(tab, "Share this farm") == link_to_dip()
+  expect tab.is_visible("A link to this farm is on your clipboard.")
+
+  for label in ["Farm 1: There and Back", "Copy a link to this routine"] { tab.click(label) }
+  expect tab.is_visible("A link to this routine is on your clipboard.")
+}
+
+test "a link with both kinds of farm opens the drawn one, and a link with neither does nothing" {
+  tab = open_tab("{link_to_dip()}&farm=balks&orders=lift+walk")
+  if each(false, true) { tab.visit("/?orders=walk") }
+  expect heading(tab) == "Dip1 year" and cards_in(tab) == "Lift plow, Walk"
+  expect tab.count(css("dialog, [data-kind]")) == 0
+  tab.click("Farm 2: The Balks")
+  expect cards_in(tab) == "Lower plow, Until, Walk, End"
+}
+
+test "while storage is full, a drawn farm's link says so, and its routine lands on no other farm" {
+  tab = open_tab("/")
+  tab.set_storage_full(true)
+  tab.visit("{link_to_dip()}&orders=walk")
+  expect tab.is_visible("This browser couldn’t save the farm.")
+  expect heading(tab) == "There and Back2 years" and cards_in(tab) == "Lower plow, Until, Walk, End"
+  tab.click("My farms")
+  expect tab.texts(css(".farm-list [role^=menuitem]")) == ["None yet. Try “Make a farm”."]
 }
 
 test "a link whose farm is cut short changes nothing" {
