@@ -4,7 +4,7 @@ import widgets/toasts
 import widgets/tooltips
 import ./board { Board }
 import ./controls { Controls }
-import ./desk
+import ./current
 import ./drawing { Drawing }
 import ./editor { Editor }
 import ./estate { Estate }
@@ -63,8 +63,8 @@ view FarmPicker() {
         class="plain"
         aria-label="Farm {number + 1}: {farm.name}"
         data-tip={farm.name}
-        aria-current={if farm.id == desk.farm.id { "true" }}
-        on.click={desk.go_to_farm(number)}
+        aria-current={if farm.id == current.farm.id { "true" }}
+        on.click={current.go_to_numbered(number)}
       >
         "{number + 1}"
         <Pips farm_id={farm.id}/>
@@ -78,11 +78,11 @@ view MyFarms() {
   <menus.Menu
     class="plain my-farms"
     popup_class="farm-list"
-    aria-current={if desk.drawn is not none { "true" }}
+    aria-current={if current.choice is :drawn(_, _) { "true" }}
   >
     view label() { "My farms" }
     for id, drawing in my_farms.all.drawings {
-      <menus.RadioItem checked={id == desk.farm.id} on.click={desk.go_to_drawn(id)}>
+      <menus.RadioItem checked={id == current.farm.id} on.click={current.go_to_drawn(id)}>
         <span class="farm-name">{drawing.name}</span>
         <Pips farm_id={id}/>
       </menus.RadioItem>
@@ -96,12 +96,12 @@ view MyFarms() {
 view Brief() {
   <section class="brief">
     <div>
-      <h2>{desk.farm.name} <small>{words.years_words(desk.farm.years)}</small></h2>
-      <div class="story">{desk.farm.story}</div>
+      <h2>{current.farm.name} <small>{words.years_words(current.farm.years)}</small></h2>
+      <div class="story">{current.farm.story}</div>
       <FarmTools/>
     </div>
-    if desk.farm.marks is some(marks) {
-      <Goals farm={desk.farm} marks={marks}/>
+    if current.farm.marks is some(marks) {
+      <Goals farm={current.farm} marks={marks}/>
     } else {
       <p class="no-marks">
         <strong>"No marks yet."</strong>

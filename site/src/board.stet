@@ -3,7 +3,7 @@ import icons { Icon }
 import widgets/dialog
 import widgets/shortcuts { Command }
 import widgets/toasts
-import ./desk
+import ./current
 import ./drawing { Draft, Fault }
 import ./easel { Easel }
 import ./my_farms
@@ -31,14 +31,14 @@ var opened: Job? = none
 
 pub fn make_farm() {
   if my_farms.all.has_room() {
-    @opened = Job { id: none, start: Draft.of(desk.farm, "My farm") }
+    @opened = Job { id: none, start: Draft.of(current.farm, "My farm") }
   } else {
     toasts.show(words.fault_words(:too_many), kind: :warning)
   }
 }
 
 pub fn redraw_farm() {
-  @opened = Job { id: desk.farm.id, start: Draft.of(desk.farm, desk.farm.name) }
+  @opened = Job { id: current.farm.id, start: Draft.of(current.farm, current.farm.name) }
 }
 
 pub view Board() {
@@ -72,7 +72,7 @@ view OpenBoard(farm_id: Text?, start: Draft) {
       return
     }
 
-    desk.go_to_drawn(id)
+    current.go_to_drawn(id)
     @opened = none
   }
 

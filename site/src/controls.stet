@@ -1,6 +1,6 @@
 // The buttons that set the ox going, and the line that says what he's doing.
 import icons { Icon }
-import ./desk
+import ./current
 import ./playback { Speed }
 import ./words
 
@@ -17,7 +17,7 @@ pub view Controls() {
     <button
       data-tip="Skip to the last harvest"
       disabled={playback.is_over}
-      on.click={playback.show_harvest(desk.farm.years - 1)}
+      on.click={playback.show_harvest(current.farm.years - 1)}
     >
       <Icon name={icons.wheat}/>
       "Harvest"
@@ -59,15 +59,15 @@ pub view Commentary() {
     <strong>{@heading}</strong>
     <span>{@remark}</span>
     if playback.is_over {
-      <em>{words.verdict_words(desk.has_marks, playback.ribbons_earned)}</em>
+      <em>{words.verdict_words(current.has_marks, playback.ribbons_earned)}</em>
     }
   </p>
 }
 
 live heading: Text = match playback.stage {
   :planning => "The plan"
-  :plowing => "Year {playback.year + 1} of {desk.farm.years}"
-  :harvest => "Harvest {playback.year + 1} of {desk.farm.years}"
+  :plowing => "Year {playback.year + 1} of {current.farm.years}"
+  :harvest => "Harvest {playback.year + 1} of {current.farm.years}"
 }
 
 live remark: Text = if playback.beat is some(beat) {

@@ -3,8 +3,9 @@ import json
 import storage
 import extra/undo
 import widgets/toasts
-import ./drawing { Drawing, Fault }
-import ./farm { Farm }
+import ./current
+import ./cursor
+import ./drawing { Fault }
 import ./farms
 import ./my_farms
 import ./ox { Check }
@@ -13,7 +14,8 @@ import ./saves { Holding, Saved }
 
 const save_key = "ox.routines"
 
-live saved = storage.slot(save_key, Saved {}, from_text: salvage, on.outside_change: @cursor = none)
+live saved =
+  storage.slot(save_key, Saved {}, from_text: salvage, on.outside_change: cursor.put_at_bottom())
 
 fn salvage(text: Str) -> Saved? { saves.read(text).saved }
 
@@ -25,32 +27,17 @@ data Work { left: Holding, steps: undo.History<Holding> }
 
 var work_by_farm = Map<Text, Work>()
 
-// Each tab has its own farm, and comes back to it after a reload.
-live last_farm = storage.slot("ox.farm", 0, area: :session)
+pub live routine: Routine = @saved.value.routine_for(current.farm)
+pub live has_saved_routine = @saved.value.routines.has(current.farm.id)
 
-// The id of a drawn farm, which takes that one's place for as long as it exists.
-live last_drawn = storage.slot<Text>("ox.drawn_farm", "", area: :session)
-
-pub var field_number: Size = 0
-
-// The id of the card that new cards go under. With none, they go at the bottom.
-pub var cursor: Int? = none
-
-pub live farm_number: Size = @last_farm.value.clamp(0, farms.all.size - 1)
-pub live drawn: Drawing? = my_farms.all.drawings.get(@last_drawn.value)
-pub live farm: Farm = @drawn?.farm(@last_drawn.value) else farms.all[@farm_number]
-pub live has_marks = @farm.marks is not none
-pub live routine: Routine = @saved.value.routine_for(@farm)
-pub live has_saved_routine = @saved.value.routines.has(@farm.id)
-
-live holding: Holding = @saved.value.holding_for(@farm)
+live holding: Holding = @saved.value.holding_for(current.farm)
 pub live can_bring_back = @holding.spare is some(spare) and spare.cards() != @routine.cards()
 
 live history = steps_to(@holding)
 
 // Undo would erase another tab's work, so the steps only count while the farm is as it was left.
 fn steps_to(found: Holding) -> undo.History<Holding> {
-  match @work_by_farm.get(@farm.id) {
+  match @work_by_farm.get(current.farm.id) {
     some(work) if work.left == found => work.steps
     else => undo.History<Holding>.new()
   }
@@ -59,41 +46,21 @@ fn steps_to(found: Holding) -> undo.History<Holding> {
 pub live can_undo = @history.can_undo()
 pub live can_redo = @history.can_redo()
 
-// The position that a new card will have.
-pub live gap: Size = gap_under(@routine, @cursor) else @routine.lines.size
-
-fn gap_under(cards: Routine, id: Int?) -> Size? { (try cards.position_of(try id)) + 1 }
-
-pub fn go_to_farm(number: Size) { change_farm(number, "") }
-
-// If the farm is later deleted or lost, that leaves this tab on farm 1.
-pub fn go_to_drawn(id: Str) { change_farm(0, id) }
-
-fn change_farm(number: Size, drawn_id: Str) {
-  if number == @farm_number and drawn_id == @last_drawn.value { return }
-  @last_farm.set(number)
-  @last_drawn.set(drawn_id)
-  @field_number = 0
-  @cursor = none
-}
+pub live gap: Size = cursor.gap_in(@routine)
 
 pub fn delete_farm(id: Str) fails Fault {
   my_farms.delete(id)
   set_damage_aside()
   @saved.change(it => it.forget(id))
-  go_to_farm(0)
+  current.go_to_numbered(0)
 }
-
-pub fn show_field(number: Size) { @field_number = number }
-
-pub fn put_cursor_under(id: Int) { @cursor = id }
 
 // Returns false if the routine is full.
 pub fn add(card: Card) -> Bool {
   at = @gap
   longer = @routine.with_card(at, card) else return false
   change_to(longer)
-  @cursor = longer.lines[at].id
+  cursor.put_under(longer.lines[at].id)
   true
 }
 
@@ -101,8 +68,8 @@ pub fn add(card: Card) -> Bool {
 pub fn remove(id: Int) {
   at = @routine.position_of(id) else return
   shorter = @routine.without(id) else return
-  if @cursor is some(held) and shorter.position_of(held) is none {
-    @cursor = if at > 0 { @routine.lines[at - 1].id } else { none }
+  if cursor.is_lost_in(shorter) {
+    if at > 0 { cursor.put_under(@routine.lines[at - 1].id) } else { cursor.put_at_bottom() }
   }
 
   change_to(shorter)
@@ -114,9 +81,9 @@ pub fn move(id: Int, before: Int?) fails Refusal { change_to(@routine.with_move(
 
 // If the routine was the player's own, it becomes the spare.
 pub fn replace_routine(other: Routine) {
-  @cursor = none
+  cursor.put_at_bottom()
   if other == @routine { return }
-  here = @farm
+  here = current.farm
   save_step(it => it.replace(here, other))
 }
 
@@ -134,22 +101,22 @@ pub fn redo_change() {
 
 fn restore(other: Holding, take steps: undo.History<Holding>) {
   set_damage_aside()
-  (here, left) = (@farm, @holding)
+  (here, left) = (current.farm, @holding)
   if not @saved.change(it => it.restore(here, left, other)) { return }
-  if gap_under(other.routine, @cursor) is none { @cursor = none }
+  if cursor.is_lost_in(other.routine) { cursor.put_at_bottom() }
   @work_by_farm[here.id] = Work { left: other, steps }
 }
 
 fn change_to(changed: Routine) {
   if changed == @routine { return }
-  id = @farm.id
+  id = current.farm.id
   save_step(it => it.routines[id] = changed)
 }
 
 // The step is recorded from the save itself, which may be newer than what this tab has heard of.
 fn save_step(make_change: pure fn(edit Saved)) {
   set_damage_aside()
-  here = @farm
+  here = current.farm
   (before, after) = @saved.change(it => {
     found = it.holding_for(here)
     make_change(edit it)

@@ -2,6 +2,8 @@
 import icons { Icon }
 import extra/sortable { Sortable }
 import widgets/toasts
+import ./current
+import ./cursor
 import ./desk
 import ./ox { Check, Look, Sight }
 import ./playback
@@ -36,7 +38,7 @@ pub view Editor() {
     }
     <Sortable
       class="routine"
-      key={desk.farm.id}
+      key={current.farm.id}
       items={desk.routine.lines}
       id={line => line.id}
       name={line => words.card_words(line.card)}
@@ -141,7 +143,7 @@ view RoutineRow(line: Line) {
     <div
       class="order-card {suit(line.card)}"
       class.closing={line.card == :end}
-      on.click={desk.put_cursor_under(line.id)}
+      on.click={cursor.put_under(line.id)}
     >
       <CardIcon card={line.card}/>
       <span class="title">{words.card_title(line.card)}</span>

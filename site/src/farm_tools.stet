@@ -2,6 +2,7 @@
 import widgets/dialog
 import widgets/toasts
 import ./board
+import ./current
 import ./desk
 import ./guide { HintButton }
 import ./sharing { ShareFarmButton }
@@ -9,11 +10,13 @@ import ./words
 
 pub view FarmTools() {
   <div class="farm-tools">
-    if desk.has_marks { <HintButton key={desk.farm.id}/> }
-    if desk.drawn is not none {
+    if current.has_marks { <HintButton key={current.farm.id}/> }
+    if current.choice is :drawn(_, _) {
       <button class="link" on.click={board.redraw_farm()}>"Redraw"</button>
       <ShareFarmButton/>
-      <button class="link" on.click={ask_to_delete(desk.farm.id, desk.farm.name)}>"Delete"</button>
+      <button class="link" on.click={ask_to_delete(current.farm.id, current.farm.name)}>
+        "Delete"
+      </button>
     }
     <button class="link" on.click={board.make_farm()}>"Make a farm"</button>
   </div>

@@ -1,7 +1,7 @@
 // The farm's fields: one large, and all of them small, as tabs.
 import widgets/tabs
 import ./controls { Commentary }
-import ./desk
+import ./current
 import ./picture { Picture }
 import ./playback
 import ./survey
@@ -10,7 +10,7 @@ pub view FieldsPanel() {
   <div class="fields">
     <tabs.Panel id="fields" class="big-map">
       <Picture
-        number={desk.field_number}
+        number={current.field_number}
         role="application"
         aria-label="Map of the field. The arrow keys survey its squares."
         tabindex="0"
@@ -23,15 +23,15 @@ pub view FieldsPanel() {
     <tabs.Tabs
       id="fields"
       aria-label="Fields"
-      items={List.filled_by(desk.farm.fields.size, i => i)}
-      selected={desk.field_number}
-      on.select={desk.show_field(value)}
+      items={List.filled_by(current.farm.fields.size, i => i)}
+      selected={current.field_number}
+      on.select={current.show_field(value)}
     >
       view label(number) {
         <Picture number={number} aria-hidden="true"/>
-        <span class="field-name">{desk.farm.fields[number].name}</span>
+        <span class="field-name">{current.farm.fields[number].name}</span>
         if playback.stage == :harvest and playback.percents.get(number) is some(percent) {
-          <span class="field-crop" class.danger={desk.farm.is_short_of_rent(percent)}>
+          <span class="field-crop" class.danger={current.farm.is_short_of_rent(percent)}>
             "{percent}%"
           </span>
         }

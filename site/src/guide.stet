@@ -2,6 +2,7 @@
 import icons { Icon }
 import widgets/dialog { Dialog }
 import widgets/shortcuts
+import ./current
 import ./desk
 import ./field { Count, Ground, Square }
 import ./field_map { Swatch }
@@ -105,22 +106,22 @@ pub view HintButton() {
   var is_open = false
 
   fn take_example() {
-    desk.replace_routine(desk.farm.example)
+    desk.replace_routine(current.farm.example)
     @is_open = false
   }
 
   <button class="link" on.click={@is_open = true}>"Ask the old plowman"</button>
   if @is_open {
     <Dialog aria-label="Hint" on.close={@is_open = false}>
-      if desk.farm.hint is some(saying) {
+      if current.farm.hint is some(saying) {
         <h2>"The old plowman says"</h2>
         <p class="saying">"“{saying}”"</p>
       } else {
         <h2>"The old plowman"</h2>
       }
       <p class="muted">
-        if desk.farm.hint is none { "He can " } else { "He can also " }
-        "lend you a routine that {words.promise_words(desk.farm.example_ribbons())}. "
+        if current.farm.hint is none { "He can " } else { "He can also " }
+        "lend you a routine that {words.promise_words(current.farm.example_ribbons())}. "
         "If it replaces one of your own, yours is kept as this farm’s spare. "
         "“Bring back my routine” returns it, even after a reload."
       </p>

@@ -1,5 +1,6 @@
 // The keyboard's shortcuts.
 import widgets/shortcuts { Command }
+import ./current
 import ./desk
 import ./grid { Heading }
 import ./playback
@@ -23,7 +24,7 @@ pub fn press(event: KeyEvent) {
   match shortcut {
     :play => playback.play_or_pause()
     :step => playback.step()
-    :harvest => playback.show_harvest(desk.farm.years - 1)
+    :harvest => playback.show_harvest(current.farm.years - 1)
     :undo => desk.undo_change()
     :redo => desk.redo_change()
   }

@@ -1,5 +1,5 @@
 // One of the farm's fields, as it is at this moment of the playback.
-import ./desk
+import ./current
 import ./field_map { FieldMap }
 import ./figures { Clod, Glance, OxFigure, Trail }
 import ./motion { Stride }
@@ -19,7 +19,7 @@ pub view Picture(number: Size, children: view(), ...svg) {
   live throws = motion.throws(@before.field, @after.field)
 
   <FieldMap
-    outline={desk.farm.fields[number].plot.field}
+    outline={current.farm.fields[number].plot.field}
     land={@land}
     stage={playback.stage}
     shows_puddles={playback.shows_puddles}

@@ -1,4 +1,5 @@
 // Plays a routine through the years. All of a farm's oxen work at once, to the same clock.
+import ./current
 import ./desk
 import ./farm { Ribbons }
 import ./harvest { Harvest }
@@ -34,7 +35,7 @@ var years_seen: Size = 0
 
 // This year's plowing in each field.
 pub live seasons: List<Season> = if @leases.is_empty() {
-  desk.farm.fields.map(it => Season(it.plot.field, it.plot.gate, desk.routine))
+  current.farm.fields.map(it => Season(it.plot.field, it.plot.gate, desk.routine))
 } else {
   @leases.map(years => years[@year].season)
 }
@@ -68,14 +69,14 @@ pub live is_over = @stage == :harvest and @year + 1 == @leases[0].size
 pub live last_reaped_year = if @stage == :harvest { @year } else { @year - 1 }
 pub live harvests: List<Harvest> = @leases.filter_map(it => it.get(@last_reaped_year)?.harvest)
 pub live percents = @harvests.map(harvest => harvest.percent())
-pub live ribbons_earned: Ribbons = desk.farm.ribbons_for(@percents, desk.routine.card_count())
+pub live ribbons_earned: Ribbons = current.farm.ribbons_for(@percents, desk.routine.card_count())
 
 pub live poorest_by_year = List.filled_by(@years_seen, year => {
   @leases.map(years => years[year].harvest.percent()).min() else 0
 })
 
 // These are about the field that's on the large map.
-pub live season = @seasons[desk.field_number]
+pub live season = @seasons[current.field_number]
 pub live has_stopped = @tick > timeline.length(@season)
 
 // At speed, the checks would only be a flicker.
@@ -93,7 +94,7 @@ pub live active_line: Size? = match @season.ending {
 
 // What's been played is no longer true once the orders, the land or the years have changed.
 task follow_the_desk {
-  restart on desk.farm.id, desk.farm.fields, desk.farm.years, desk.routine
+  restart on current.farm.id, current.farm.fields, current.farm.years, desk.routine
 
   rewind()
 }
@@ -127,14 +128,14 @@ fn play_to_harvest() {
 
 fn go_to(new_year: Size, new_tick: Int) {
   if @leases.is_empty() {
-    @leases = desk.farm.fields.map(it => lease.work(it.plot, desk.routine, desk.farm.years))
+    @leases = current.farm.fields.map(it => lease.work(it.plot, desk.routine, current.farm.years))
   }
 
   @year = new_year
   @tick = new_tick.clamp(0, @year_length)
   @years_seen = max(@years_seen, @last_reaped_year + 1)
-  if @is_over and not my_farms.is_out_of_date(desk.farm.id) {
-    ribbons.record(desk.farm.id, @ribbons_earned)
+  if @is_over and not my_farms.is_out_of_date(current.farm.id) {
+    ribbons.record(current.farm.id, @ribbons_earned)
   }
 }
 

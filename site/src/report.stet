@@ -4,6 +4,7 @@ import icons { Icon }
 import extra/data_table
 import widgets/dialog
 import widgets/toasts
+import ./current
 import ./desk
 import ./farm { Farm, Ribbons }
 import ./farms
@@ -20,7 +21,7 @@ pub view Report() {
     if playback.is_over { <Verdict/> }
     if playback.harvests.is_empty() {
       <p class="muted">
-        "One routine works all three fields for {words.years_words(desk.farm.years)}. The last "
+        "One routine works all three fields for {words.years_words(current.farm.years)}. The last "
         "harvest is the one that counts, and it’s judged by the poorest field."
       </p>
     } else {
@@ -32,22 +33,26 @@ pub view Report() {
 
 view Verdict() {
   live ribbons = playback.ribbons_earned
-  live next = desk.farm_number + 1
 
-  <div class="verdict" class.paid={@ribbons > 0} class.unjudged={not desk.has_marks} role="status">
+  <div
+    class="verdict"
+    class.paid={@ribbons > 0}
+    class.unjudged={not current.has_marks}
+    role="status"
+  >
     <p>
-      <strong>{words.verdict_words(desk.has_marks, @ribbons)}</strong>
-      <span>{advice(desk.farm, @ribbons, playback.percents, desk.routine.card_count())}</span>
+      <strong>{words.verdict_words(current.has_marks, @ribbons)}</strong>
+      <span>{advice(current.farm, @ribbons, playback.percents, desk.routine.card_count())}</span>
     </p>
-    if desk.drawn is not none {
+    if current.choice is :drawn(_, _) {
       <button
         data-tip="Make this the plowman’s routine"
-        on.click={set_marks(desk.farm.id, desk.routine)}
+        on.click={set_marks(current.farm.id, desk.routine)}
       >
         <Icon name={icons.award}/>"Set the marks"
       </button>
-    } else if @ribbons > 0 and @next < farms.all.size {
-      <button on.click={desk.go_to_farm(@next)}>
+    } else if @ribbons > 0 and current.choice is :numbered(number) and number + 1 < farms.all.size {
+      <button on.click={current.go_to_numbered(number + 1)}>
         "Next farm" <Icon name={icons.arrow_right}/>
       </button>
     }
@@ -90,7 +95,7 @@ fn advice(farm: Farm, ribbons: Ribbons, percents: [Int], card_count: Size) -> Te
 // A year's figure is kept back until its harvest has been reached.
 view Years() {
   <div class="years" role="group" aria-label="Harvests">
-    for year in 0..desk.farm.years {
+    for year in 0..current.farm.years {
       percent = playback.poorest_by_year.get(year)
       crop = if percent is some(known) { ", {known}%" } else { "" }
       <button
@@ -139,7 +144,7 @@ fn figure_column(field: Str, label: Str) -> data_table.Column {
 
 view Ledger() {
   live entries = List.filled_by(playback.harvests.size, i => {
-    entry_for(desk.farm.fields[i].name, playback.harvests[i])
+    entry_for(current.farm.fields[i].name, playback.harvests[i])
   })
 
   live columns = [
@@ -156,7 +161,9 @@ view Ledger() {
   <data_table.Table table={@table} label="Ledger" class="ledger" cards={false}>
     view cell(entry, field) {
       if field == "percent" {
-        <strong class.danger={desk.farm.is_short_of_rent(entry.percent)}>"{entry.percent}%"</strong>
+        <strong class.danger={current.farm.is_short_of_rent(entry.percent)}>
+          "{entry.percent}%"
+        </strong>
       } else {
         "{@table.cell_text(entry, field)}"
       }

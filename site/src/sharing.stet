@@ -5,6 +5,7 @@ import icons { Icon }
 import router
 import widgets/dialog
 import widgets/toasts
+import ./current
 import ./desk
 import ./drawing { Drawing }
 import ./farms
@@ -42,7 +43,10 @@ pub view ShareFarmButton() {
 }
 
 fn farm_query() -> Text {
-  if desk.drawn is some(drawing) { "drawn={drawing.packed()}" } else { "farm={desk.farm.id}" }
+  match current.choice {
+    :numbered(_) => "farm={current.farm.id}"
+    :drawn(_, drawing) => "drawn={drawing.packed()}"
+  }
 }
 
 fn routine_query() -> Text {
@@ -88,7 +92,7 @@ task open_link {
     if routine is some(shared) { return await offer(shared) }
   } else if routine is some(shared)
       and farms.all.find_where(it => it.id == farm_id) is some(number) {
-    desk.go_to_farm(number)
+    current.go_to_numbered(number)
     return await offer(shared)
   }
 
@@ -107,7 +111,7 @@ fn open_drawn_farm(packed: Str) -> Bool {
     return false
   }
 
-  desk.go_to_drawn(id)
+  current.go_to_drawn(id)
   true
 }
 
@@ -117,14 +121,14 @@ fn offer(shared: Routine) {
     return
   }
 
-  farm_id = copy desk.farm.id
+  farm_id = copy current.farm.id
   if desk.has_saved_routine and notation.write(desk.routine) != notation.write(shared) {
-    detail = "It will take the place of your own for {desk.farm.name}."
+    detail = "It will take the place of your own for {current.farm.name}."
     if not await dialog.confirm("Use the routine in this link?", detail: detail, accept: "Use it") {
       return
     }
   }
 
   // Another tab may have deleted the farm while the question was open.
-  if desk.farm.id == farm_id { desk.replace_routine(shared) }
+  if current.farm.id == farm_id { desk.replace_routine(shared) }
 }

@@ -1,5 +1,5 @@
 // A close look at the soil: one square in words, and a cut through the field from north to south.
-import ./desk
+import ./current
 import ./frame { center_x, onto, open_spots }
 import ./grid { Spot }
 import ./harvest { Patch }
@@ -10,7 +10,7 @@ import ./timeline
 var pointed_at: Spot? = none
 var shows_depths = false
 
-live outline = desk.farm.fields[desk.field_number].plot.field
+live outline = current.farm.fields[current.field_number].plot.field
 live spots = open_spots(@outline)
 live beats_done = timeline.progress(playback.season, playback.tick).done
 live land = playback.land_of(playback.season.team_after(@beats_done))
