@@ -1,36 +1,21 @@
 // What the player is working on. Each farm's routine is saved in the browser as it's changed.
-import json
-import storage
 import extra/undo
-import widgets/toasts
 import ./current
 import ./cursor
-import ./drawing { Fault }
-import ./farms
-import ./my_farms
+import ./my_routines
 import ./ox { Check }
 import ./routine { Card, Refusal, Routine }
 import ./saves { Holding, Saved }
-
-const save_key = "ox.routines"
-
-live saved =
-  storage.slot(save_key, Saved {}, from_text: salvage, on.outside_change: cursor.put_at_bottom())
-
-fn salvage(text: Str) -> Saved? { saves.read(text).saved }
-
-// While storage is full, damage can't be mended, and is found again at each edit.
-var reported_text: Text? = none
 
 // What this tab has done on a farm: what it left there, and the steps that led to that.
 data Work { left: Holding, steps: undo.History<Holding> }
 
 var work_by_farm = Map<Text, Work>()
 
-pub live routine: Routine = @saved.value.routine_for(current.farm)
-pub live has_saved_routine = @saved.value.routines.has(current.farm.id)
+pub live routine: Routine = my_routines.all.routine_for(current.farm)
+pub live has_saved_routine = my_routines.all.routines.has(current.farm.id)
 
-live holding: Holding = @saved.value.holding_for(current.farm)
+live holding: Holding = my_routines.all.holding_for(current.farm)
 pub live can_bring_back = @holding.spare is some(spare) and spare.cards() != @routine.cards()
 
 live history = steps_to(@holding)
@@ -47,13 +32,6 @@ pub live can_undo = @history.can_undo()
 pub live can_redo = @history.can_redo()
 
 pub live gap: Size = cursor.gap_in(@routine)
-
-pub fn delete_farm(id: Str) fails Fault {
-  my_farms.delete(id)
-  set_damage_aside()
-  @saved.change(it => it.forget(id))
-  current.go_to_numbered(0)
-}
 
 // Returns false if the routine is full.
 pub fn add(card: Card) -> Bool {
@@ -100,9 +78,8 @@ pub fn redo_change() {
 }
 
 fn restore(other: Holding, take steps: undo.History<Holding>) {
-  set_damage_aside()
   (here, left) = (current.farm, @holding)
-  if not @saved.change(it => it.restore(here, left, other)) { return }
+  if not my_routines.change(it => it.restore(here, left, other)) { return }
   if cursor.is_lost_in(other.routine) { cursor.put_at_bottom() }
   @work_by_farm[here.id] = Work { left: other, steps }
 }
@@ -115,9 +92,8 @@ fn change_to(changed: Routine) {
 
 // The step is recorded from the save itself, which may be newer than what this tab has heard of.
 fn save_step(make_change: pure fn(edit Saved)) {
-  set_damage_aside()
   here = current.farm
-  (before, after) = @saved.change(it => {
+  (before, after) = my_routines.change(it => {
     found = it.holding_for(here)
     make_change(edit it)
     (found, it.holding_for(here))
@@ -127,34 +103,4 @@ fn save_step(make_change: pure fn(edit Saved)) {
   var steps = steps_to(before)
   steps.record(before)
   @work_by_farm[here.id] = Work { left: after, steps }
-}
-
-// What's left of a damaged save is saved at once, so that the next visit has nothing to report. The
-// slot can't do that, since it only writes a value that has changed.
-task mend_the_save {
-  if set_damage_aside() { _ = Storage.set(:local, save_key, json.encode(@saved.value)) }
-}
-
-// Returns true if the save is damaged, and a copy has been made. This comes before each save too,
-// which would otherwise erase new damage without a word.
-fn set_damage_aside() -> ignorable Bool {
-  text = Storage.get(:local, save_key) else return false
-  reading = saves.read(text)
-  if reading.is_whole { return false }
-  if @reported_text != text { report_loss(reading.lost_routines) }
-  @reported_text = text
-  Storage.set(:local, "{save_key}.unread", text)
-}
-
-fn report_loss(lost_routines: List<Text>?) {
-  names =
-    farms.all.map(it => (it.id, it.name)) + my_farms.all.drawings.map((id, it) => (id, it.name))
-  messages: List<Text> = match lost_routines {
-    some(ids) => names
-      .filter(((id, _)) => ids.has(id))
-      .map(((_, name)) => "Your routine for {name} couldn’t be read.")
-    none => ["Your saved routines couldn’t be read."]
-  }
-
-  for message in messages { toasts.show(message, kind: :error, duration: 0s) }
 }

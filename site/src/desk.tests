@@ -1,3 +1,4 @@
+import json
 import random
 import test_tabs { BrowserTab, css, open_tab }
 import ./farms
@@ -267,7 +268,9 @@ test "Undo puts back the spare that Clear replaced" {
   expect cards(tab) == "Lower plow, Back up"
 }
 
-fn saved_in(tab: BrowserTab) -> Saved { saves.read(tab.stored(:local, save_key) else "").saved }
+fn saved_in(tab: BrowserTab) -> Saved {
+  saves.read(tab.stored(:local, "ox.routines") else "").saved
+}
 
 // Farm 7's routine and spare, as a reload would find them.
 fn stored_pair(tab: BrowserTab) -> (Routine, Routine?) {
@@ -279,7 +282,7 @@ fn stored_pair(tab: BrowserTab) -> (Routine, Routine?) {
 fn store_spare(tab: BrowserTab, orders: Str, is_heard: Bool) {
   var stored = saved_in(tab)
   stored.spares[farms.all[6].id] = routine_of(orders)
-  tab.store(:local, save_key, json.encode(stored), is_heard: is_heard)
+  tab.store(:local, "ox.routines", json.encode(stored), is_heard: is_heard)
 }
 
 // Presses Undo or Redo, which has to save the pair that's on top of `from`, or else change nothing.

@@ -3,8 +3,10 @@ import widgets/dialog
 import widgets/toasts
 import ./board
 import ./current
-import ./desk
+import ./drawing { Fault }
 import ./guide { HintButton }
+import ./my_farms
+import ./my_routines
 import ./sharing { ShareFarmButton }
 import ./words
 
@@ -32,6 +34,12 @@ action ask_to_delete(id: Text, name: Text) {
     accept: "Delete it",
     is_destructive: true,
   ) {
-    desk.delete_farm(id) catch fault { toasts.show(words.fault_words(fault), kind: :error) }
+    delete_farm(id) catch fault { toasts.show(words.fault_words(fault), kind: :error) }
   }
+}
+
+fn delete_farm(id: Str) fails Fault {
+  my_farms.delete(id)
+  my_routines.change(it => it.forget(id))
+  current.go_to_numbered(0)
 }

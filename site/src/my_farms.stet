@@ -40,9 +40,9 @@ fn read_all() -> Estate {
 // While storage is full, damage can't be set aside, and is found again at each change.
 var reported_ids = Set<Text>()
 
-task look_for_damage { set_damage_aside() }
+task look_for_damage { move_damaged_drawings_aside() }
 
-fn set_damage_aside() {
+fn move_damaged_drawings_aside() {
   damaged = saved_ids().filter(id => read(id) is none)
   if damaged.any(id => not @reported_ids.has(id)) {
     toasts.show("One of your farms couldn’t be read.", kind: :error, duration: 0s)
@@ -57,7 +57,7 @@ fn set_damage_aside() {
 
 // Every change starts from this, in case another tab has saved and this one hasn't heard.
 fn newest() -> Estate {
-  set_damage_aside()
+  move_damaged_drawings_aside()
   @all = read_all()
   @all
 }
