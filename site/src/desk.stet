@@ -1,36 +1,18 @@
-// What the player is working on. Each farm's routine is saved in the browser as it's changed.
-import extra/undo
+// The current farm's routine, and the edits that can be made to it. Each is one step of Undo.
 import ./current
 import ./cursor
+import ./history
 import ./my_routines
 import ./ox { Check }
 import ./routine { Card, Refusal, Routine }
-import ./saves { Holding, Saved }
-
-// What this tab has done on a farm: what it left there, and the steps that led to that.
-data Work { left: Holding, steps: undo.History<Holding> }
-
-var work_by_farm = Map<Text, Work>()
 
 pub live routine: Routine = my_routines.all.routine_for(current.farm)
 pub live has_saved_routine = my_routines.all.routines.has(current.farm.id)
 
-live holding: Holding = my_routines.all.holding_for(current.farm)
-pub live can_bring_back = @holding.spare is some(spare) and spare.cards() != @routine.cards()
+live spare: Routine? = my_routines.all.spares.get(current.farm.id)
+pub live can_bring_back = @spare is some(spare) and spare.cards() != @routine.cards()
 
-live history = steps_to(@holding)
-
-// Undo would erase another tab's work, so the steps only count while the farm is as it was left.
-fn steps_to(found: Holding) -> undo.History<Holding> {
-  match @work_by_farm.get(current.farm.id) {
-    some(work) if work.left == found => work.steps
-    else => undo.History<Holding>.new()
-  }
-}
-
-pub live can_undo = @history.can_undo()
-pub live can_redo = @history.can_redo()
-
+// The position that a new card will have.
 pub live gap: Size = cursor.gap_in(@routine)
 
 // Returns false if the routine is full.
@@ -62,45 +44,13 @@ pub fn replace_routine(other: Routine) {
   cursor.put_at_bottom()
   if other == @routine { return }
   here = current.farm
-  save_step(it => it.replace(here, other))
+  history.save_step(it => it.replace(here, other))
 }
 
-pub fn bring_back_spare() { replace_routine(@holding.spare else return) }
-
-pub fn undo_change() {
-  var steps = copy @history, earlier = copy @holding
-  if steps.undo(edit earlier) { restore(earlier, steps) }
-}
-
-pub fn redo_change() {
-  var steps = copy @history, later = copy @holding
-  if steps.redo(edit later) { restore(later, steps) }
-}
-
-fn restore(other: Holding, take steps: undo.History<Holding>) {
-  (here, left) = (current.farm, @holding)
-  if not my_routines.change(it => it.restore(here, left, other)) { return }
-  if cursor.is_lost_in(other.routine) { cursor.put_at_bottom() }
-  @work_by_farm[here.id] = Work { left: other, steps }
-}
+pub fn bring_back_spare() { replace_routine(@spare else return) }
 
 fn change_to(changed: Routine) {
   if changed == @routine { return }
   id = current.farm.id
-  save_step(it => it.routines[id] = changed)
-}
-
-// The step is recorded from the save itself, which may be newer than what this tab has heard of.
-fn save_step(make_change: pure fn(edit Saved)) {
-  here = current.farm
-  (before, after) = my_routines.change(it => {
-    found = it.holding_for(here)
-    make_change(edit it)
-    (found, it.holding_for(here))
-  })
-
-  if after == before { return }
-  var steps = steps_to(before)
-  steps.record(before)
-  @work_by_farm[here.id] = Work { left: after, steps }
+  history.save_step(it => it.routines[id] = changed)
 }

@@ -3,6 +3,7 @@ import random
 import test_tabs { BrowserTab, css, open_tab }
 import ./farms
 import ./helpers { routine_of }
+import ./saves { Saved }
 import ./words
 
 with test_tabs

@@ -5,6 +5,7 @@ import widgets/toasts
 import ./current
 import ./cursor
 import ./desk
+import ./history
 import ./ox { Check, Look, Sight }
 import ./playback
 import ./routine { Card, Line, Routine, max_lines }
@@ -105,10 +106,10 @@ view Toolbar() {
   <header class="toolbar">
     <h3>"Routine"</h3>
     <span class="card-count">{desk.routine.card_count().with_noun("card", "cards")}</span>
-    <Tool label="Undo" disabled={not desk.can_undo} on.click={desk.undo_change()}>
+    <Tool label="Undo" disabled={not history.can_undo} on.click={history.undo_step()}>
       <Icon name={icons.undo_2}/>
     </Tool>
-    <Tool label="Redo" disabled={not desk.can_redo} on.click={desk.redo_change()}>
+    <Tool label="Redo" disabled={not history.can_redo} on.click={history.redo_step()}>
       <Icon name={icons.redo_2}/>
     </Tool>
     <Tool

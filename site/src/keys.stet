@@ -1,8 +1,8 @@
 // The keyboard's shortcuts.
 import widgets/shortcuts { Command }
 import ./current
-import ./desk
 import ./grid { Heading }
+import ./history
 import ./playback
 
 pub type Shortcut = play | step | harvest | undo | redo
@@ -25,8 +25,8 @@ pub fn press(event: KeyEvent) {
     :play => playback.play_or_pause()
     :step => playback.step()
     :harvest => playback.show_harvest(current.farm.years - 1)
-    :undo => desk.undo_change()
-    :redo => desk.redo_change()
+    :undo => history.undo_step()
+    :redo => history.redo_step()
   }
 }
 
