@@ -2,19 +2,12 @@
 import ./field { Field, Square }
 import ./frame { Frame, center_x, center_y, onto, open_spots, square_size }
 import ./grid { Heading, Spot }
-import ./harvest { Harvest, Patch }
-import ./playback { Stage }
+import ./harvest { Patch }
+import ./scene { Scene, Stage }
 import ./scenery { Scenery }
 
-// `outline` is the field before it was ever plowed, and `land` is how it lies now.
-pub view FieldMap(
-  outline: Field,
-  land: Harvest,
-  stage: Stage,
-  shows_puddles: Bool,
-  children: view(),
-  ...svg,
-) {
+// `outline` is the field before it was ever plowed, and `scene` is how it lies now.
+pub view FieldMap(outline: Field, scene: Scene, children: view(), ...svg) {
   live frame = Frame.around(outline)
   live spots = open_spots(outline)
 
@@ -22,14 +15,14 @@ pub view FieldMap(
     for spot in @spots key spot.index() {
       <Tile
         spot={spot}
-        square={land.patches[spot.index()].square}
-        north_wall={rise(land, spot, :north)}
-        west_wall={rise(land, spot, :west)}
+        square={scene.at(spot).square}
+        north_wall={rise(scene, spot, :north)}
+        west_wall={rise(scene, spot, :west)}
       />
     }
-    if shows_puddles { <Puddles land={land} spots={@spots}/> }
+    <Puddles scene={scene} spots={@spots}/>
     for spot in @spots key spot.index() {
-      <Marks spot={spot} patch={land.patches[spot.index()]} stage={stage}/>
+      <Marks spot={spot} patch={scene.at(spot)} stage={scene.stage}/>
     }
     <Scenery field={outline} frame={@frame}/>
     children()
@@ -37,10 +30,10 @@ pub view FieldMap(
 }
 
 // How far a neighbor stands above this square, which is how long a shadow it casts.
-fn rise(land: Harvest, spot: Spot, toward: Heading) -> Int {
-  neighbor = land.patches[spot.step(toward).index()].square
+fn rise(scene: Scene, spot: Spot, toward: Heading) -> Int {
+  neighbor = scene.at(spot.step(toward)).square
   if neighbor.ground == :hedge { return 0 }
-  (neighbor.depth - land.patches[spot.index()].square.depth).clamp(0, 6)
+  (neighbor.depth - scene.at(spot).square.depth).clamp(0, 6)
 }
 
 pub view Tile(spot: Spot, square: Square, north_wall: Int = 0, west_wall: Int = 0) {
@@ -95,20 +88,23 @@ view Texture(square: Square, variety: Int) {
 }
 
 // Each wet square is a thick line to its wet neighbors, so that they run together into one pool.
-view Puddles(land: Harvest, spots: [Spot]) {
-  live pools = spots.filter(spot => is_wet(land, spot)).map(spot => pool_path(land, spot)).join("")
+view Puddles(scene: Scene, spots: [Spot]) {
+  live pools =
+    spots.filter(spot => is_wet(scene, spot)).map(spot => pool_path(scene, spot)).join("")
 
-  <path class="shore" d={@pools}/>
-  <path class="pool" d={@pools}/>
+  if not @pools.is_empty() {
+    <path class="shore" d={@pools}/>
+    <path class="pool" d={@pools}/>
+  }
 }
 
-fn is_wet(land: Harvest, spot: Spot) -> Bool { land.patches[spot.index()].water > 0 }
+fn is_wet(scene: Scene, spot: Spot) -> Bool { scene.at(spot).water > 0 }
 
-fn pool_path(land: Harvest, spot: Spot) -> Text {
+fn pool_path(scene: Scene, spot: Spot) -> Text {
   start = "M{center_x(spot)} {center_y(spot)}"
-  east = if is_wet(land, spot.step(:east)) { square_size } else { 0 }
-  south = if is_wet(land, spot.step(:south)) { square_size } else { 0 }
-  if is_wet(land, spot.beside(:east, 1, 1)) { return "{start}h{east}v{south}h{-east}z" }
+  east = if is_wet(scene, spot.step(:east)) { square_size } else { 0 }
+  south = if is_wet(scene, spot.step(:south)) { square_size } else { 0 }
+  if is_wet(scene, spot.beside(:east, 1, 1)) { return "{start}h{east}v{south}h{-east}z" }
   "{start}h{east}{start}v{south}"
 }
 

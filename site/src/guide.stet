@@ -8,7 +8,7 @@ import ./field { Count, Ground, Square }
 import ./field_map { Swatch }
 import ./harvest { Patch, full_crop }
 import ./keys
-import ./playback { Stage }
+import ./scene { Stage }
 import ./season { orders_in_a_day }
 import ./words
 

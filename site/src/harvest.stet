@@ -43,7 +43,7 @@ pub proof fn each_loss_has_its_price(square: Square, wet: Bool) {
   claim sheaves_from(square, wet) == max(sheaves_from(untrampled, wet) - square.tramplings, 0)
 }
 
-// One square of the harvest map. `water` is how deep the puddle on it is.
+// A square, how deep the puddle on it is, and what it gives if it's reaped like that.
 pub type Patch {
   pub readonly square: Square,
   pub readonly water: Count,
@@ -79,12 +79,8 @@ pub fn Harvest.of(field: Field) -> Harvest {
     patch.water == max(water.levels(field)[i] - field.squares[i].depth, 0)
   }
 
-  levels = water.levels(field)
-  Harvest { patches: List.filled_by(levels.size, i => patch_of(field.squares[i], levels[i])) }
-}
-
-fn patch_of(square: Square, water_level: Int) -> Patch {
-  Patch(square, max(water_level, square.depth) - square.depth)
+  puddles = water.puddles(field)
+  Harvest { patches: List.filled_by(puddles.size, i => Patch(field.squares[i], puddles[i])) }
 }
 
 pub fn Harvest.sheaves(self) -> Int { @patches.sum(patch => patch.sheaves) }

@@ -26,7 +26,7 @@ test "a harvest counts each kind of loss" {
 
 test "a square is trampled however many times he has stepped on it" {
   tramplings: Count = each(0, 1, 2, 7)
-  patch = patch_of(Square { ground: :furrow, depth: 4, tramplings }, 0)
+  patch = Patch(Square { ground: :furrow, depth: 4, tramplings }, 0)
   expect patch.is_trampled() == (tramplings != 0)
 }
 

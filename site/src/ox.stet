@@ -2,7 +2,7 @@
 import json { Json }
 import ./field { Count, Field }
 import ./grid { Heading, Offset, Spot }
-import ./harvest { Harvest, Patch }
+import ./water
 
 must only panic explicitly
 
@@ -38,22 +38,12 @@ pub type Team { pub readonly field: Field, pub readonly ox: Ox, pub readonly rai
 pub fn Team.new(take field: Field, ox: Ox) -> Team {
   require field.is_open(ox.spot)
   claim result.field == field and result.ox == ox
-  claim every i, patch in Harvest.of(field).patches { result.rain[i] == patch.water }
+  claim result.rain == water.puddles(field)
 
-  Team { rain: Harvest.of(field).patches.map(patch => patch.water), field, ox }
+  Team { rain: water.puddles(field), field, ox }
 }
 
 pub fn Team.is_wet(self, spot: Spot) -> Bool { @rain[spot.index()] > 0 }
-
-// The map while he works: the soil as it now lies, under the year's rain.
-pub fn Team.land(self) -> Harvest {
-  claim result.patches.size == grid.area
-  claim every i, patch in result.patches {
-    patch.square == @field.squares[i] and patch.water == @rain[i]
-  }
-
-  Harvest { patches: List.filled_by(grid.area, i => Patch(@field.squares[i], @rain[i])) }
-}
 
 pub fn Team.looks_at(self, look: Look) -> Spot {
   claim result.touches(@ox.spot)
@@ -81,10 +71,10 @@ pub fn Team.answer(self, check: Check) -> Bool {
 
   claim result == if check.is_negated { not is_there } else { is_there }
 
-  @is_at(check.sight, @looks_at(check.look)) != check.is_negated
+  @sees(check.sight, @looks_at(check.look)) != check.is_negated
 }
 
-fn Team.is_at(self, sight: Sight, spot: Spot) -> Bool {
+fn Team.sees(self, sight: Sight, spot: Spot) -> Bool {
   match (sight, @field.at(spot).ground) {
     (:puddle, _) => @is_wet(spot)
     (:hedge, :hedge) | (:grass, :grass) | (:stubble, :stubble) | (:furrow, :furrow) => true
@@ -103,14 +93,6 @@ pub proof fn checks_see_only_adjacent_ground(one: Team, other: Team, check: Chec
   }
 
   claim one.answer(check) == other.answer(check)
-}
-
-// He never tells of a puddle that the map doesn't have, or misses one that it has.
-pub proof fn puddle_checks_agree_with_the_map(team: Team, look: Look) {
-  spec patch = team.land().patches[team.looks_at(look).index()]
-  claim team.answer(Check { sight: :puddle, look }) == (patch.water > 0)
-  claim team.answer(Check { sight: :puddle, look, is_negated: true }) == (patch.water == 0)
-  claim if patch.square.ground == :hedge { not team.answer(Check { sight: :puddle, look }) }
 }
 
 // Returns false, and stays where he is, if the hedge is in the way.

@@ -10,21 +10,15 @@ pub view Picture(number: Size, children: view(), ...svg) {
   live season = playback.seasons[number]
   live progress = timeline.progress(@season, playback.tick)
 
-  // These change once a beat, so the land isn't worked out again for every frame.
+  // These change once a beat, so the scene isn't worked out again for every frame.
   live done = @progress.done
   live before = @season.team_after(@done)
   live after = @season.team_after(min(@done + 1, @season.beats.size))
-  live land = playback.land_of(@before)
+  live scene = playback.scene_of(@before)
   live stride = Stride.between(@before.ox, @after.ox)
   live throws = motion.throws(@before.field, @after.field)
 
-  <FieldMap
-    outline={current.farm.fields[number].plot.field}
-    land={@land}
-    stage={playback.stage}
-    shows_puddles={playback.shows_puddles}
-    ...
-  >
+  <FieldMap outline={current.farm.fields[number].plot.field} scene={@scene} ...>
     children()
     if playback.stage == :planning { <Trail season={@season}/> }
     if not playback.is_playing and timeline.beat_at(@season, playback.tick) is some(beat) {

@@ -14,6 +14,7 @@ fn count_in_small_maps(tab: BrowserTab, part: Str) -> List<Int> {
 
 // The squares that a map's pools are drawn from, as (column, row), in the order that they're read.
 fn puddles(tab: BrowserTab, map: Str) -> List<(Int, Int)> {
+  if tab.count(css("{map} .pool")) == 0 { return [] }
   path = tab.attribute(css("{map} .pool"), "d") else ""
   var squares = List<(Int, Int)>()
   for piece in path.replace("v", "h").split('M') {

@@ -8,6 +8,7 @@ import ./motion { path_of }
 import ./my_farms
 import ./ox { Team }
 import ./ribbons
+import ./scene { Scene, Stage }
 import ./season { Beat, Season }
 import ./timeline { ticks_per_pace }
 
@@ -16,9 +17,6 @@ pub table Speed | label: Str | paces_per_second: Int {
   trot          | "Trot"     | 7
   gallop        | "Gallop"   | 25
 }
-
-// The crop is only shown once he's done.
-pub type Stage = planning | plowing | harvest
 
 const lapse_ms = 1300
 const harvest_pause = 1100ms
@@ -51,13 +49,7 @@ pub live stage: Stage = if @leases.is_empty() {
   :harvest
 }
 
-// Puddles are left out while the ox is at work, unless he has orders to look for them.
-pub live shows_puddles = @stage != :plowing or desk.routine.has_puddle_check()
-
-// What the maps and the cut show. The rain stays where it fell until the harvest.
-pub fn land_of(team: Team) -> Harvest {
-  if @stage == :harvest { Harvest.of(team.field) } else { team.land() }
-}
+pub fn scene_of(team: Team) -> Scene { Scene.of(team, @stage, desk.routine) }
 
 // A year in which he takes the last one's path in every field has nothing new to watch.
 live is_time_lapse = @year > 0

@@ -4,7 +4,8 @@ import ./frame { center_x, onto, open_spots }
 import ./grid { Spot }
 import ./harvest { Patch }
 import ./keys { arrow_heading }
-import ./playback { Stage }
+import ./playback
+import ./scene { Stage }
 import ./timeline
 
 var pointed_at: Spot? = none
@@ -13,7 +14,7 @@ var shows_depths = false
 live outline = current.farm.fields[current.field_number].plot.field
 live spots = open_spots(@outline)
 live beats_done = timeline.progress(playback.season, playback.tick).done
-live land = playback.land_of(playback.season.team_after(@beats_done))
+live scene = playback.scene_of(playback.season.team_after(@beats_done))
 
 // Until a square of this field has been pointed at, the survey is of one in its middle.
 live spot: Spot = if @pointed_at is some(chosen) and @outline.is_open(chosen) {
@@ -45,14 +46,14 @@ pub view Pegs() {
     >
       <rect x="-20" y="-20" width="40" height="40"/>
       if @shows_depths {
-        <text x="-17" y="-7">"{@land.patches[square.index()].square.depth}"</text>
+        <text x="-17" y="-7">"{@scene.at(square).square.depth}"</text>
       }
     </g>
   }
 }
 
 pub view Survey() {
-  live patches = @land.patches
+  live patches = @scene.patches
   live on_cropland = @patches.filter(it => it.square.is_cropland()).sum(it => it.square.depth)
   live total = @patches.sum(it => it.square.depth)
 
@@ -63,13 +64,13 @@ pub view Survey() {
     </header>
     <Section/>
     <p class="square-note" aria-live={if playback.is_playing { "off" } else { "polite" }}>
-      {describe(@patches[@spot.index()], playback.stage, playback.shows_puddles)}
+      {describe(@scene.at(@spot), @scene.stage)}
     </p>
     <p class="soil-total">"{@total} units of soil, {@on_cropland} of them on the cropland."</p>
   </section>
 }
 
-fn describe(patch: Patch, stage: Stage, shows_puddles: Bool) -> Text {
+fn describe(patch: Patch, stage: Stage) -> Text {
   square = patch.square
   name = match square.ground {
     :furrow => "Furrow"
@@ -78,7 +79,7 @@ fn describe(patch: Patch, stage: Stage, shows_puddles: Bool) -> Text {
   }
 
   var facts: List<Text> = ["{name}, {square.depth} deep"]
-  if patch.water > 0 and shows_puddles { facts.push("under a puddle") }
+  if patch.water > 0 { facts.push("under a puddle") }
   if patch.is_trampled() {
     facts.push("trampled {square.tramplings.with_noun("time", "times")}")
   }
@@ -102,14 +103,14 @@ view Section() {
   live width = F64(section_width) / F64(@count)
 
   // The scale only shrinks for a ridge that wouldn't fit.
-  live deepest = @column.map(it => @land.patches[it.index()].square.depth).max() else 0
+  live deepest = @column.map(it => @scene.at(it).square.depth).max() else 0
   live unit = 78.0 / F64(max(@deepest, 10))
 
   <svg class="section" viewBox="0 0 {section_width} 110" role="img" aria-label="The soil’s depths">
     <rect class="rock" y={section_floor} width={section_width} height="18"/>
     for i, place in @column key place.row {
       <g transform="translate({F64(i) * @width} {section_floor})" class.chosen={place == @spot}>
-        <Core patch={@land.patches[place.index()]} width={@width} unit={@unit}/>
+        <Core patch={@scene.at(place)} width={@width} unit={@unit}/>
       </g>
     }
     <text class="compass" x="6" y="13">"north"</text>
@@ -121,7 +122,7 @@ view Core(patch: Patch, width: F64, unit: F64) {
   live height = F64(patch.square.depth) * unit
   live surface = F64(patch.square.depth + patch.water) * unit
 
-  if patch.water > 0 and playback.shows_puddles {
+  if patch.water > 0 {
     <rect class="water" y={-@surface} width={width} height={@surface}/>
   }
   <rect class="earth" y={-@height} width={width} height={@height}/>
@@ -130,7 +131,7 @@ view Core(patch: Patch, width: F64, unit: F64) {
   } else {
     <path class="top {patch.square.ground.name}" d="M0 {-@height}h{width}"/>
   }
-  if playback.stage == :harvest {
+  if @scene.stage == :harvest {
     for ear in 0..patch.sheaves {
       x = width * (F64(ear) + 0.5) / F64(patch.sheaves)
       <path class="stalk" d="M{x} {-@height}v-7q-3-4 0-9q3 5 0 9"/>

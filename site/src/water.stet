@@ -39,6 +39,15 @@ pub fn levels(field: Field) -> List<Int> {
   }
 }
 
+// How deep the puddle on each square is, or 0 where it's dry.
+pub fn puddles(field: Field) -> List<Count> {
+  claim result.size == grid.area
+  claim every i, depth in result { depth == max(levels(field)[i] - field.squares[i].depth, 0) }
+
+  water = levels(field)
+  List.filled_by(grid.area, i => max(water[i], field.squares[i].depth) - field.squares[i].depth)
+}
+
 fn resting_level(field: Field, water: [Int], spot: Spot) -> Int {
   proved require water.size == grid.area
 
