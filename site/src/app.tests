@@ -1,5 +1,5 @@
 import test_tabs { BoundingBox, BrowserTab, css, open_tab }
-import ./helpers { cards_in, copy_of, drawn_id, go_to_mine, open_on }
+import ./helpers { borrow, cards_in, copy_of, crops_in, drawn_id, go_to_mine, open_on }
 
 with test_tabs
 
@@ -165,11 +165,10 @@ test "on an upright phone, the small maps show their names whole beside their pe
   expect tab.texts(css(".field-name")) == ["First field", "Second field", "Third field"]
   expect_whole_names_and_crops(tab)
 
-  for label in ["Farm 2: The Balks", "Ask the old plowman", "Borrow his routine", "Harvest"] {
-    tab.click(label)
-  }
-
+  tab.click("Farm 2: The Balks")
+  borrow(tab)
+  tab.click("Harvest")
   expect tab.texts(css(".field-name")) == ["Four Lands", "Church Furlong", "The Steps"]
-  expect tab.texts(css(".field-crop")) == ["100%", "100%", "100%"]
+  expect crops_in(tab) == ["100%", "100%", "100%"]
   expect_whole_names_and_crops(tab)
 }

@@ -1,5 +1,5 @@
 import test_tabs { BrowserTab, css, open_blank_tab, open_tab }
-import ./helpers { cards_in, center_of, drag_paint, give_orders, orders_b }
+import ./helpers { cards_in, center_of, crops_in, drag_paint, every_strip, give_orders }
 
 with test_tabs
 
@@ -90,9 +90,9 @@ test "the gate can be moved by keys alone, and the ox then starts there" {
   expect row_of(tab, 2) == "244444444442##"
 
   tab.press_in("Done", "enter")
-  give_orders(tab, orders_b)
+  give_orders(tab, every_strip)
   tab.click("Harvest")
-  expect tab.texts(css(".field-crop")) == ["66%", "100%", "100%"]
+  expect crops_in(tab) == ["66%", "100%", "100%"]
   expect tab.texts(css(".ledger td:nth-child(4)")) == ["20", "0", "0"]
 }
 

@@ -2,23 +2,13 @@ import json
 import random
 import test_tabs { BrowserTab, css, open_tab }
 import ./farms
-import ./helpers { routine_of }
+import ./helpers {
+  borrow, bring_back, cards_in, go_to_numbered, link_to, routine_of, starting_cards,
+}
 import ./saves { Saved }
 import ./words
 
 with test_tabs
-
-const starting_cards = "Lower plow, Until, Walk, End"
-const bring_back = "Bring back my routine"
-
-fn cards(tab: BrowserTab) -> Text { tab.texts(css(".line .title")).join(", ") }
-
-fn go_to(tab: BrowserTab, number: Size) { tab.click("Farm {number + 1}: {farms.all[number].name}") }
-
-fn borrow(tab: BrowserTab) {
-  tab.click("Ask the old plowman")
-  tab.click("Borrow his routine")
-}
 
 fn change_somehow(tab: BrowserTab, edit dice: random.Rng) {
   match dice.below(4) {
@@ -33,25 +23,25 @@ test "Undo and Redo reach every routine that a farm has had, whatever was done o
   set_time_limit(2m)
   var dice = random.new(each(0..4))
   (tab, other) = (open_tab("/"), open_tab("/"))
-  go_to(other, 2)
+  go_to_numbered(other, 2)
 
   // This tab works on the first two farms, and the other on the third.
   var versions = List.filled(2, List<Text>())
   for _ in 0..12 {
     number = dice.below(2)
-    go_to(tab, number)
-    before = cards(tab)
+    go_to_numbered(tab, number)
+    before = cards_in(tab)
     change_somehow(tab, edit dice)
-    if cards(tab) != before { versions[number].push(before) }
+    if cards_in(tab) != before { versions[number].push(before) }
     if dice.below(3) == 0 { change_somehow(other, edit dice) }
   }
 
   for number in 0..2 {
-    go_to(tab, number)
-    last = cards(tab)
+    go_to_numbered(tab, number)
+    last = cards_in(tab)
     for earlier in versions[number].reversed() {
       tab.press("ctrl+z")
-      expect cards(tab) == earlier
+      expect cards_in(tab) == earlier
     }
 
     expect tab.is_disabled("Undo")
@@ -59,10 +49,10 @@ test "Undo and Redo reach every routine that a farm has had, whatever was done o
   }
 
   for number in 0..2 {
-    go_to(tab, number)
+    go_to_numbered(tab, number)
     for later in versions[number][1..] {
       tab.press("ctrl+shift+z")
-      expect cards(tab) == later
+      expect cards_in(tab) == later
     }
 
     expect tab.is_disabled("Redo")
@@ -72,14 +62,14 @@ test "Undo and Redo reach every routine that a farm has had, whatever was done o
 test "neither Undo nor Redo erases what another tab did to a farm while this one was away" {
   (tab, other) = (open_tab("/"), open_tab("/"))
   for label in ["Add Back up", "Add Walk", "Undo"] { tab.click(label) }
-  go_to(tab, 1)
+  go_to_numbered(tab, 1)
   other.click("Add Lift plow")
-  go_to(tab, 0)
+  go_to_numbered(tab, 0)
   expect tab.is_disabled("Undo") and tab.is_disabled("Redo")
 
   tab.click("Clear the routine")
   for _ in 0..3 { tab.press("ctrl+z") }
-  expect cards(tab) == "Lower plow, Until, Walk, End, Back up, Lift plow"
+  expect cards_in(tab) == "Lower plow, Until, Walk, End, Back up, Lift plow"
 }
 
 test "a routine that his replaced can be brought back after a reload, as one step of Undo" {
@@ -88,13 +78,13 @@ test "a routine that his replaced can be brought back after a reload, as one ste
   borrow(tab)
   tab.click("Clear the routine")
   tab.reload()
-  expect cards(tab) == ""
+  expect cards_in(tab) == ""
   tab.click(bring_back)
-  expect cards(tab) == "{starting_cards}, Back up" and not tab.is_visible(bring_back)
+  expect cards_in(tab) == "{starting_cards}, Back up" and not tab.is_visible(bring_back)
   tab.click("Undo")
-  expect cards(tab) == "" and tab.is_visible(bring_back)
+  expect cards_in(tab) == "" and tab.is_visible(bring_back)
 
-  go_to(tab, 1)
+  go_to_numbered(tab, 1)
   expect not tab.is_visible(bring_back)
   borrow(tab)
   expect not tab.is_visible(bring_back)
@@ -107,9 +97,9 @@ test "a routine that a link replaced can be brought back, and the two then chang
   tab.click("Use it")
   tab.reload()
   tab.click(bring_back)
-  expect cards(tab) == "{starting_cards}, Back up"
+  expect cards_in(tab) == "{starting_cards}, Back up"
   tab.click(bring_back)
-  expect cards(tab) == "Lift plow, Walk"
+  expect cards_in(tab) == "Lift plow, Walk"
 }
 
 // A farm's routine and its spare as the player knows them, by their cards.
@@ -121,7 +111,7 @@ data Trail { done: List<Remembered> = [], undone: List<Remembered> = [] }
 fn titles_of(cards: Routine) -> Text { cards.lines.map(it => words.card_title(it.card)).join(", ") }
 
 fn follow_link(tab: BrowserTab, number: Size, orders: Str) {
-  tab.visit("/?farm={farms.all[number].id}&orders={orders.replace(" ", "+")}")
+  tab.visit(link_to(farms.all[number].id, orders))
   if tab.is_visible("Use it") { tab.click("Use it") }
 }
 
@@ -134,11 +124,11 @@ test "whatever is done, in either tab, the last routine of one's own to be repla
   for _ in 0..30 {
     (which, number) = (Int(dice.below(4) == 0), dice.below(2))
     tab = tabs[which]
-    go_to(tab, number)
+    go_to_numbered(tab, number)
     edit known = remembered[number]
     edit trail = trails.get_or_insert((which, number), Trail {})
     (before, was_saved) = (copy known, saved_in(tab).holding_for(farms.all[number]))
-    expect cards(tab) == known.routine
+    expect cards_in(tab) == known.routine
     has_other_spare = known.spare is some(spare) and spare != known.routine
     expect tab.is_visible(bring_back) == has_other_spare
 
@@ -153,7 +143,7 @@ test "whatever is done, in either tab, the last routine of one's own to be repla
       )
       3 | 4 => if has_other_spare {
         tab.click(bring_back)
-        expect cards(tab) == known.spare
+        expect cards_in(tab) == known.spare
       }
       5 => if tab.is_enabled("Undo") {
         tab.press("ctrl+z")
@@ -170,14 +160,14 @@ test "whatever is done, in either tab, the last routine of one's own to be repla
     }
 
     if step is 5 | 6 {
-      expect cards(tab) == known.routine
+      expect cards_in(tab) == known.routine
     } else if saved_in(tab).holding_for(farms.all[number]) != was_saved {
       trail.done.push(before)
     }
 
     is_own = not ["", starting_cards, titles_of(farms.all[number].example)].has(known.routine)
-    if step <= 4 and is_own and cards(tab) != known.routine { known.spare = known.routine }
-    known.routine = cards(tab)
+    if step <= 4 and is_own and cards_in(tab) != known.routine { known.spare = known.routine }
+    known.routine = cards_in(tab)
   }
 }
 
@@ -195,10 +185,10 @@ test "the starting cards don't take the spare's place, even if they were put tog
   tab.click("Add Back up")
   tab.click("Clear the routine")
   for card in ["Lower plow", "Until", "Walk"] { tab.click("Add {card}") }
-  expect cards(tab) == starting_cards
+  expect cards_in(tab) == starting_cards
   borrow(tab)
   tab.click(bring_back)
-  expect cards(tab) == "{starting_cards}, Back up"
+  expect cards_in(tab) == "{starting_cards}, Back up"
 }
 
 test "a link with the cards that are already there leaves the spare alone" {
@@ -208,7 +198,7 @@ test "a link with the cards that are already there leaves the spare alone" {
   tab.click("Add Repeat")
   follow_link(tab, 0, "repeat end")
   tab.click(bring_back)
-  expect cards(tab) == "{starting_cards}, Back up"
+  expect cards_in(tab) == "{starting_cards}, Back up"
 }
 
 test "a tab that hasn't heard of another's routine keeps that one as the spare" {
@@ -218,7 +208,7 @@ test "a tab that hasn't heard of another's routine keeps that one as the spare" 
   tab.store(:local, "ox.routines", other.stored(:local, "ox.routines"), is_heard: false)
   tab.click("Clear the routine")
   tab.click(bring_back)
-  expect cards(tab) == "{starting_cards}, Back up"
+  expect cards_in(tab) == "{starting_cards}, Back up"
 }
 
 test "the hint says how to bring a routine back" {
@@ -230,15 +220,15 @@ test "the hint says how to bring a routine back" {
 test "after a change of farm, new cards go at the bottom" {
   tab = open_tab("/")
   tab.click(css(".title", text: "Lower plow"))
-  go_to(tab, 1)
+  go_to_numbered(tab, 1)
   tab.click("Add Back up")
-  expect cards(tab) == "{starting_cards}, Back up"
+  expect cards_in(tab) == "{starting_cards}, Back up"
 }
 
 // On farm 7, which starts with no cards, the routine is Walk and the spare is Lower plow, Back up.
 fn open_with_a_spare() -> BrowserTab {
   tab = open_tab("/")
-  go_to(tab, 6)
+  go_to_numbered(tab, 6)
   for label in ["Add Lower plow", "Add Back up", "Clear the routine", "Add Walk"] {
     tab.click(label)
   }
@@ -251,22 +241,22 @@ test "Undo puts back the spare that was brought back, and Redo takes it again" {
     each((false, "Walk", "Lower plow, Back up"), (true, "Lower plow, Back up", "Walk"))
   tab = open_with_a_spare()
   for label in [bring_back, "Undo"] { tab.click(label) }
-  expect cards(tab) == "Walk" and tab.is_visible(bring_back)
+  expect cards_in(tab) == "Walk" and tab.is_visible(bring_back)
 
   if is_redone { tab.click("Redo") }
   tab.reload()
-  expect cards(tab) == routine_cards
+  expect cards_in(tab) == routine_cards
   tab.click(bring_back)
-  expect cards(tab) == spare_cards
+  expect cards_in(tab) == spare_cards
 }
 
 test "Undo puts back the spare that Clear replaced" {
   tab = open_with_a_spare()
   for label in ["Clear the routine", "Undo", "Undo"] { tab.click(label) }
   tab.reload()
-  expect cards(tab) == ""
+  expect cards_in(tab) == ""
   tab.click(bring_back)
-  expect cards(tab) == "Lower plow, Back up"
+  expect cards_in(tab) == "Lower plow, Back up"
 }
 
 fn saved_in(tab: BrowserTab) -> Saved {
@@ -300,14 +290,14 @@ fn expect_step(
   }
 
   tab.press(keys)
-  expect stored_pair(tab) == expected and cards(tab) == titles_of(expected.0)
+  expect stored_pair(tab) == expected and cards_in(tab) == titles_of(expected.0)
 }
 
 test "Undo and Redo save each routine and spare that there was, but never over another tab's" {
   set_time_limit(2m)
   var dice = random.new(each(0..6))
   tab = open_tab("/")
-  go_to(tab, 6)
+  go_to_numbered(tab, 6)
   var done = List<(Routine, Routine?)>(), undone = List<(Routine, Routine?)>()
   for turn in 1..=24 {
     before = stored_pair(tab)
@@ -338,7 +328,7 @@ test "a spare that another tab has saved ends Undo and Redo, though the routine 
   (tab, other) = (open_tab("/"), open_tab("/"))
   for label in ["Add Back up", "Clear the routine", "Add Walk", "Undo"] { tab.click(label) }
   for label in ["Add Lift plow", "Clear the routine"] { other.click(label) }
-  expect cards(tab) == "" and tab.is_disabled("Undo") and tab.is_disabled("Redo")
+  expect cards_in(tab) == "" and tab.is_disabled("Undo") and tab.is_disabled("Redo")
 }
 
 test "a tab that hasn't heard of another's spare doesn't erase it, even after an edit of its own" {
@@ -346,17 +336,17 @@ test "a tab that hasn't heard of another's spare doesn't erase it, even after an
   for label in ["Clear the routine", "Add Walk", "Undo"] { tab.click(label) }
   store_spare(tab, "lift", false)
   for label in each(["Undo"], ["Redo"], ["Add If", "Undo"]) { tab.click(label) }
-  expect cards(tab) == "" and tab.is_disabled("Undo")
+  expect cards_in(tab) == "" and tab.is_disabled("Undo")
   tab.reload()
   tab.click(bring_back)
-  expect cards(tab) == "Lift plow"
+  expect cards_in(tab) == "Lift plow"
 }
 
 test "while storage is full, Undo still gives back the routine and the spare" {
   tab = open_with_a_spare()
   tab.set_storage_full(true)
   for label in [bring_back, "Add Walk", "Undo", "Undo"] { tab.click(label) }
-  expect cards(tab) == "Walk"
+  expect cards_in(tab) == "Walk"
   tab.click(bring_back)
-  expect cards(tab) == "Lower plow, Back up"
+  expect cards_in(tab) == "Lower plow, Back up"
 }

@@ -1,5 +1,5 @@
 import ./farms
-import ./helpers { copy_of, orders_a, orders_b, plot_of, routine_of }
+import ./helpers { copy_of, both_strips, every_strip, plot_of, routine_of }
 
 fn draft(name: Str) -> Draft { Draft.of(farms.all[0], name) }
 
@@ -36,9 +36,9 @@ test "until the marks are set, even a full crop wins nothing" {
 }
 
 test "the marks follow from the plowman's poorest field" {
-  expect copy_of(1).with_plowman(routine_of(orders_a)).farm("id").marks
+  expect copy_of(1).with_plowman(routine_of(both_strips)).farm("id").marks
     == Marks { rent: 90, prize: 100, par: 7 }
-  expect copy_of(7).with_plowman(routine_of(orders_b)).farm("id").marks
+  expect copy_of(7).with_plowman(routine_of(every_strip)).farm("id").marks
     == Marks { rent: 73, prize: 83, par: 12 }
 }
 
@@ -50,7 +50,7 @@ test "just half a crop is enough for marks" {
 }
 
 test "a packed farm that's cut short anywhere can't be unpacked" {
-  sent = copy_of(1, name: each("\}", "é", "Ox\}")).with_plowman(routine_of(orders_a))
+  sent = copy_of(1, name: each("\}", "é", "Ox\}")).with_plowman(routine_of(both_strips))
   text = sent.packed()
   expect Drawing.unpack(text) == sent
   for size in 0..text.size { expect Drawing.unpack(text.first_bytes(size)) is none }

@@ -1,18 +1,17 @@
 import test_tabs { BrowserTab, css, open_tab }
+import ./helpers { borrow, cards_in, starting_cards }
 
 with test_tabs
-
-fn titles(tab: BrowserTab) -> Text { tab.texts(css(".line .title")).join(", ") }
 
 test "new cards go at the bottom, and inside a block that has just been added" {
   tab = open_tab("/")
   for card in ["Turn right", "If", "Back up"] { tab.click("Add {card}") }
-  expect titles(tab) == "Lower plow, Until, Walk, End, Turn right, If, Back up, End"
+  expect cards_in(tab) == "Lower plow, Until, Walk, End, Turn right, If, Back up, End"
   expect tab.is_visible("6 cards")
 
   tab.press_in("Add cards under Lower plow, line 1", "enter")
   tab.click("Add Lift plow")
-  expect titles(tab).starts_with("Lower plow, Lift plow, Until")
+  expect cards_in(tab).starts_with("Lower plow, Lift plow, Until")
 }
 
 test "a new card takes the place of one that was just removed" {
@@ -20,7 +19,7 @@ test "a new card takes the place of one that was just removed" {
   tab.click(css(".title", text: "Walk"))
   tab.click("Remove Walk, line 3")
   tab.click("Add Back up")
-  expect titles(tab) == "Lower plow, Until, Back up, End"
+  expect cards_in(tab) == "Lower plow, Until, Back up, End"
 }
 
 test "removing a block and clearing can both be undone and redone" {
@@ -30,11 +29,11 @@ test "removing a block and clearing can both be undone and redone" {
   tab.click("Clear the routine")
   expect tab.is_visible("0 cards")
   tab.click("Undo")
-  expect titles(tab) == "Lower plow, Walk"
+  expect cards_in(tab) == "Lower plow, Walk"
   tab.click("Undo")
-  expect titles(tab) == "Lower plow, Until, Walk, End"
+  expect cards_in(tab) == starting_cards
   tab.click("Redo")
-  expect titles(tab) == "Lower plow, Walk"
+  expect cards_in(tab) == "Lower plow, Walk"
 }
 
 test "each farm keeps its own routine, through a reload, and Undo stays with it" {
@@ -48,7 +47,7 @@ test "each farm keeps its own routine, through a reload, and Undo stays with it"
   expect tab.value("Ground for Until, line 2") == "no furrow"
   expect tab.value("Direction for Until, line 2") == "ahead_left"
   tab.click("Farm 1: There and Back")
-  expect titles(tab) == "Lower plow, Until, Walk, End, Back up"
+  expect cards_in(tab) == "Lower plow, Until, Walk, End, Back up"
 }
 
 test "a card can be dragged, but an End can't be dragged above its block" {
@@ -56,14 +55,14 @@ test "a card can be dragged, but an End can't be dragged above its block" {
   tab.drag(css(".title", text: "End"), css(".title", text: "Lower plow"))
   expect tab.is_visible("That can’t go there. A block has to begin above its End.")
   tab.drag(css(".title", text: "Until"), css(".toolbar h3"))
-  expect titles(tab) == "Until, Walk, End, Lower plow"
+  expect cards_in(tab) == "Until, Walk, End, Lower plow"
 }
 
 test "a block that's dropped among its own cards is refused for that reason" {
   tab = open_tab("/")
   tab.drag(css(".title", text: "Until"), css(".title", text: "Walk"))
   expect tab.is_visible("That can’t go there. A block can’t go inside itself.")
-  expect titles(tab) == "Lower plow, Until, Walk, End"
+  expect cards_in(tab) == starting_cards
 }
 
 // Moves a line by the keys, until it has the number `to`.
@@ -82,21 +81,21 @@ test "an End can't be dropped inside another block, but may pass a whole one" {
   tab = open_tab("/?farm=balks&orders=repeat+walk+end+if.hedge.left+left+back+end")
   move_line(tab, 3, 5)
   expect tab.is_visible(overlap)
-  expect titles(tab) == "Repeat, Walk, End, If, Turn left, Back up, End"
+  expect cards_in(tab) == "Repeat, Walk, End, If, Turn left, Back up, End"
 
   // The link is the only step to undo.
   tab.click("Undo")
-  expect titles(tab) == "Lower plow, Until, Walk, End" and tab.is_disabled("Undo")
+  expect cards_in(tab) == starting_cards and tab.is_disabled("Undo")
   tab.click("Redo")
   move_line(tab, 3, 7)
-  expect titles(tab) == "Repeat, Walk, If, Turn left, Back up, End, End"
+  expect cards_in(tab) == "Repeat, Walk, If, Turn left, Back up, End, End"
 }
 
 test "an End can't leave the block that its own is in" {
   tab = open_tab("/?farm=balks&orders=repeat+if.hedge.left+left+end+walk+end+lift")
   move_line(tab, 4, 7)
   expect tab.is_visible(overlap)
-  expect titles(tab) == "Repeat, If, Turn left, End, Walk, End, Lift plow"
+  expect cards_in(tab) == "Repeat, If, Turn left, End, Walk, End, Lift plow"
 }
 
 test "wherever the keys put a card, a refusal gives the true reason, and no other move gives one" {
@@ -126,7 +125,7 @@ test "two tabs share a routine, and neither can undo the other's work" {
   (one, other) = (open_tab("/"), open_tab("/"))
   one.click("Add Back up")
   other.click("Add Lift plow")
-  expect titles(one) == "Lower plow, Until, Walk, End, Back up, Lift plow"
+  expect cards_in(one) == "Lower plow, Until, Walk, End, Back up, Lift plow"
   expect one.is_disabled("Undo")
 }
 
@@ -137,7 +136,7 @@ test "a cleared routine can be brought back after another tab has worked on a di
   other.click("Farm 2: The Balks")
   other.click("Add Walk")
   one.press("ctrl+z")
-  expect titles(one) == "Lower plow, Until, Walk, End, Back up"
+  expect cards_in(one) == "Lower plow, Until, Walk, End, Back up"
 }
 
 test "a saved routine whose block never ends is set aside" {
@@ -146,14 +145,14 @@ test "a saved routine whose block never ends is set aside" {
   saved = tab.stored(:local, "ox.routines") else ""
   tab.store(:local, "ox.routines", saved.replace("\"end\"", "\"repeat\""))
   tab.reload()
-  expect titles(tab) == "Lower plow, Until, Walk, End"
+  expect cards_in(tab) == starting_cards
 }
 
 test "the game can still be played when nothing can be saved" {
   tab = open_tab("/")
   tab.set_storage_full(true)
   tab.click("Add Back up")
-  expect titles(tab) == "Lower plow, Until, Walk, End, Back up"
+  expect cards_in(tab) == "Lower plow, Until, Walk, End, Back up"
 }
 
 test "every choice on a card gives the check that its words describe" {
@@ -188,10 +187,8 @@ test "cards are indented by the blocks that they're inside" {
 
 test "a change that changes nothing leaves nothing to undo" {
   tab = open_tab("/")
-  tab.click("Ask the old plowman")
-  tab.click("Borrow his routine")
-  tab.click("Ask the old plowman")
-  tab.click("Borrow his routine")
+  borrow(tab)
+  borrow(tab)
   tab.press("ctrl+z")
   expect tab.is_visible("3 cards") and tab.is_disabled("Undo")
   tab.press("ctrl+shift+z")
@@ -205,7 +202,7 @@ test "once the card that new ones went under is undone, they go at the bottom" {
   tab.click("Undo")
   tab.click("Redo")
   tab.click("Add Lift plow")
-  expect titles(tab) == "Lower plow, Back up, Until, Walk, End, Lift plow"
+  expect cards_in(tab) == "Lower plow, Back up, Until, Walk, End, Lift plow"
 }
 
 test "each handle is level with its card, even above the place where new cards go" {

@@ -2,9 +2,9 @@ import json
 import test_tabs { BrowserTab, css, open_tab }
 import ./drawing { Draft, Drawing }
 import ./helpers {
-  cards_in, copy_of, drag_paint, drawn_id, give_orders, go_to_mine, heading, link_from, link_to_dip,
-  make_farm, marks_in, open_marked_farm, open_on, orders_a, orders_b, orders_d, plot_of, ribbons_in,
-  routine_of, set_marks_with,
+  borrow, both_strips, bring_back, cards_in, copy_of, crops_in, drag_paint, drawn_id, every_strip,
+  give_orders, go_to_mine, heading, link_from, link_to_dip, make_farm, marks_in, open_marked_farm,
+  open_on, plot_of, ribbons_in, routine_of, set_marks_with, starting_cards, strip_and_a_bit,
 }
 import ./sketch { Sketch }
 
@@ -16,11 +16,11 @@ test "Set the marks needs 50% from every field, and then wins all three ribbons"
   set_marks_with(tab, "lower until.grass.ahead walk end")
   expect tab.is_visible("Every field has to give 50% first.") and tab.is_visible("No marks yet.")
 
-  give_orders(tab, orders_a)
+  give_orders(tab, both_strips)
   tab.click("Harvest of year 1")
   expect not tab.is_visible("Set the marks")
   tab.click("Harvest")
-  expect tab.texts(css(".field-crop")) == ["100%", "100%", "100%"]
+  expect crops_in(tab) == ["100%", "100%", "100%"]
   expect tab.texts(css(".verdict strong")) == ["The harvest is in."]
   expect tab.stored(:local, "ox.ribbons") is none
 
@@ -30,7 +30,7 @@ test "Set the marks needs 50% from every field, and then wins all three ribbons"
   expect not tab.is_visible("No marks yet.") and not tab.is_visible("Next farm")
 
   for label in ["Farm 1: There and Back", "Harvest"] { tab.click(label) }
-  expect cards_in(tab) == "Lower plow, Until, Walk, End" and ribbons_in(tab) == 0
+  expect cards_in(tab) == starting_cards and ribbons_in(tab) == 0
   expect not tab.is_visible("Set the marks")
 }
 
@@ -38,7 +38,7 @@ test "the marks can be set again, and a refusal keeps the old ones" {
   tab = open_marked_farm()
   set_marks_with(tab, "walk")
   expect marks_in(tab) == "90%, 100%, 7 cards"
-  set_marks_with(tab, "{orders_a} lift")
+  set_marks_with(tab, "{both_strips} lift")
   tab.click(replace_them)
   tab.reload()
   expect marks_in(tab) == "90%, 100%, 8 cards" and ribbons_in(tab) == 3
@@ -99,7 +99,7 @@ test "different land takes back the ribbons, and the marks follow it" {
   redraw_square(tab, "Hedge")
   tab.click("Harvest")
   expect tab.is_visible("No marks yet.") and not tab.is_visible("Ask the old plowman")
-  expect tab.texts(css(".field-crop"))[0] == "17%" and tab.count(css(".verdict.paid")) == 0
+  expect crops_in(tab)[0] == "17%" and tab.count(css(".verdict.paid")) == 0
 
   redraw_square(tab, "Cropland 6 deep")
   expect marks_in(tab) == "90%, 100%, 7 cards" and ribbons_in(tab) == 0
@@ -108,8 +108,8 @@ test "different land takes back the ribbons, and the marks follow it" {
 test "a new name or Cancel costs nothing, and different years cost only the ribbons" {
   tab = open_on([copy_of(7)])
   for label in ["Add Walk", "Clear the routine"] { tab.click(label) }
-  set_marks_with(tab, orders_b)
-  expect tab.texts(css(".field-crop")) == ["94%", "83%", "86%"]
+  set_marks_with(tab, every_strip)
+  expect crops_in(tab) == ["94%", "83%", "86%"]
   retype(tab, "Name", "Gore Hill", "Done")
   retype(tab, "Years", "1", "Cancel")
   expect heading(tab) == "Gore Hill5 years"
@@ -119,7 +119,7 @@ test "a new name or Cancel costs nothing, and different years cost only the ribb
   expect tab.is_visible("The plan")
   tab.reload()
   expect marks_in(tab) == "84%, 94%, 12 cards" and ribbons_in(tab) == 0
-  tab.click("Bring back my routine")
+  tab.click(bring_back)
   expect cards_in(tab) == "Walk"
 }
 
@@ -132,13 +132,13 @@ test "after a redrawing, Undo brings back the routine and leaves the years" {
   for label in ["Harvest", "Set the marks", "Clear the routine"] { tab.click(label) }
   retype(tab, "Years", "3", "Done")
   expect marks_in(tab) == "65%, 75%, 7 cards" and ribbons_in(tab) == 0
-  expect cards_in(tab) == "" and not tab.is_visible("Bring back my routine")
+  expect cards_in(tab) == "" and not tab.is_visible(bring_back)
 
   tab.click("Undo")
   expect cards_in(tab) == "Lower plow, Until, Walk, End, Turn right, Turn right, Until, Walk, End"
   expect heading(tab) == "My farm3 years"
   tab.click("Harvest")
-  expect tab.texts(css(".field-crop")) == ["75%", "75%", "75%"] and ribbons_in(tab) == 3
+  expect crops_in(tab) == ["75%", "75%", "75%"] and ribbons_in(tab) == 3
 }
 
 test "while the plowman's cards can't be borrowed, Clear keeps them as the spare" {
@@ -146,7 +146,7 @@ test "while the plowman's cards can't be borrowed, Clear keeps them as the spare
   retype(tab, "Years", "8", "Done")
   tab.click("Clear the routine")
   tab.reload()
-  tab.click("Bring back my routine")
+  tab.click(bring_back)
   expect tab.is_visible("No marks yet.") and tab.is_visible("7 cards")
 }
 
@@ -156,7 +156,7 @@ test "a renaming keeps the years, marks and ribbons that another tab saved meanw
   other = open_tab("/")
   go_to_mine(other, "My farm")
   retype(other, "Years", "1", "Done")
-  set_marks_with(other, orders_a)
+  set_marks_with(other, both_strips)
   tab.type("Name", "North")
   tab.click("Done")
   for either in [tab, other] {
@@ -183,15 +183,15 @@ test "he finds a puddle on drawn grass, and a routine that looks for one can set
   tab.click("Harvest")
   expect tab.attribute(css(".big-map .ox"), "transform") == "translate(160.0 80.0) rotate(0)"
 
-  set_marks_with(tab, "if.no.puddle.ahead_right {orders_a} end")
-  expect tab.texts(css(".field-crop")) == ["90%", "100%", "100%"]
+  set_marks_with(tab, "if.no.puddle.ahead_right {both_strips} end")
+  expect crops_in(tab) == ["90%", "100%", "100%"]
   expect marks_in(tab) == "80%, 90%, 8 cards"
   friend = open_tab(link_from(tab, "Share this farm"), browser: "friend")
   expect marks_in(friend) == "80%, 90%, 8 cards"
 
   redraw_third_field(tab, "Cropland 0 deep")
   tab.click("Harvest")
-  expect tab.texts(css(".field-crop")) == ["90%", "100%", "0%"] and tab.is_visible("No marks yet.")
+  expect crops_in(tab) == ["90%", "100%", "0%"] and tab.is_visible("No marks yet.")
 
   redraw_third_field(tab, "Grass")
   expect marks_in(tab) == "80%, 90%, 8 cards" and ribbons_in(tab) == 0
@@ -237,7 +237,7 @@ test "Set the marks asks before it replaces a friend's, and only a yes changes t
   expect not is_asking(tab) and marks_in(tab) == old_marks
 
   friend = open_tab(link_from(tab, "Share this farm"), browser: "friend")
-  set_marks_with(friend, orders_d)
+  set_marks_with(friend, strip_and_a_bit)
   expect marks_in(friend) == old_marks and is_asking(friend)
   expect friend.texts(css("dialog p")) == [
     "The plowman’s routine will be replaced by yours. "
@@ -246,13 +246,13 @@ test "Set the marks asks before it replaces a friend's, and only a yes changes t
   ]
 
   if each(true, false) { friend.click("Cancel") } else { friend.press("escape") }
-  expect friend.texts(css(".field-crop")) == ["77%", "100%", "68%"]
+  expect crops_in(friend) == ["77%", "100%", "68%"]
   friend.reload()
   expect marks_in(friend) == old_marks and ribbons_in(friend) == 0
-  for label in ["Ask the old plowman", "Borrow his routine"] { friend.click(label) }
+  borrow(friend)
   expect cards_in(friend) == cards_in(tab)
 
-  set_marks_with(friend, orders_d)
+  set_marks_with(friend, strip_and_a_bit)
   friend.click(replace_them)
   friend.reload()
   expect marks_in(friend) == new_marks and ribbons_in(friend) == 3
@@ -269,12 +269,18 @@ fn marked_copy(orders: Str, name: Str = "My farm", years: Int = 2) -> Text {
 test "a yes sets no marks if another tab has made the question untrue" {
   set_time_limit(2m)
   tab = open_marked_farm()
-  set_marks_with(tab, orders_d)
+  set_marks_with(tab, strip_and_a_bit)
   (saved, message) = match each(0..5) {
-    0 => (some(marked_copy("{orders_a} lift")), "The farm has changed, so the marks weren’t set.")
-    1 => (some(marked_copy(orders_a, years: 3)), "The farm has changed, so the marks weren’t set.")
+    0 => (
+      some(marked_copy("{both_strips} lift")),
+      "The farm has changed, so the marks weren’t set.",
+    )
+    1 => (
+      some(marked_copy(both_strips, years: 3)),
+      "The farm has changed, so the marks weren’t set.",
+    )
     2 => (some(json.encode(copy_of(1))), "The farm has changed, so the marks weren’t set.")
-    3 => (some(marked_copy(orders_a, years: 4)), "Every field has to give 50% first.")
+    3 => (some(marked_copy(both_strips, years: 4)), "Every field has to give 50% first.")
     else => (none, "That farm is no longer there.")
   }
 
@@ -285,19 +291,19 @@ test "a yes sets no marks if another tab has made the question untrue" {
 
 test "a yes sets the marks that were shown, though another tab has changed the name and the cards" {
   tab = open_marked_farm()
-  set_marks_with(tab, orders_d)
-  tab.store(:local, drawn_id(0), marked_copy(orders_a, name: "North"))
-  give_orders(tab, "{orders_a} lift")
+  set_marks_with(tab, strip_and_a_bit)
+  tab.store(:local, drawn_id(0), marked_copy(both_strips, name: "North"))
+  give_orders(tab, "{both_strips} lift")
   tab.click(replace_them)
   expect marks_in(tab) == new_marks
-  expect tab.stored(:local, drawn_id(0)) == marked_copy(orders_d, name: "North")
+  expect tab.stored(:local, drawn_id(0)) == marked_copy(strip_and_a_bit, name: "North")
 }
 
 test "a tab that hasn't heard of another's marks asks about them" {
   tab = open_on([copy_of(1)])
-  give_orders(tab, orders_d)
+  give_orders(tab, strip_and_a_bit)
   tab.click("Harvest")
-  tab.store(:local, drawn_id(0), marked_copy(orders_a), is_heard: false)
+  tab.store(:local, drawn_id(0), marked_copy(both_strips), is_heard: false)
   tab.click("Set the marks")
   expect tab.has_text(css("dialog"), "now 90% for the rent, 100% for the prize and 7 cards")
   tab.click("Cancel")
@@ -306,14 +312,14 @@ test "a tab that hasn't heard of another's marks asks about them" {
 
 test "other cards are asked about even if their marks would be the same" {
   tab = open_marked_farm()
-  set_marks_with(tab, orders_a.replace("until.grass", "until.no.stubble"))
+  set_marks_with(tab, both_strips.replace("until.grass", "until.no.stubble"))
   expect tab.has_text(css("dialog"), "will be 90% for the rent, 100% for the prize and 7 cards")
 }
 
 test "nothing is asked while the plowman's routine gives the farm no marks" {
   tab = open_on([copy_of(1)])
-  saved = marked_copy(orders_a).replace(orders_a, "walk")
+  saved = marked_copy(both_strips).replace(both_strips, "walk")
   tab.store(:local, drawn_id(0), saved)
-  set_marks_with(tab, orders_d)
+  set_marks_with(tab, strip_and_a_bit)
   expect not is_asking(tab) and marks_in(tab) == new_marks
 }

@@ -7,7 +7,7 @@ import ./scene { Scene, Stage }
 import ./scenery { Scenery }
 
 // `outline` is the field before it was ever plowed, and `scene` is how it lies now.
-pub view FieldMap(outline: Field, scene: Scene, children: view(), ...svg) {
+pub view FieldMap(outline: Field, scene: Scene, stage: Stage, children: view(), ...svg) {
   live frame = Frame.around(outline)
   live spots = open_spots(outline)
 
@@ -15,14 +15,14 @@ pub view FieldMap(outline: Field, scene: Scene, children: view(), ...svg) {
     for spot in @spots key spot.index() {
       <Tile
         spot={spot}
-        square={scene.at(spot).square}
+        square={scene.patches[spot.index()].square}
         north_wall={rise(scene, spot, :north)}
         west_wall={rise(scene, spot, :west)}
       />
     }
     <Puddles scene={scene} spots={@spots}/>
     for spot in @spots key spot.index() {
-      <Marks spot={spot} patch={scene.at(spot)} stage={scene.stage}/>
+      <Marks spot={spot} patch={scene.patches[spot.index()]} stage={stage}/>
     }
     <Scenery field={outline} frame={@frame}/>
     children()
@@ -31,9 +31,9 @@ pub view FieldMap(outline: Field, scene: Scene, children: view(), ...svg) {
 
 // How far a neighbor stands above this square, which is how long a shadow it casts.
 fn rise(scene: Scene, spot: Spot, toward: Heading) -> Int {
-  neighbor = scene.at(spot.step(toward)).square
+  neighbor = scene.patches[spot.step(toward).index()].square
   if neighbor.ground == :hedge { return 0 }
-  (neighbor.depth - scene.at(spot).square.depth).clamp(0, 6)
+  (neighbor.depth - scene.patches[spot.index()].square.depth).clamp(0, 6)
 }
 
 pub view Tile(spot: Spot, square: Square, north_wall: Int = 0, west_wall: Int = 0) {
@@ -98,7 +98,7 @@ view Puddles(scene: Scene, spots: [Spot]) {
   }
 }
 
-fn is_wet(scene: Scene, spot: Spot) -> Bool { scene.at(spot).water > 0 }
+fn is_wet(scene: Scene, spot: Spot) -> Bool { scene.patches[spot.index()].water > 0 }
 
 fn pool_path(scene: Scene, spot: Spot) -> Text {
   start = "M{center_x(spot)} {center_y(spot)}"

@@ -1,5 +1,6 @@
 import test_tabs { css, open_tab }
 import ./farms
+import ./helpers { borrow, cards_in, go_to_numbered, ribbons_in }
 
 with test_tabs
 
@@ -7,14 +8,14 @@ test "the old plowman's routine pays the rent on every farm, and wins just what 
   set_time_limit(2m)
   tab = open_tab("/")
   for number, farm in farms.all {
-    tab.click("Farm {number + 1}: {farm.name}")
+    go_to_numbered(tab, number)
     tab.click("Ask the old plowman")
     expect tab.is_visible("“{farm.hint else ""}”")
     hint = tab.texts(css("dialog")).join("")
     tab.click("Borrow his routine")
     tab.click("Harvest")
     expect tab.count(css(".verdict.paid")) == 1
-    won = tab.count(css(".goals .won"))
+    won = ribbons_in(tab)
     expect hint.contains(["pays the rent", "wins the prize", "wins all three ribbons"][won - 1])
     expect tab.is_visible("Next farm") == (number < 7)
   }
@@ -22,8 +23,7 @@ test "the old plowman's routine pays the rent on every farm, and wins just what 
 
 test "Undo brings back the routine that his replaced" {
   tab = open_tab("/")
-  tab.click("Ask the old plowman")
-  tab.click("Borrow his routine")
+  borrow(tab)
   expect tab.is_visible("7 cards")
   tab.press("ctrl+z")
   expect tab.is_visible("3 cards")
@@ -32,13 +32,12 @@ test "Undo brings back the routine that his replaced" {
 test "Undo still brings it back after a look at the next farm" {
   tab = open_tab("/")
   tab.click("Add Back up")
-  tab.click("Ask the old plowman")
-  tab.click("Borrow his routine")
+  borrow(tab)
   tab.click("Harvest")
   tab.click("Next farm")
   tab.click("Farm 1: There and Back")
   tab.press("ctrl+z")
-  expect tab.texts(css(".line .title")) == ["Lower plow", "Until", "Walk", "End", "Back up"]
+  expect cards_in(tab) == "Lower plow, Until, Walk, End, Back up"
 }
 
 test "the keys that the rules list work, but not behind the rules" {
@@ -61,7 +60,7 @@ test "the hint says beforehand how much his routine wins" {
   (all, prize, rent) = ("wins all three ribbons", "wins the prize", "pays the rent")
   tab = open_tab("/")
   for number, most in [all, all, prize, prize, prize, prize, rent, prize] {
-    tab.click("Farm {number + 1}: {farms.all[number].name}")
+    go_to_numbered(tab, number)
     tab.click("Ask the old plowman")
     expect [all, prize, rent].filter(words => tab.has_text(css("dialog"), words)) == [most]
     tab.click("I’ll try it myself")

@@ -1,6 +1,7 @@
 // What a field gives at the end of a year.
 import ./field { Count, Field, Square }
 import ./water
+import ./grid
 
 must only panic explicitly
 
@@ -55,6 +56,15 @@ pub fn Patch.new(square: Square, water: Count) -> Patch {
   Patch { square, water, sheaves: sheaves_from(square, water > 0) }
 }
 
+// `puddles` has how deep the water is on each square.
+pub fn patches_of(field: Field, puddles: [Count]) -> List<Patch> {
+  require puddles.size == grid.area
+
+  var patches = List<Patch>()
+  for i, square in field.squares { patches.push(Patch(square, puddles[i])) }
+  patches
+}
+
 pub fn Patch.is_missed(self) -> Bool { @square.ground == :stubble }
 pub fn Patch.is_trampled(self) -> Bool { @square.tramplings > 0 }
 pub fn Patch.is_puddled(self) -> Bool { @water > 0 and @square.is_cropland() }
@@ -79,8 +89,7 @@ pub fn Harvest.of(field: Field) -> Harvest {
     patch.water == max(water.levels(field)[i] - field.squares[i].depth, 0)
   }
 
-  puddles = water.puddles(field)
-  Harvest { patches: List.filled_by(puddles.size, i => Patch(field.squares[i], puddles[i])) }
+  Harvest { patches: patches_of(field, water.puddles(field)) }
 }
 
 pub fn Harvest.sheaves(self) -> Int { @patches.sum(patch => patch.sheaves) }

@@ -37,17 +37,19 @@ pub fn routine_from(picks: [(u8, Card)]) -> Routine {
   built
 }
 
-// The routines of the cases for drawn farms, with 7 cards and with 12.
-pub const orders_a = "lower until.grass.ahead walk end right right until.grass.ahead walk end"
+// These 7 cards win farm 1.
+pub const both_strips = "lower until.grass.ahead walk end right right until.grass.ahead walk end"
 
-pub const orders_b = "lower repeat until.grass.ahead walk end right back right "
+// These 12 plow to and fro, and skip no strip.
+pub const every_strip = "lower repeat until.grass.ahead walk end right back right "
   + "until.grass.ahead walk end left back left end"
 
 // This one looks for a puddle, and on farm 6 it takes a longer path after the first year.
-pub const orders_c = "if.no.puddle.ahead_right {orders_b} end lower until.grass.ahead walk end"
+pub const every_strip_if_dry =
+  "if.no.puddle.ahead_right {every_strip} end lower until.grass.ahead walk end"
 
 // On farm 1, this one leaves part of the second strip unplowed.
-pub const orders_d = "lower until.grass.ahead walk end right right walk walk walk walk"
+pub const strip_and_a_bit = "lower until.grass.ahead walk end right right walk walk walk walk"
 
 pub fn link_to(farm_id: Str, orders: Str) -> Text {
   "/?farm={farm_id}&orders={orders.replace(" ", "+")}"
@@ -82,6 +84,11 @@ pub fn my_farms_in(tab: BrowserTab) -> List<Text> {
   names
 }
 
+// Goes to `farms.all[index]`.
+pub fn go_to_numbered(tab: BrowserTab, index: Size) {
+  tab.click("Farm {index + 1}: {farms.all[index].name}")
+}
+
 pub fn go_to_mine(tab: BrowserTab, name: Str) {
   tab.click("My farms")
   tab.click(css(".farm-name", text: name))
@@ -91,6 +98,23 @@ pub fn go_to_mine(tab: BrowserTab, name: Str) {
 pub fn heading(tab: BrowserTab) -> Text { tab.texts(css(".brief h2")).join("") }
 
 pub fn cards_in(tab: BrowserTab) -> Text { tab.texts(css(".line .title")).join(", ") }
+
+// What `cards_in` gives at first, on farms 1 to 3.
+pub const starting_cards = "Lower plow, Until, Walk, End"
+
+pub const bring_back = "Bring back my routine"
+
+pub fn borrow(tab: BrowserTab) {
+  tab.click("Ask the old plowman")
+  tab.click("Borrow his routine")
+}
+
+pub fn solve_the_first_farm(tab: BrowserTab) {
+  for card in ["Turn right", "Turn right", "Until", "Walk"] { tab.click("Add {card}") }
+}
+
+// The percentages on the three small maps.
+pub fn crops_in(tab: BrowserTab) -> List<Text> { tab.texts(css(".field-crop")) }
 
 // Gives the drawn farm that the tab is on these cards, as another tab might.
 pub fn give_orders(tab: BrowserTab, orders: Str) {
@@ -134,10 +158,10 @@ pub fn link_from(tab: BrowserTab, button: Str) -> Text {
   "/?{(tab.copied() else "").cut('?').1 else ""}"
 }
 
-// A browser whose player has copied farm 1, and set its marks with routine A.
+// A browser whose player has copied farm 1, and set its marks with `both_strips`.
 pub fn open_marked_farm() -> BrowserTab {
   tab = open_on([copy_of(1)])
-  set_marks_with(tab, orders_a)
+  set_marks_with(tab, both_strips)
   tab
 }
 

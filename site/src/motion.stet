@@ -2,8 +2,8 @@
 import ./field { Field }
 import ./frame { center_x, center_y, open_spots }
 import ./grid { Spot }
-import ./ox { Order, Ox }
-import ./season { Season }
+import ./ox { Ox }
+import ./season { Move, Season }
 
 // What one order did. A turn curves toward `corner`, which for a straight pace is where it ends.
 pub data Stride { from: Ox, corner: Spot, to: Ox, degrees_turned: Int }
@@ -38,25 +38,15 @@ fn along(start: Int, corner: Int, end: Int, part: F64, bend: F64) -> F64 {
 
 // The ox after each order that moves him. Checks, and orders that leave him standing, aren't in it.
 pub fn path_of(season: Season) -> List<Ox> {
-  var team = copy season.start, path = List<Ox>()
-  for beat in season.beats {
-    :obeyed(order) = beat.deed else continue
-    _ = team.obey(order)
-    if order is not :lower | :lift { path.push(team.ox) }
-  }
-
-  path
+  season.moves().filter(move => move.order is not :lower | :lift).map(move => move.to)
 }
 
 // An SVG path of all the ground that he covers with the plow down, or else with it up.
 pub fn trail(season: Season, is_plowing: Bool) -> Text {
-  var team = copy season.start, pieces = Set<Text>()
-  for beat in season.beats {
-    :obeyed(order) = beat.deed else continue
-    before = team.ox
-    _ = team.obey(order)
-    if before.spot != team.ox.spot and cuts(before, order) == is_plowing {
-      pieces.add(piece_for(Stride.between(before, team.ox)))
+  var pieces = Set<Text>()
+  for move in season.moves() {
+    if move.from.spot != move.to.spot and cuts(move) == is_plowing {
+      pieces.add(piece_for(Stride.between(move.from, move.to)))
     }
   }
 
@@ -65,7 +55,7 @@ pub fn trail(season: Season, is_plowing: Bool) -> Text {
   path
 }
 
-fn cuts(ox: Ox, order: Order) -> Bool { ox.is_plowing and order != :back }
+fn cuts(move: Move) -> Bool { move.from.is_plowing and move.order != :back }
 
 fn piece_for(stride: Stride) -> Text {
   "M{point(stride.from.spot)}Q{point(stride.corner)} {point(stride.to.spot)}"

@@ -1,7 +1,7 @@
 import test_tabs { BrowserTab, css, open_tab }
 import ./helpers {
-  cards_in, copy_of, drawn_id, go_to_mine, heading, make_farm, my_farms_in, open_marked_farm,
-  open_on, orders_a, ribbons_in, set_marks_with,
+  both_strips, bring_back, cards_in, copy_of, crops_in, drawn_id, go_to_mine, heading, make_farm,
+  my_farms_in, open_marked_farm, open_on, ribbons_in, set_marks_with,
 }
 
 with test_tabs
@@ -19,7 +19,7 @@ test "a new farm has the land and years of the one that it was made on, and noth
   expect tab.texts(css(".field-name")) == ["First field", "Second field", "Third field"]
   expect tab.is_visible("No marks yet.") and not tab.is_visible("Ask the old plowman")
   for label in ["Add Lower plow", "Add Until", "Add Walk", "Harvest"] { tab.click(label) }
-  expect tab.texts(css(".field-crop")) == ["50%", "60%", "45%"]
+  expect crops_in(tab) == ["50%", "60%", "45%"]
 
   tab.reload()
   expect heading(tab) == "My farm2 years" and tab.is_visible("3 cards")
@@ -119,17 +119,17 @@ test "a farm that's made, played, redrawn and deleted leaves no trace, and chang
   tab.click("Redraw")
   tab.type("Years", "1")
   for label in ["Done", "Add Walk", "Clear the routine"] { tab.click(label) }
-  set_marks_with(tab, orders_a)
+  set_marks_with(tab, both_strips)
   for label in ["Delete", "Cancel"] { tab.click(label) }
   expect heading(tab) == "South1 year" and ribbons_in(tab) == 3
-  expect tab.is_visible("Bring back my routine")
+  expect tab.is_visible(bring_back)
 
   for label in ["Delete", "Delete it"] { tab.click(label) }
   expect heading(tab) == "There and Back2 years" and all_stored(tab) == before
   expect not tab.is_visible("Delete") and not tab.is_visible("Redraw")
 
   make_farm(tab, "South")
-  expect cards_in(tab) == "" and not tab.is_visible("Bring back my routine")
+  expect cards_in(tab) == "" and not tab.is_visible(bring_back)
   tab.click("My farms")
   expect tab.count(css("[aria-checked=true] .won")) == 0 and tab.count(css(".farm-list .won")) == 3
 }

@@ -18,7 +18,12 @@ pub view Picture(number: Size, children: view(), ...svg) {
   live stride = Stride.between(@before.ox, @after.ox)
   live throws = motion.throws(@before.field, @after.field)
 
-  <FieldMap outline={current.farm.fields[number].plot.field} scene={@scene} ...>
+  <FieldMap
+    outline={current.farm.fields[number].plot.field}
+    scene={@scene}
+    stage={playback.stage}
+    ...
+  >
     children()
     if playback.stage == :planning { <Trail season={@season}/> }
     if not playback.is_playing and timeline.beat_at(@season, playback.tick) is some(beat) {

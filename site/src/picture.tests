@@ -1,7 +1,7 @@
 import test_tabs { BrowserTab, css, open_tab }
 import ./drawing { Draft, Drawing }
 import ./farms
-import ./helpers { give_orders, link_to, open_on, plot_of }
+import ./helpers { borrow, crops_in, give_orders, link_to, open_on, plot_of }
 import ./sketch { Sketch }
 
 with test_tabs
@@ -48,8 +48,7 @@ test "a puddle on grass is drawn, but the ledger counts only those on the crop" 
   // In The Crook, the plow throws soil onto the mouth of a lane of grass, and dams it.
   tab = open_tab("/")
   tab.click("Farm 3: The Crooked Mile")
-  tab.click("Ask the old plowman")
-  tab.click("Borrow his routine")
+  borrow(tab)
   tab.click("Harvest")
   expect puddles(tab, small_map(2)) == [(7, 3), (7, 4)]
   expect tab.texts(css(".ledger tbody tr > :nth-child(6)")) == ["0", "0", "0"]
@@ -212,13 +211,13 @@ test "he plows along a puddle that his own soil is filling" {
   set_time_limit(2m)
   tab = open_tab(link_to("old-ridges", "lower walk until.no.puddle.right walk end"))
   _ = step_through_year(tab, strip(2, 12) + strip(3, 12))
-  expect tab.texts(css(".field-crop")) == ["25%", "10%", "15%"]
+  expect crops_in(tab) == ["25%", "10%", "15%"]
   expect tab.texts(css(".ledger tbody tr > :nth-child(6)")) == ["12", "24", "25"]
 
   _ = step_through_year(tab, strip(3, 12))
-  expect tab.texts(css(".field-crop")) == ["2%", "1%", "1%"]
+  expect crops_in(tab) == ["2%", "1%", "1%"]
   tab.click("Harvest")
-  expect tab.texts(css(".field-crop")) == ["2%", "1%", "1%"]
+  expect crops_in(tab) == ["2%", "1%", "1%"]
 }
 
 test "he finds a puddle that he has made only the next year" {

@@ -49,7 +49,10 @@ pub live stage: Stage = if @leases.is_empty() {
   :harvest
 }
 
-pub fn scene_of(team: Team) -> Scene { Scene.of(team, @stage, desk.routine) }
+// This is a value of its own, so that an edit that doesn't change it makes no new scenes.
+live looks_for_puddles = desk.routine.has_puddle_check()
+
+pub fn scene_of(team: Team) -> Scene { Scene.of(team, @stage, @looks_for_puddles) }
 
 // A year in which he takes the last one's path in every field has nothing new to watch.
 live is_time_lapse = @year > 0

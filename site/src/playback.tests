@@ -1,6 +1,8 @@
 import test_tabs { BrowserTab, css, open_tab, wait }
 import ./drawing { Draft, Drawing }
-import ./helpers { give_orders, link_to, open_on, orders_c, plot_of }
+import ./helpers {
+  every_strip_if_dry, give_orders, link_to, open_on, plot_of, ribbons_in, solve_the_first_farm,
+}
 import ./sketch { Sketch }
 
 with test_tabs
@@ -157,17 +159,17 @@ test "a loop that he's stuck in is pointed out" {
 test "when another tab changes the routine, the old one's plowing wins no ribbon" {
   set_time_limit(2m)
   one = open_slowly()
-  for card in ["Turn right", "Turn right", "Until", "Walk"] { one.click("Add {card}") }
+  solve_the_first_farm(one)
   other = open_slowly()
   one.click("Plow")
   wait(1s)
   other.click("Clear the routine")
   wait(10s)
-  expect commentary(one).starts_with("The plan") and one.count(css(".goals .won")) == 0
+  expect commentary(one).starts_with("The plan") and ribbons_in(one) == 0
 
   other.click("Undo")
   one.click("Harvest")
-  expect one.count(css(".goals .won")) == 3 and other.count(css(".goals .won")) == 3
+  expect ribbons_in(one) == 3 and ribbons_in(other) == 3
 }
 
 // How many whole paces go by in a second, from the start of the year after this one.
@@ -181,7 +183,7 @@ fn paces_after(tab: BrowserTab, year: Int) -> Int {
 
 test "a year with a new path plays at the chosen speed, and one that repeats it is a time lapse" {
   set_time_limit(2m)
-  tab = open_tab(link_to("old-ridges", orders_c))
+  tab = open_tab(link_to("old-ridges", every_strip_if_dry))
   tab.set_frame_rate(10)
   tab.type("Speed", "Amble")
   tab.click("Plow")

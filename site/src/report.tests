@@ -1,5 +1,7 @@
 import test_tabs { BrowserTab, css, open_tab }
-import ./helpers { link_to, orders_a, orders_c }
+import ./helpers {
+  borrow, both_strips, crops_in, every_strip_if_dry, link_to, ribbons_in, solve_the_first_farm,
+}
 
 with test_tabs
 
@@ -8,11 +10,6 @@ fn ledger(tab: BrowserTab) -> List<Text> {
 }
 
 fn verdict(tab: BrowserTab) -> Text { tab.texts(css(".verdict p > *")).join(" ") }
-fn ribbons_won(tab: BrowserTab) -> Int { tab.count(css(".goals .won")) }
-
-fn solve_the_first_farm(tab: BrowserTab) {
-  for card in ["Turn right", "Turn right", "Until", "Walk"] { tab.click("Add {card}") }
-}
 
 test "half a job leaves the rent short, and the map and the ledger show what was missed" {
   tab = open_tab("/")
@@ -23,9 +20,9 @@ test "half a job leaves the rent short, and the map and the ledger show what was
     "Long Tongue | 45% | 40 of 88 | 12 | 0 | 0 | 0",
   ]
   expect verdict(tab) == "The rent is short. Long Tongue gave 45%, and every field has to give 90%."
-  expect tab.texts(css(".field-crop")) == ["50%", "60%", "45%"]
+  expect crops_in(tab) == ["50%", "60%", "45%"]
   expect tab.count(css(".big-map .missed")) == 9 and tab.count(css(".big-map .ear")) == 36
-  expect ribbons_won(tab) == 0 and not tab.is_visible("Next farm")
+  expect ribbons_in(tab) == 0 and not tab.is_visible("Next farm")
   expect tab.count(css(".verdict")) == 1 and tab.count(css(".verdict.paid")) == 0
 }
 
@@ -55,14 +52,14 @@ test "ribbons are won at the last harvest, and are kept" {
   tab = open_tab("/")
   solve_the_first_farm(tab)
   tab.click("Harvest of year 1")
-  expect ribbons_won(tab) == 0
+  expect ribbons_in(tab) == 0
   tab.click("Harvest")
   expect verdict(tab) == "All three ribbons! A prize crop in every field, with 7 cards."
 
   tab.click("Add Lift plow")
   tab.click("Harvest")
   tab.reload()
-  expect ribbons_won(tab) == 3 and tab.count(css(".pips .won")) == 3
+  expect ribbons_in(tab) == 3 and tab.count(css(".pips .won")) == 3
 }
 
 test "a long routine wins the prize but not the last ribbon, and opens the way on" {
@@ -71,9 +68,9 @@ test "a long routine wins the prize but not the last ribbon, and opens the way o
   tab.click("Add Lower plow")
   tab.click("Harvest")
   expect verdict(tab) == "A prize crop! It took 8 cards. Can you do it in 7?"
-  expect ribbons_won(tab) == 2
+  expect ribbons_in(tab) == 2
   tab.click("Next farm")
-  expect tab.has_text(css(".brief"), "The Balks") and ribbons_won(tab) == 0
+  expect tab.has_text(css(".brief"), "The Balks") and ribbons_in(tab) == 0
   expect tab.count(css(".verdict")) == 0 and ledger(tab).is_empty()
 }
 
@@ -82,11 +79,10 @@ test "the goals and the verdict give the rent and the prize, which differ" {
   tab.click("Farm 7: The Gores")
   expect tab.texts(css(".goals small"))
     == ["75% in each field", "88% in each field", "the prize in 12 cards"]
-  tab.click("Ask the old plowman")
-  tab.click("Borrow his routine")
+  borrow(tab)
   tab.click("Harvest")
   expect verdict(tab) == "The rent is paid. Slant Acre gave 83%, and the prize takes 88%."
-  expect ribbons_won(tab) == 1
+  expect ribbons_in(tab) == 1
 }
 
 test "a year's figures aren't shown until it has been reaped" {
@@ -101,8 +97,7 @@ test "a year's figures aren't shown until it has been reaped" {
 
 // Both strips of the first farm are plowed, and then he shuffles about on the last three squares.
 // They're trampled once, twice and once, which costs each field four sheaves.
-const shuffle = "/?farm=there-and-back&orders=lower+until.grass.ahead+walk+end+right+right"
-  + "+until.grass.ahead+walk+end+lift+back+back+walk+walk"
+const shuffle = link_to("there-and-back", "{both_strips} lift back back walk walk")
 
 test "a square that's trampled twice loses two sheaves, and is counted and marked once" {
   tab = open_tab(shuffle)
@@ -119,12 +114,12 @@ test "a crop is marked in red just when it's under the rent" {
   // The rent is 90% and the prize 100%.
   tab = open_tab(shuffle)
   tab.click("Harvest")
-  expect tab.texts(css(".field-crop")) == ["94%", "90%", "95%"] and ribbons_won(tab) == 1
+  expect crops_in(tab) == ["94%", "90%", "95%"] and ribbons_in(tab) == 1
   expect tab.count(css(":is(.ledger, .fields) .danger")) == 0
 
   tab.click("Add Back up")
   tab.click("Harvest")
-  expect tab.texts(css(".field-crop")) == ["93%", "87%", "94%"]
+  expect crops_in(tab) == ["93%", "87%", "94%"]
   expect tab.texts(css(".ledger .danger")) == ["87%"]
   expect tab.texts(css(".field-crop.danger")) == ["87%"]
 }
@@ -137,7 +132,7 @@ test "the row of years gives the poorest field's crop, whichever field that is" 
   // Stair Field is the poorest for two years, and then Great Flat floods.
   tab.click("Farm 4: Broad Acre")
   tab.click("Harvest of year 3")
-  expect tab.texts(css(".field-crop")) == ["4%", "6%", "5%"]
+  expect crops_in(tab) == ["4%", "6%", "5%"]
   expect tab.texts(css(".years strong")) == ["16%", "11%", "4%", "·"]
 }
 
@@ -178,22 +173,20 @@ test "there's no puddle on the hedge, and a puddle test counts as one card" {
     expect tab.is_visible("He stops at line 2, because the hedge is in the way.")
   }
 
-  tab.visit(link_to("there-and-back", "if.no.puddle.ahead_right {orders_a} end"))
+  tab.visit(link_to("there-and-back", "if.no.puddle.ahead_right {both_strips} end"))
   for label in ["Use it", "Harvest"] { tab.click(label) }
-  expect tab.texts(css(".field-crop")) == ["100%", "100%", "100%"]
-  expect tab.is_visible("8 cards") and ribbons_won(tab) == 2
+  expect crops_in(tab) == ["100%", "100%", "100%"]
+  expect tab.is_visible("8 cards") and ribbons_in(tab) == 2
 }
 
-fn crops(tab: BrowserTab) -> Text { tab.texts(css(".field-crop")).join(" ") }
-
 test "a year's button goes to its harvest, though that year is longer than the one on show" {
-  tab = open_tab(link_to("old-ridges", orders_c))
+  tab = open_tab(link_to("old-ridges", every_strip_if_dry))
   tab.click("Harvest")
-  expect crops(tab) == "62% 55% 57%" and tab.is_visible("Harvest 3 of 3")
+  expect crops_in(tab) == ["62%", "55%", "57%"] and tab.is_visible("Harvest 3 of 3")
   tab.click("Harvest of year 1, 10%")
-  expect crops(tab) == "25% 10% 15%" and tab.is_visible("Harvest 1 of 3")
+  expect crops_in(tab) == ["25%", "10%", "15%"] and tab.is_visible("Harvest 1 of 3")
   tab.click("Harvest of year 2, 55%")
-  expect crops(tab) == "62% 55% 57%" and tab.is_visible("Harvest 2 of 3")
+  expect crops_in(tab) == ["62%", "55%", "57%"] and tab.is_visible("Harvest 2 of 3")
   expect tab.value("Time of year") == tab.attribute("Time of year", "max")
 }
 

@@ -1,11 +1,8 @@
 import test_tabs { BrowserTab, css, open_blank_tab, open_tab }
 import ./farms
-import ./helpers { routine_from, routine_of }
+import ./helpers { bring_back, cards_in, go_to_numbered, routine_from, routine_of, starting_cards }
 import ./routine { Card }
 
-const starting_cards = "Lower plow, Until, Walk, End"
-
-fn cards(tab: BrowserTab) -> Text { tab.texts(css(".line .title")).join(", ") }
 fn save_in(tab: BrowserTab) -> Text { tab.stored(:local, "ox.routines") else "" }
 
 fn messages(tab: BrowserTab) -> List<Text> {
@@ -28,15 +25,15 @@ test "a damaged routine resets only its own farm, and the page says so once" wit
   tab.store(:local, "ox.routines", damaged)
   tab.reload()
   message = "Your routine for The Balks couldn’t be read."
-  expect tab.is_visible(message) and cards(tab) == starting_cards
+  expect tab.is_visible(message) and cards_in(tab) == starting_cards
 
   tab.reload()
   expect not tab.is_visible(message)
   tab.click("Add Walk")
   tab.reload()
-  expect cards(tab) == "{starting_cards}, Walk"
+  expect cards_in(tab) == "{starting_cards}, Walk"
   tab.click("Farm 1: There and Back")
-  expect cards(tab) == "{starting_cards}, Back up"
+  expect cards_in(tab) == "{starting_cards}, Back up"
   expect tab.stored(:local, "ox.routines.unread") == damaged
 }
 
@@ -71,13 +68,13 @@ test "wherever a save is damaged, and however, only that routine or spare is los
   expect messages(tab).is_empty() and tab.stored(:local, "ox.routines.unread") == save
 
   for number, (routine, spare) in [("Walk", "Turn right"), ("Turn left", "Back up")] {
-    tab.click("Farm {number + 1}: {farms.all[number].name}")
-    expect cards(tab) == if place == number { starting_cards } else { routine }
+    go_to_numbered(tab, number)
+    expect cards_in(tab) == if place == number { starting_cards } else { routine }
     if place == number + 2 {
-      expect not tab.is_visible("Bring back my routine")
+      expect not tab.is_visible(bring_back)
     } else {
-      tab.click("Bring back my routine")
-      expect cards(tab) == spare
+      tab.click(bring_back)
+      expect cards_in(tab) == spare
     }
   }
 }
@@ -85,14 +82,15 @@ test "wherever a save is damaged, and however, only that routine or spare is los
 test "a save that can't be read at all is set aside, and the page says so once" with test_tabs {
   save = each("", "junk", "[]", `{"routines":{"balks":{"li`, `{"routines":7}`, `{"routinez":{}}`)
   tab = open_with(save)
-  expect messages(tab) == ["Your saved routines couldn’t be read."] and cards(tab) == starting_cards
+  expect messages(tab) == ["Your saved routines couldn’t be read."]
+    and cards_in(tab) == starting_cards
   tab.reload()
   expect messages(tab).is_empty() and tab.stored(:local, "ox.routines.unread") == save
 }
 
 test "a save from before there were spares still opens" with test_tabs {
   tab = open_with(`{"routines":{"there-and-back":{"lines":[{"id":4,"card":{"order":"back"}}]}}}`)
-  expect cards(tab) == "Back up" and messages(tab).is_empty()
+  expect cards_in(tab) == "Back up" and messages(tab).is_empty()
   expect tab.stored(:local, "ox.routines.unread") is none
 }
 
@@ -111,11 +109,11 @@ test "damage that comes while the page is open is told of before it's saved over
   (tab, other) = (open_tab("/"), open_tab("/"))
   tab.store(:local, "ox.routines", damaged_balks, is_heard: each(true, false))
   tab.click(each("Add Back up", "Clear the routine"))
-  edited = cards(tab)
+  edited = cards_in(tab)
   other.click("Add Walk")
   other.click("Undo")
   expect messages(tab) == ["Your routine for The Balks couldn’t be read."]
-  expect messages(other).is_empty() and cards(other) == edited
+  expect messages(other).is_empty() and cards_in(other) == edited
   expect tab.stored(:local, "ox.routines.unread") == damaged_balks
 }
 
@@ -126,12 +124,12 @@ test "while storage is full, damage is told of once and the text stays put" with
   tab.visit("/")
   for _ in 0..2 { tab.click("Add Back up") }
   expect messages(tab) == ["Your routine for The Balks couldn’t be read."]
-  expect cards(tab) == "{starting_cards}, Back up, Back up" and save_in(tab) == damaged_balks
+  expect cards_in(tab) == "{starting_cards}, Back up, Back up" and save_in(tab) == damaged_balks
 
   tab.set_storage_full(false)
   tab.click("Add Walk")
   tab.reload()
-  expect cards(tab) == "{starting_cards}, Back up, Back up, Walk" and messages(tab).is_empty()
+  expect cards_in(tab) == "{starting_cards}, Back up, Back up, Walk" and messages(tab).is_empty()
   expect tab.stored(:local, "ox.routines.unread") == damaged_balks
 }
 

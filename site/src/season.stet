@@ -22,7 +22,6 @@ pub data Season { start: Team, beats: List<Beat>, finish: Team, ending: Ending }
 pub fn Season.new(field: Field, gate: Spot, routine: Routine) -> Season {
   require field.is_open(gate)
   claim result.start.field == field and result.start.ox == Ox { spot: gate }
-  claim every i, patch in Harvest.of(field).patches { result.start.rain[i] == patch.water }
   claim result.finish.field.total_soil == field.total_soil
   claim every spot: Spot { result.finish.field.is_open(spot) == field.is_open(spot) }
   claim result.finish == replayed(result.start, result.beats)
@@ -31,6 +30,11 @@ pub fn Season.new(field: Field, gate: Spot, routine: Routine) -> Season {
   claim is_as_written(routine, result.start, result.beats)
   claim stops_at_next_card(result.ending, routine, result.beats)
   claim terminates
+
+  // The rain lies as a harvest map of the field would have it. Nothing here makes that map, so the
+  // proofs in lease.stet have to be told that it could be made.
+  claim Harvest.of(field) returns _
+  claim every i, patch in Harvest.of(field).patches { result.start.rain[i] == patch.water }
 
   start = Team(field, Ox { spot: gate })
   var team = start, beats = List<Beat>()
@@ -248,9 +252,31 @@ pub fn Season.team_after(self, beat_count: Size) -> Team {
   claim result.rain == @start.rain
   claim result == replayed(@start, @beats[..beat_count])
 
+  @replay(beat_count, (_, _) => {})
+}
+
+// An order that he obeyed, with the ox as he was before it and after.
+pub data Move { order: Order, from: Ox, to: Ox }
+
+pub fn Season.moves(self) -> List<Move> {
+  var moves = List<Move>()
+  _ = @replay(@beats.size, (order, to) => {
+    from = moves.last()?.to else @start.ox
+    moves.push(Move { order, from, to })
+  })
+
+  moves
+}
+
+// Obeys the orders among the first beats again, and shows `watch` the ox after each.
+fn Season.replay(self, beat_count: Size, watch: fn(Order, Ox)) -> Team {
+  require beat_count <= @beats.size
+
   var team = @start
   for beat in @beats[..beat_count] {
-    if beat.deed is :obeyed(order) { _ = team.obey(order) }
+    :obeyed(order) = beat.deed else continue
+    _ = team.obey(order)
+    watch(order, team.ox)
   }
 
   team

@@ -1,7 +1,8 @@
 import test_tabs { BrowserTab, css, open_tab, wait }
 import ./helpers {
-  cards_in, copy_of, drawn_id, give_orders, heading, link_from, link_to_dip, marks_in, my_farms_in,
-  open_marked_farm, open_on, orders_a, ribbons_in, routine_of,
+  both_strips, bring_back, cards_in, copy_of, crops_in, drawn_id, give_orders, heading, link_from,
+  link_to_dip, marks_in, my_farms_in, open_marked_farm, open_on, ribbons_in, routine_of,
+  starting_cards,
 }
 
 with test_tabs
@@ -12,14 +13,12 @@ test "a copied link opens the same farm and routine for a friend" {
   tab = open_tab("/")
   tab.click("Farm 2: The Balks")
   tab.click("Add Turn left")
-  tab.click("Copy a link to this routine")
-  copied = tab.copied() else ""
-  query = copied.cut('?').1 else ""
-  expect query == "farm=balks&orders=lower+until.grass.ahead+walk+end+left"
+  sent = link_from(tab, "Copy a link to this routine")
+  expect sent == "/?farm=balks&orders=lower+until.grass.ahead+walk+end+left"
 
-  friend = open_tab("/?{query}", browser: "friend")
+  friend = open_tab(sent, browser: "friend")
   expect friend.has_text(css(".brief"), "The Balks")
-  expect friend.texts(css(".line .title")) == ["Lower plow", "Until", "Walk", "End", "Turn left"]
+  expect cards_in(friend) == "Lower plow, Until, Walk, End, Turn left"
   expect not friend.address().contains("farm")
 }
 
@@ -32,7 +31,7 @@ test "a link asks before it replaces the player's own work" {
   expect tab.is_visible("0 cards")
   tab.visit(link)
   tab.click("Use it")
-  expect tab.texts(css(".line .title")) == ["Repeat", "If", "Walk", "End", "End"]
+  expect cards_in(tab) == "Repeat, If, Walk, End, End"
 }
 
 test "a damaged link changes nothing" {
@@ -56,7 +55,7 @@ test "wherever a link is cut short, it says what's wrong and offers nothing for 
   for size in "/?farm=".size..whole.size {
     tab.visit(whole.first_bytes(size))
     expect not tab.is_visible("Use it") and tab.has_text(css("body"), "That link")
-    expect tab.texts(css(".line .title")) == ["Lift plow"]
+    expect cards_in(tab) == "Lift plow"
   }
 
   tab.visit(whole)
@@ -128,7 +127,7 @@ test "Share sends a drawn farm, and then offers the routine" {
   friend.visit(sent)
   friend.click("Use it")
   expect my_farms_in(friend).size == 1 and friend.is_visible("8 cards")
-  friend.click("Bring back my routine")
+  friend.click(bring_back)
   expect cards_in(friend) == "Walk"
 
   third = open_tab(sent, browser: "third")
@@ -152,7 +151,7 @@ test "a link with both kinds of farm opens the drawn one, and a link with neithe
   expect heading(tab) == "Dip1 year" and cards_in(tab) == "Lift plow, Walk"
   expect tab.count(css("dialog, [data-kind]")) == 0
   tab.click("Farm 2: The Balks")
-  expect cards_in(tab) == "Lower plow, Until, Walk, End"
+  expect cards_in(tab) == starting_cards
 }
 
 test "while storage is full, a drawn farm's link says so, and its routine lands on no other farm" {
@@ -160,13 +159,13 @@ test "while storage is full, a drawn farm's link says so, and its routine lands 
   tab.set_storage_full(true)
   tab.visit("{link_to_dip()}&orders=walk")
   expect tab.is_visible("This browser couldn’t save the farm.")
-  expect heading(tab) == "There and Back2 years" and cards_in(tab) == "Lower plow, Until, Walk, End"
+  expect heading(tab) == "There and Back2 years" and cards_in(tab) == starting_cards
   tab.click("My farms")
   expect tab.texts(css(".farm-list [role^=menuitem]")) == ["None yet. Try “Make a farm”."]
 }
 
 test "a link whose farm is cut short changes nothing" {
-  packed = copy_of(1).with_plowman(routine_of(orders_a)).packed()
+  packed = copy_of(1).with_plowman(routine_of(both_strips)).packed()
   tab = open_tab("/")
   for size in [0, packed.size / 2, packed.size - 1] {
     for rest in ["", "&orders=walk"] {
@@ -189,7 +188,7 @@ test "a whole farm is added even if the routine after it is damaged or empty" {
 test "a farm that differs only in its plowman's routine is added beside the other" {
   tab = open_on([copy_of(1)])
   before = tab.stored(:local, drawn_id(0))
-  tab.visit("/?drawn={copy_of(1).with_plowman(routine_of(orders_a)).packed()}")
+  tab.visit("/?drawn={copy_of(1).with_plowman(routine_of(both_strips)).packed()}")
   expect my_farms_in(tab) == ["My farm", "My farm"] and marks_in(tab) == "90%, 100%, 7 cards"
   expect tab.stored(:local, drawn_id(0)) == before
 }
@@ -219,14 +218,14 @@ test "a puddle test that's built from the menus is saved, followed and shared" {
   tab.type("Ground for Until, line 2", "no puddle")
   tab.type("Direction for Until, line 2", "ahead right")
   tab.reload()
-  expect cards_in(tab) == "Lower plow, Until, Walk, End" and tab.is_visible("3 cards")
+  expect cards_in(tab) == starting_cards and tab.is_visible("3 cards")
 
   tab.click("Harvest of year 1")
-  expect tab.texts(css(".field-crop")) == ["25%", "10%", "15%"]
+  expect crops_in(tab) == ["25%", "10%", "15%"]
   expect tab.texts(css(".ledger tbody tr > :nth-child(6)")) == ["12", "24", "25"]
   for year in [2, 3] {
     tab.click("Harvest of year {year}")
-    expect tab.texts(css(".field-crop")) == ["0%", "0%", "0%"]
+    expect crops_in(tab) == ["0%", "0%", "0%"]
     expect tab.count(css("[role=tab] .ox[transform='translate(40.0 40.0) rotate(0)']")) == 3
   }
 

@@ -46,7 +46,7 @@ pub view Pegs() {
     >
       <rect x="-20" y="-20" width="40" height="40"/>
       if @shows_depths {
-        <text x="-17" y="-7">"{@scene.at(square).square.depth}"</text>
+        <text x="-17" y="-7">"{@scene.patches[square.index()].square.depth}"</text>
       }
     </g>
   }
@@ -64,7 +64,7 @@ pub view Survey() {
     </header>
     <Section/>
     <p class="square-note" aria-live={if playback.is_playing { "off" } else { "polite" }}>
-      {describe(@scene.at(@spot), @scene.stage)}
+      {describe(@scene.patches[@spot.index()], playback.stage)}
     </p>
     <p class="soil-total">"{@total} units of soil, {@on_cropland} of them on the cropland."</p>
   </section>
@@ -103,14 +103,14 @@ view Section() {
   live width = F64(section_width) / F64(@count)
 
   // The scale only shrinks for a ridge that wouldn't fit.
-  live deepest = @column.map(it => @scene.at(it).square.depth).max() else 0
+  live deepest = @column.map(it => @scene.patches[it.index()].square.depth).max() else 0
   live unit = 78.0 / F64(max(@deepest, 10))
 
   <svg class="section" viewBox="0 0 {section_width} 110" role="img" aria-label="The soil’s depths">
     <rect class="rock" y={section_floor} width={section_width} height="18"/>
     for i, place in @column key place.row {
       <g transform="translate({F64(i) * @width} {section_floor})" class.chosen={place == @spot}>
-        <Core patch={@scene.at(place)} width={@width} unit={@unit}/>
+        <Core patch={@scene.patches[place.index()]} width={@width} unit={@unit}/>
       </g>
     }
     <text class="compass" x="6" y="13">"north"</text>
@@ -131,7 +131,7 @@ view Core(patch: Patch, width: F64, unit: F64) {
   } else {
     <path class="top {patch.square.ground.name}" d="M0 {-@height}h{width}"/>
   }
-  if @scene.stage == :harvest {
+  if playback.stage == :harvest {
     for ear in 0..patch.sheaves {
       x = width * (F64(ear) + 0.5) / F64(patch.sheaves)
       <path class="stalk" d="M{x} {-@height}v-7q-3-4 0-9q3 5 0 9"/>
