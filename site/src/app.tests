@@ -1,5 +1,7 @@
-import test_tabs { BoundingBox, BrowserTab, css, open_tab }
-import ./helpers { borrow, cards_in, copy_of, crops_in, drawn_id, go_to_mine, open_on }
+import test_tabs { BrowserTab, css, open_tab }
+import ./helpers {
+  borrow, cards_in, copy_of, crops_in, drawn_id, go_to_mine, is_inside, open_on, screen_of,
+}
 
 with test_tabs
 
@@ -64,22 +66,17 @@ test "in a long routine, a new card is scrolled into view" {
 }
 
 // A box's edge may be drawn a fraction of a pixel from where it was scrolled to.
-fn is_inside(box: BoundingBox, frame: BoundingBox) -> Bool {
-  frame.x - 1.0 <= box.x
-    and box.x + box.width <= frame.x + frame.width + 1.0
-    and frame.y - 1.0 <= box.y
-    and box.y + box.height <= frame.y + frame.height + 1.0
-}
+const slack = 1.0
 
 fn expect_deck_and_line_in_view(tab: BrowserTab, width: Int, height: Int, line_number: Int) {
-  screen = BoundingBox { x: 0.0, y: 0.0, width: F64(width), height: F64(height) }
+  screen = screen_of(width, height)
   deck = tab.bounding_boxes(css(".deck button"))
   line = tab.bounding_box(css(".line:has([aria-label$=', line {line_number}']) .order-card"))
-  expect deck.size == 9 and is_inside(line, tab.bounding_box(css(".routine")))
+  expect deck.size == 9 and is_inside(line, tab.bounding_box(css(".routine")), slack)
 
   others = tab.bounding_boxes(css(".big-map, .masthead, .controls, [role=tooltip], [data-kind]"))
   for box in deck + [line] {
-    expect is_inside(box, screen) and not others.any(other => other.overlaps(box))
+    expect is_inside(box, screen, slack) and not others.any(other => other.overlaps(box))
   }
 }
 
@@ -150,7 +147,7 @@ fn expect_whole_names_and_crops(tab: BrowserTab) {
     (name, crop) = (css("{map} .field-name"), css("{map} .field-crop"))
     for part in [name, crop] {
       expect not tab.overflows_horizontally(part)
-      expect is_inside(tab.bounding_box(part), tab.bounding_box(css(map)))
+      expect is_inside(tab.bounding_box(part), tab.bounding_box(css(map)), slack)
     }
 
     expect not tab.bounding_box(name).overlaps(tab.bounding_box(crop))

@@ -1,5 +1,8 @@
 import test_tabs { BrowserTab, css, open_blank_tab, open_tab }
-import ./helpers { cards_in, center_of, crops_in, drag_paint, every_strip, give_orders }
+import ./helpers {
+  cards_in, center_of, crops_in, drag_paint, every_strip, give_orders, is_inside, is_ox_at,
+  screen_of, show_on_board,
+}
 
 with test_tabs
 
@@ -19,18 +22,13 @@ fn row_of(tab: BrowserTab, row: Int) -> Text {
   labels.map(label => if label.is_empty() { "#" } else { label }).join("")
 }
 
-fn has_ox_at(tab: BrowserTab, column: Int, row: Int) -> Bool {
-  place = "{center_of(column).to_fixed(1)} {center_of(row).to_fixed(1)}"
-  tab.attribute(css("#sketch .ox"), "transform") == "translate({place}) rotate(0)"
-}
-
 fn undo_button() -> Text { css("dialog button", text: "Undo") }
 
 test "the gate and the outer ring take no paint, and one Undo takes back a whole drag" {
   tab = copy_farm_4()
   drag_paint(tab, "Hedge", [(2, 2)])
   drag_paint(tab, "Grass", [(1, 2)])
-  expect has_ox_at(tab, 2, 2) and tab.is_disabled(undo_button())
+  expect is_ox_at(tab, "#sketch", 2, 2) and tab.is_disabled(undo_button())
   expect tab.count(css("#sketch .tile.hedge")) == 176 - 72
 
   drag_paint(tab, "Hedge", [(3, 3), (12, 3)])
@@ -57,14 +55,14 @@ test "a finger paints as a mouse does, and a second one is ignored" {
 test "a field without cropland is refused and shown, and the drawing stays" {
   tab = copy_farm_4()
   drag_paint(tab, "Gate", [(5, 9)])
-  tab.click(css("dialog [role=tab]", text: "Second field"))
+  show_on_board(tab, "Second field")
   drag_paint(tab, "Grass", List.filled_by(16, i => (if i % 2 == 0 { 3 } else { 11 }, 2 + i / 2)))
-  tab.click(css("dialog [role=tab]", text: "Third field"))
+  show_on_board(tab, "Third field")
   tab.click("Done")
   expect tab.is_visible("Second field has no cropland.") and row_of(tab, 9) == "22222222222###"
   expect tab.stored_keys(:local).is_empty()
-  tab.click(css("dialog [role=tab]", text: "First field"))
-  expect has_ox_at(tab, 5, 9)
+  show_on_board(tab, "First field")
+  expect is_ox_at(tab, "#sketch", 5, 9)
 }
 
 test "the field, the paints and Done are all in view, on a phone held either way" {
@@ -73,8 +71,7 @@ test "the field, the paints and Done are all in view, on a phone held either way
   for (width, height) in [(360, 640), (390, 844), (568, 320), (844, 390), (1280, 720)] {
     tab.resize(width, height)
     for box in tab.bounding_boxes(css("#sketch, dialog button, dialog input")) {
-      expect box.x >= 0.0 and box.x + box.width <= F64(width)
-      expect box.y >= 0.0 and box.y + box.height <= F64(height)
+      expect is_inside(box, screen_of(width, height))
     }
   }
 }
@@ -86,7 +83,7 @@ test "the gate can be moved by keys alone, and the ox then starts there" {
   }
 
   for key in ["o", "left", "up", "down", "down", "space"] { tab.press(key) }
-  expect has_ox_at(tab, 2, 4) and tab.has_text(css("dialog"), "Column 2, row 4: Gate")
+  expect is_ox_at(tab, "#sketch", 2, 4) and tab.has_text(css("dialog"), "Column 2, row 4: Gate")
   expect row_of(tab, 2) == "244444444442##"
 
   tab.press_in("Done", "enter")

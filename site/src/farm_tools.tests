@@ -4,7 +4,8 @@ import ./drawing { Draft, Drawing }
 import ./helpers {
   borrow, both_strips, bring_back, cards_in, copy_of, crops_in, drag_paint, drawn_id, every_strip,
   give_orders, go_to_mine, heading, link_from, link_to_dip, make_farm, marks_in, open_marked_farm,
-  open_on, plot_of, ribbons_in, routine_of, set_marks_with, starting_cards, strip_and_a_bit,
+  open_on, plot_of, redraw_square, ribbons_in, routine_of, set_marks_with, starting_cards,
+  strip_and_a_bit,
 }
 import ./sketch { Sketch }
 
@@ -73,12 +74,6 @@ test "a drawn farm's hint has no saying, and lends the routine that set the mark
   expect cards_in(tab) == plowman
 }
 
-fn redraw_square(tab: BrowserTab, paint: Str) {
-  tab.click("Redraw")
-  drag_paint(tab, paint, [(6, 3)])
-  tab.click("Done")
-}
-
 fn retype(tab: BrowserTab, box: Str, text: Str, button: Str) {
   tab.click("Redraw")
   tab.type(box, text)
@@ -89,19 +84,19 @@ test "different land takes back the ribbons, and the marks follow it" {
   set_time_limit(2m)
   tab = open_marked_farm()
   plowman = cards_in(tab)
-  redraw_square(tab, "Cropland 0 deep")
+  redraw_square(tab, "First field", "Cropland 0 deep", (6, 3))
   expect ribbons_in(tab) == 0 and cards_in(tab) == plowman and marks_in(tab) == "84%, 94%, 7 cards"
   tab.click("Harvest")
   expect tab.texts(css(".ledger tbody tr:first-child > *"))
     == ["First field", "94%", "68 of 72", "0", "1", "1", "0"]
   expect tab.has_text(css(".soil-total"), "170 units of soil") and ribbons_in(tab) == 3
 
-  redraw_square(tab, "Hedge")
+  redraw_square(tab, "First field", "Hedge", (6, 3))
   tab.click("Harvest")
   expect tab.is_visible("No marks yet.") and not tab.is_visible("Ask the old plowman")
   expect crops_in(tab)[0] == "17%" and tab.count(css(".verdict.paid")) == 0
 
-  redraw_square(tab, "Cropland 6 deep")
+  redraw_square(tab, "First field", "Cropland 6 deep", (6, 3))
   expect marks_in(tab) == "90%, 100%, 7 cards" and ribbons_in(tab) == 0
 }
 
@@ -189,21 +184,14 @@ test "he finds a puddle on drawn grass, and a routine that looks for one can set
   friend = open_tab(link_from(tab, "Share this farm"), browser: "friend")
   expect marks_in(friend) == "80%, 90%, 8 cards"
 
-  redraw_third_field(tab, "Cropland 0 deep")
+  redraw_square(tab, "Third field", "Cropland 0 deep", (5, 4))
   tab.click("Harvest")
   expect crops_in(tab) == ["90%", "100%", "0%"] and tab.is_visible("No marks yet.")
 
-  redraw_third_field(tab, "Grass")
+  redraw_square(tab, "Third field", "Grass", (5, 4))
   expect marks_in(tab) == "80%, 90%, 8 cards" and ribbons_in(tab) == 0
   tab.click("Harvest")
   expect ribbons_in(tab) == 3
-}
-
-fn redraw_third_field(tab: BrowserTab, paint: Str) {
-  tab.click("Redraw")
-  tab.click(css("dialog [role=tab]", text: "Third field"))
-  drag_paint(tab, paint, [(5, 4)])
-  tab.click("Done")
 }
 
 test "a saved farm's marks go by the year's rain, and its ribbons stay even if it has none" {

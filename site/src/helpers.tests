@@ -1,10 +1,10 @@
 import codec
 import json
-import test_tabs { BrowserTab, css, open_blank_tab }
+import test_tabs { BoundingBox, BrowserTab, css, open_blank_tab }
 import ./drawing { Draft, Drawing }
 import ./farms
 import ./field { Field }
-import ./grid { Spot }
+import ./grid { Heading, Spot }
 import ./notation
 import ./plan { Plot }
 import ./routine { Card, Routine }
@@ -127,6 +127,16 @@ pub fn give_orders(tab: BrowserTab, orders: Str) {
 // On the board, columns and rows are counted from 1.
 pub fn center_of(count: Int) -> F64 { F64(40 * (count - 1)) }
 
+// The column and the row are counted as on the board, whichever map this is.
+pub fn is_ox_at(tab: BrowserTab, map: Str, column: Int, row: Int, facing: Heading = :east) -> Bool {
+  place = "{center_of(column).to_fixed(1)} {center_of(row).to_fixed(1)}"
+  tab.attribute(css("{map} .ox"), "transform") == "translate({place}) rotate({facing.degrees})"
+}
+
+pub fn show_on_board(tab: BrowserTab, field_name: Str) {
+  tab.click(css("dialog [role=tab]", text: field_name))
+}
+
 // Presses the first of these columns and rows, and drags through the rest.
 pub fn drag_paint(tab: BrowserTab, paint: Str, squares: [(Int, Int)]) {
   tab.click(paint)
@@ -136,6 +146,13 @@ pub fn drag_paint(tab: BrowserTab, paint: Str, squares: [(Int, Int)]) {
   }
 
   tab.pointer_up()
+}
+
+pub fn redraw_square(tab: BrowserTab, field_name: Str, paint: Str, square: (Int, Int)) {
+  tab.click("Redraw")
+  show_on_board(tab, field_name)
+  drag_paint(tab, paint, [square])
+  tab.click("Done")
 }
 
 // The rent, the prize and the count of cards.
@@ -170,4 +187,16 @@ pub fn link_to_dip() -> Text {
   sketch = `{"marks":"` + "#".repeat(17) + ">99" + "#".repeat(156) + `"}`
   dip = `{"name":"Dip","years":1,"land":[F,F,F],"plowman":"lower walk"}`.replace("F", sketch)
   "/?drawn={codec.base64_url(dip)}"
+}
+
+pub fn screen_of(width: Int, height: Int) -> BoundingBox {
+  BoundingBox { x: 0.0, y: 0.0, width: F64(width), height: F64(height) }
+}
+
+// `slack` is how many pixels the box may stick out.
+pub fn is_inside(box: BoundingBox, frame: BoundingBox, slack: F64 = 0.0) -> Bool {
+  frame.x - slack <= box.x
+    and box.x + box.width <= frame.x + frame.width + slack
+    and frame.y - slack <= box.y
+    and box.y + box.height <= frame.y + frame.height + slack
 }

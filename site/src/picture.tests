@@ -1,7 +1,7 @@
 import test_tabs { BrowserTab, css, open_tab }
 import ./drawing { Draft, Drawing }
 import ./farms
-import ./helpers { borrow, crops_in, give_orders, link_to, open_on, plot_of }
+import ./helpers { borrow, crops_in, give_orders, is_ox_at, link_to, open_on, plot_of }
 import ./sketch { Sketch }
 
 with test_tabs
@@ -172,11 +172,6 @@ test "at every step, a puddle test's answer is what the map shows on that square
     == ["000", "110", "110", "110"]
 }
 
-// Where the ox is on the large map, counted from 1 as on the drawing board.
-fn is_ox_at(tab: BrowserTab, column: Int, row: Int) -> Bool {
-  drawn(tab, ".ox", "transform").starts_with("translate({column * 40 - 40}.0 {row * 40 - 40}.0)")
-}
-
 // Steps from one harvest to the next, and gives the answers to his puddle tests. All the while, the
 // large map and the first small one have to show just these squares wet.
 fn step_through_year(tab: BrowserTab, wet: [(Int, Int)]) -> List<Bool> {
@@ -200,11 +195,11 @@ test "a puddle that he drains from eight squares away is still there until the h
   give_orders(tab, "{first_pace} {"walk ".repeat(8)} if.puddle.ahead walk end")
 
   trough = List.filled_by(10, i => (i + 3, 2))
-  expect step_through_year(tab, trough) == [true] and is_ox_at(tab, 12, 3)
+  expect step_through_year(tab, trough) == [true] and is_ox_at(tab, ".big-map", 12, 3)
   left: List<(Int, Int)> = if is_drained { [] } else { trough }
   expect puddles(tab, ".big-map") == left
   expect step_through_year(tab, left) == [not is_drained]
-  expect is_ox_at(tab, if is_drained { 11 } else { 12 }, 3)
+  expect is_ox_at(tab, ".big-map", if is_drained { 11 } else { 12 }, 3)
 }
 
 test "he plows along a puddle that his own soil is filling" {
@@ -226,7 +221,8 @@ test "he finds a puddle that he has made only the next year" {
   for year in 1..=4 {
     wet: List<(Int, Int)> = if year == 1 { [] } else { [(3, 3)] }
     expect step_through_year(tab, wet) == [year > 1]
-    expect is_ox_at(tab, 4, if year == 1 { 3 } else { 2 }) and puddles(tab, ".big-map") == [(3, 3)]
+    expect is_ox_at(tab, ".big-map", 4, if year == 1 { 3 } else { 2 }, facing: :south)
+    expect puddles(tab, ".big-map") == [(3, 3)]
     expect tab.has_text(css(".soil-total"), "264 units of soil")
   }
 }

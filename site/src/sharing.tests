@@ -1,8 +1,8 @@
 import test_tabs { BrowserTab, css, open_tab, wait }
 import ./helpers {
-  both_strips, bring_back, cards_in, copy_of, crops_in, drawn_id, give_orders, heading, link_from,
-  link_to_dip, marks_in, my_farms_in, open_marked_farm, open_on, ribbons_in, routine_of,
-  starting_cards,
+  both_strips, bring_back, cards_in, copy_of, crops_in, drawn_id, give_orders, heading, is_inside,
+  link_from, link_to_dip, marks_in, my_farms_in, open_marked_farm, open_on, ribbons_in, routine_of,
+  screen_of, show_on_board, starting_cards,
 }
 
 with test_tabs
@@ -83,7 +83,7 @@ fn land_in(tab: BrowserTab) -> List<Text> {
   tab.click("Redraw")
   var squares = List<Text>()
   for name in ["First field", "Second field", "Third field"] {
-    tab.click(css("dialog [role=tab]", text: name))
+    show_on_board(tab, name)
     squares.append(tab.texts(css("#sketch .label")))
     squares.push(tab.attribute(css("#sketch .ox"), "transform") else "")
   }
@@ -262,8 +262,7 @@ const long_orders = "until.no.stubble.ahead_right end ".repeat(30)
 fn expect_message_to_fit(tab: BrowserTab, width: Int, height: Int) {
   expect not tab.overflows_horizontally(css("{any_message}, {any_message} :is(h2, p, textarea)"))
   for box in tab.bounding_boxes(css("{any_message}, {any_message} button")) {
-    expect 0.0 <= box.x and box.x + box.width <= F64(width)
-    expect 0.0 <= box.y and box.y + box.height <= F64(height)
+    expect is_inside(box, screen_of(width, height))
   }
 }
 
