@@ -10,12 +10,17 @@ import ./words
 
 with test_tabs
 
+// A choice that's listed twice is twice as likely.
+fn one_of<T: Copy>(choices: [T], edit dice: random.Rng) -> T { choices[dice.below(choices.size)] }
+
+type Change = clear | borrow | add_if | add_walk
+
 fn change_somehow(tab: BrowserTab, edit dice: random.Rng) {
-  match dice.below(4) {
-    0 if tab.is_enabled("Clear the routine") => tab.click("Clear the routine")
-    1 => borrow(tab)
-    2 => tab.click("Add If")
-    else => tab.click("Add Walk")
+  match one_of(Change.all, edit dice) {
+    :clear if tab.is_enabled("Clear the routine") => tab.click("Clear the routine")
+    :borrow => borrow(tab)
+    :add_if => tab.click("Add If")
+    :add_walk | :clear => tab.click("Add Walk")
   }
 }
 
@@ -115,6 +120,12 @@ fn follow_link(tab: BrowserTab, number: Size, orders: Str) {
   if tab.is_visible("Use it") { tab.click("Use it") }
 }
 
+type Act = clear | borrow | follow_link | bring_back | undo | redo | reload | add
+
+const acts: List<Act> = [
+  :clear, :borrow, :follow_link, :bring_back, :bring_back, :undo, :redo, :reload, :add, :add,
+]
+
 test "whatever is done, in either tab, the last routine of one's own to be replaced can come back" {
   set_time_limit(2m)
   var dice = random.new(each(0..6))
@@ -132,41 +143,42 @@ test "whatever is done, in either tab, the last routine of one's own to be repla
     has_other_spare = known.spare is some(spare) and spare != known.routine
     expect tab.is_visible(bring_back) == has_other_spare
 
-    step = dice.below(10)
-    match step {
-      0 => if tab.is_enabled("Clear the routine") { tab.click("Clear the routine") }
-      1 => borrow(tab)
-      2 => follow_link(
+    act = one_of(acts, edit dice)
+    match act {
+      :clear => if tab.is_enabled("Clear the routine") { tab.click("Clear the routine") }
+      :borrow => borrow(tab)
+      :follow_link => follow_link(
         tab,
         number,
-        ["lift walk", "lower until.grass.ahead walk end"][dice.below(2)],
+        one_of(["lift walk", "lower until.grass.ahead walk end"], edit dice),
       )
-      3 | 4 => if has_other_spare {
+      :bring_back => if has_other_spare {
         tab.click(bring_back)
         expect cards_in(tab) == known.spare
       }
-      5 => if tab.is_enabled("Undo") {
+      :undo => if tab.is_enabled("Undo") {
         tab.press("ctrl+z")
         known = trail.done.pop() else panic("nothing was done")
         trail.undone.push(before)
       }
-      6 => if tab.is_enabled("Redo") {
+      :redo => if tab.is_enabled("Redo") {
         tab.press("ctrl+shift+z")
         known = trail.undone.pop() else panic("nothing was undone")
         trail.done.push(before)
       }
-      7 => tab.reload()
-      else => tab.click("Add Back up")
+      :reload => tab.reload()
+      :add => tab.click("Add Back up")
     }
 
-    if step is 5 | 6 {
+    if act is :undo | :redo {
       expect cards_in(tab) == known.routine
     } else if saved_in(tab).holding_for(farms.all[number]) != was_saved {
       trail.done.push(before)
     }
 
     is_own = not ["", starting_cards, titles_of(farms.all[number].example)].has(known.routine)
-    if step <= 4 and is_own and cards_in(tab) != known.routine { known.spare = known.routine }
+    is_replacement = act is :clear | :borrow | :follow_link | :bring_back
+    if is_replacement and is_own and cards_in(tab) != known.routine { known.spare = known.routine }
     known.routine = cards_in(tab)
   }
 }
@@ -293,6 +305,13 @@ fn expect_step(
   expect stored_pair(tab) == expected and cards_in(tab) == titles_of(expected.0)
 }
 
+type Happening = undo | redo | save_elsewhere | bring_back | change
+
+const happenings: List<Happening> = [
+  :undo, :undo, :redo, :save_elsewhere, :bring_back, :bring_back, :change, :change, :change,
+  :change,
+]
+
 test "Undo and Redo save each routine and spare that there was, but never over another tab's" {
   set_time_limit(2m)
   var dice = random.new(each(0..6))
@@ -301,15 +320,15 @@ test "Undo and Redo save each routine and spare that there was, but never over a
   var done = List<(Routine, Routine?)>(), undone = List<(Routine, Routine?)>()
   for turn in 1..=24 {
     before = stored_pair(tab)
-    match dice.below(10) {
-      0 | 1 => expect_step(tab, "ctrl+z", edit done, edit undone)
-      2 => expect_step(tab, "ctrl+shift+z", edit undone, edit done)
-      3 => {
+    match one_of(happenings, edit dice) {
+      :undo => expect_step(tab, "ctrl+z", edit done, edit undone)
+      :redo => expect_step(tab, "ctrl+shift+z", edit undone, edit done)
+      :save_elsewhere => {
         store_spare(tab, "lift ".repeat(turn), dice.below(2) == 0)
         (done, undone) = ([], [])
       }
-      step => {
-        if step <= 5 and tab.is_visible(bring_back) {
+      own_edit => {
+        if own_edit == :bring_back and tab.is_visible(bring_back) {
           tab.click(bring_back)
         } else {
           change_somehow(tab, edit dice)
