@@ -1,5 +1,6 @@
 import codec
 import json
+import random
 import test_tabs { BoundingBox, BrowserTab, css, open_blank_tab }
 import ./drawing { Draft, Drawing }
 import ./farms
@@ -8,7 +9,8 @@ import ./grid { Heading, Spot }
 import ./notation
 import ./plan { Plot }
 import ./routine { Card, Routine }
-import ./saves
+import ./saves { Saved }
+import ./words
 
 // Makes a plot from its rows, and puts a hedge round them.
 pub fn plot_of(rows: [Str]) -> Plot {
@@ -119,7 +121,7 @@ pub fn crops_in(tab: BrowserTab) -> List<Text> { tab.texts(css(".field-crop")) }
 // Gives the drawn farm that the tab is on these cards, as another tab might.
 pub fn give_orders(tab: BrowserTab, orders: Str) {
   id = json.try_decode<Text>(tab.stored(:session, "ox.drawn_farm") else "") else panic("not drawn")
-  var saved = saves.read(tab.stored(:local, "ox.routines") else "").saved
+  var saved = saved_in(tab)
   saved.routines[id] = routine_of(orders)
   tab.store(:local, "ox.routines", json.encode(saved))
 }
@@ -199,4 +201,28 @@ pub fn is_inside(box: BoundingBox, frame: BoundingBox, slack: F64 = 0.0) -> Bool
     and box.x + box.width <= frame.x + frame.width + slack
     and frame.y - slack <= box.y
     and box.y + box.height <= frame.y + frame.height + slack
+}
+
+pub fn titles_of(cards: Routine) -> Text {
+  cards.lines.map(it => words.card_title(it.card)).join(", ")
+}
+
+pub fn saved_in(tab: BrowserTab) -> Saved {
+  saves.read(tab.stored(:local, "ox.routines") else "").saved
+}
+
+// A choice that's listed twice is twice as likely.
+pub fn one_of<T: Copy>(choices: [T], edit dice: random.Rng) -> T {
+  choices[dice.below(choices.size)]
+}
+
+type Change = clear | borrow | add_if | add_walk
+
+pub fn change_somehow(tab: BrowserTab, edit dice: random.Rng) {
+  match one_of(Change.all, edit dice) {
+    :clear if tab.is_enabled("Clear the routine") => tab.click("Clear the routine")
+    :borrow => borrow(tab)
+    :add_if => tab.click("Add If")
+    :add_walk | :clear => tab.click("Add Walk")
+  }
 }
