@@ -2,17 +2,14 @@
 import fields
 import icons { Icon }
 import extra/data_table
-import widgets/dialog
-import widgets/toasts
 import ./current
 import ./desk
 import ./farm { Farm, Ribbons }
 import ./farms
 import ./guide { MapKey }
 import ./harvest { Harvest }
-import ./my_farms
 import ./playback
-import ./routine { Routine }
+import ./set_marks { SetMarksButton }
 import ./words
 
 pub view Report() {
@@ -45,39 +42,13 @@ view Verdict() {
       <span>{advice(current.farm, @ribbons, playback.percents, desk.routine.card_count())}</span>
     </p>
     if current.choice is :drawn(_, _) {
-      <button
-        data-tip="Make this the plowman’s routine"
-        on.click={set_marks(current.farm.id, desk.routine)}
-      >
-        <Icon name={icons.award}/>"Set the marks"
-      </button>
+      <SetMarksButton/>
     } else if @ribbons > 0 and current.choice is :numbered(number) and number + 1 < farms.all.size {
       <button on.click={current.go_to_numbered(number + 1)}>
         "Next farm" <Icon name={icons.arrow_right}/>
       </button>
     }
   </div>
-}
-
-action set_marks(id: Text, routine: Routine) {
-  skip if running
-
-  {
-    swap = my_farms.swap_for(id, routine)
-    if swap is some(shown)
-        and not await dialog.confirm(
-          "Replace the marks?",
-          detail: words.swap_words(shown),
-          accept: "Replace them",
-          is_destructive: true,
-        ) {
-      return
-    }
-
-    my_farms.set_marks(id, routine, swap)
-  } catch fault {
-    toasts.show(words.fault_words(fault), kind: :warning)
-  }
 }
 
 fn advice(farm: Farm, ribbons: Ribbons, percents: [Int], card_count: Size) -> Text {
