@@ -105,7 +105,7 @@ test "whatever is done, in either tab, the last routine of one's own to be repla
       trail.done.push(before)
     }
 
-    is_own = not ["", starting_cards, titles_of(farms.all[number].example)].has(known.routine)
+    is_own = not ["", starting_cards, titles_of(farms.all[number].plowman)].has(known.routine)
     is_replacement = act is :clear | :borrow | :follow_link | :bring_back
     if is_replacement and is_own and cards_in(tab) != known.routine { known.spare = known.routine }
     known.routine = cards_in(tab)

@@ -144,17 +144,17 @@ pub fn Drawing.farm(self, id: Str) -> Farm {
   claim result.years == @years and result.fields.size == 3
   claim every number in 0..3 { result.fields[number].plot == @land[number].plot() }
 
-  spec percents = last_percents(result.fields, result.example, @years)
+  spec percents = last_percents(result.fields, result.plowman, @years)
   claim (result.marks is none) == percents.any(it => it < 50)
   claim if result.marks is some(marks) {
     percents.has(marks.prize)
       and percents.all(it => it >= marks.prize)
       and marks.rent == marks.prize - 10
-      and marks.par == result.example.card_count()
+      and marks.par == result.plowman.card_count()
   }
 
   // Nobody is sent a ribbon that can't be won.
-  claim result.marks is none or result.example_ribbons() == 3
+  claim result.marks is none or result.plowman_ribbons() == 3
 
   Farm {
     id,
@@ -164,7 +164,7 @@ pub fn Drawing.farm(self, id: Str) -> Farm {
     years: @years,
     marks: @marks(),
     starter: Routine.empty(),
-    example: farm.orders(@plowman),
+    plowman: farm.orders(@plowman),
     fields: @fields(),
   }
 }

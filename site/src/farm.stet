@@ -25,7 +25,7 @@ pub data Farm {
   marks: Marks?,
   starter: Routine,
   // The plowman's routine. If there are marks, it pays the rent and can be borrowed.
-  example: Routine,
+  plowman: Routine,
   fields: List<Acre>,
 }
 
@@ -53,8 +53,8 @@ pub fn Farm.is_short_of_rent(self, percent: Int) -> Bool {
 }
 
 // What the plowman's routine wins at the last harvest.
-pub fn Farm.example_ribbons(self) -> Ribbons {
-  @ribbons_for(last_percents(@fields, @example, @years), @example.card_count())
+pub fn Farm.plowman_ribbons(self) -> Ribbons {
+  @ribbons_for(last_percents(@fields, @plowman, @years), @plowman.card_count())
 }
 
 // What each field gives at the last harvest.

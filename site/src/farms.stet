@@ -24,7 +24,7 @@ const there_and_back = Farm {
   years: 2,
   marks: Marks { rent: 90, prize: 100, par: 7 },
   starter: orders("lower until.grass.ahead walk end"),
-  example: orders("lower until.grass.ahead walk end right right until.grass.ahead walk end"),
+  plowman: orders("lower until.grass.ahead walk end right right until.grass.ahead walk end"),
   fields: acres(there_and_back_plans),
 }
 
@@ -39,7 +39,7 @@ const balks = Farm {
   years: 3,
   marks: Marks { rent: 90, prize: 100, par: 10 },
   starter: orders("lower until.grass.ahead walk end"),
-  example: orders(
+  plowman: orders(
     "lower repeat until.grass.ahead walk end right right until.grass.ahead walk end left "
       + "left end"
   ),
@@ -58,7 +58,7 @@ const crooked_mile = Farm {
   years: 2,
   marks: Marks { rent: 90, prize: 100, par: 8 },
   starter: orders("lower until.grass.ahead walk end"),
-  example: orders(
+  plowman: orders(
     "lower until.grass.ahead if.stubble.ahead_right right end if.stubble.ahead_left left end "
       + "if.no.stubble.ahead_right if.no.stubble.ahead_left walk end end end"
   ),
@@ -79,7 +79,7 @@ const broad_acre = Farm {
     "lower repeat until.grass.ahead walk end right right until.grass.ahead walk end left "
       + "left end"
   ),
-  example: orders(
+  plowman: orders(
     "lower repeat until.grass.ahead walk end right back right until.grass.ahead walk end "
       + "left back left end"
   ),
@@ -98,7 +98,7 @@ const deep_side = Farm {
   years: 5,
   marks: Marks { rent: 90, prize: 100, par: 12 },
   starter: orders(""),
-  example: orders(
+  plowman: orders(
     "repeat lower until.grass.ahead walk end lift right right "
       + "until.no.stubble.ahead_right walk end right back lower right end"
   ),
@@ -120,7 +120,7 @@ const old_ridges = Farm {
     "lower repeat until.grass.ahead walk end right back right until.grass.ahead walk end "
       + "left back left end"
   ),
-  example: orders(
+  plowman: orders(
     "lower repeat until.grass.ahead walk end right right until.grass.ahead walk end right"
       + " back right until.grass.ahead walk end right right until.grass.ahead walk end left "
       + "back left end"
@@ -140,7 +140,7 @@ const gores = Farm {
   years: 5,
   marks: Marks { rent: 75, prize: 88, par: 12 },
   starter: orders(""),
-  example: orders(
+  plowman: orders(
     "lower repeat until.grass.ahead walk end right back right until.grass.ahead walk end "
       + "left back left end"
   ),
@@ -159,7 +159,7 @@ const long_lease = Farm {
   years: 8,
   marks: Marks { rent: 70, prize: 85, par: 12 },
   starter: orders(""),
-  example: orders(
+  plowman: orders(
     "lower repeat until.hedge.ahead walk end back right back right "
       + "until.grass.ahead walk end left back left end"
   ),

@@ -9,10 +9,10 @@ fn ribbons(farm: Farm, routine: Routine) -> Int {
   farm.ribbons_for(percents(farm, routine), routine.card_count())
 }
 
-test "no farm is solved at the start, and every example pays the rent" {
+test "no farm is solved at the start, and every plowman's routine pays the rent" {
   farm = all[each(0..all.size)]
   expect ribbons(farm, farm.starter) == 0
-  expect ribbons(farm, farm.example) >= 1
+  expect ribbons(farm, farm.plowman) >= 1
 }
 
 // These are spoilers.

@@ -10,7 +10,7 @@
 .shore { fill: #c4e6f5; stroke: #c4e6f5; stroke-width: 35 }
 .pool { fill: #5aa5d1; stroke: #5aa5d1; stroke-width: 31 }
 .shore, .pool { opacity: .75 }
-.shore, .pool, .marks { pointer-events: none }
+.shore, .pool, .crop-and-prints { pointer-events: none }
 .hoofprints { stroke: #a3200f; stroke-width: 3.2; filter: drop-shadow(0 0 1px #fff) }
 .missed { stroke: #8d3f7c; stroke-width: 3 }
 .grain { fill: #e9b531; animation: ripen .5s }

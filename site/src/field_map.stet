@@ -22,7 +22,7 @@ pub view FieldMap(outline: Field, scene: Scene, stage: Stage, children: view(), 
     }
     <Puddles scene={scene} spots={@spots}/>
     for spot in @spots key spot.index() {
-      <Marks spot={spot} patch={scene.patches[spot.index()]} stage={stage}/>
+      <CropAndPrints spot={spot} patch={scene.patches[spot.index()]} stage={stage}/>
     }
     <Scenery field={outline} frame={@frame}/>
     children()
@@ -108,8 +108,8 @@ fn pool_path(scene: Scene, spot: Spot) -> Text {
   "{start}h{east}{start}v{south}"
 }
 
-view Marks(spot: Spot, patch: Patch, stage: Stage) {
-  <g class="marks" transform={onto(spot)}>
+view CropAndPrints(spot: Spot, patch: Patch, stage: Stage) {
+  <g class="crop-and-prints" transform={onto(spot)}>
     if stage == :harvest and patch.square.is_cropland() { <Crop patch={patch}/> }
     if patch.is_trampled() {
       <path class="hoofprints" d="M-15 8l1 5m4-6l1 5M9 9l1 5m4-6l1 5"/>
@@ -146,6 +146,6 @@ pub view Swatch(patch: Patch, stage: Stage) {
   <svg class="map swatch" viewBox="-20 -20 40 40" aria-hidden="true">
     <Tile spot={@origin} square={patch.square}/>
     if patch.water > 0 { <path class="pool" d="M0 0h0"/> }
-    <Marks spot={@origin} patch={patch} stage={stage}/>
+    <CropAndPrints spot={@origin} patch={patch} stage={stage}/>
   </svg>
 }

@@ -105,8 +105,8 @@ view Rules() {
 pub view HintButton() {
   var is_open = false
 
-  fn take_example() {
-    desk.replace_routine(current.farm.example)
+  fn borrow() {
+    desk.replace_routine(current.farm.plowman)
     @is_open = false
   }
 
@@ -121,12 +121,12 @@ pub view HintButton() {
       }
       <p class="muted">
         if current.farm.hint is none { "He can " } else { "He can also " }
-        "lend you a routine that {words.promise_words(current.farm.example_ribbons())}. "
+        "lend you a routine that {words.promise_words(current.farm.plowman_ribbons())}. "
         "If it replaces one of your own, yours is kept as this farm’s spare. "
         "“Bring back my routine” returns it, even after a reload."
       </p>
       <footer>
-        <button on.click={take_example()}>"Borrow his routine"</button>
+        <button on.click={borrow()}>"Borrow his routine"</button>
         <button class="primary" autofocus on.click={@is_open = false}>"I’ll try it myself"</button>
       </footer>
     </Dialog>

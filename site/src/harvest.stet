@@ -71,9 +71,9 @@ pub fn Patch.is_puddled(self) -> Bool { @water > 0 and @square.is_cropland() }
 pub fn Patch.is_thin(self) -> Bool { @square.ground == :furrow and @square.depth < full_crop }
 
 // The player is told of every loss, and is never blamed for a full crop or for wet grass.
-pub proof fn every_loss_is_marked(patch: Patch) {
-  spec is_marked = patch.is_missed() or patch.is_thin() or patch.is_puddled() or patch.is_trampled()
-  claim if patch.square.ground is :stubble | :furrow { is_marked == (patch.sheaves < 4) }
+pub proof fn every_loss_is_shown(patch: Patch) {
+  spec is_shown = patch.is_missed() or patch.is_thin() or patch.is_puddled() or patch.is_trampled()
+  claim if patch.square.ground is :stubble | :furrow { is_shown == (patch.sheaves < 4) }
   claim if patch.square.ground is :grass | :hedge {
     not patch.is_missed() and not patch.is_thin() and not patch.is_puddled()
   }

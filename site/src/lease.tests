@@ -16,8 +16,8 @@ test "with no puddle test, he takes the same path each year" (picks: List<(u8, C
 
 test "all year, the wet squares are those of the last harvest map" (seed: u32) {
   var dice = random.new(seed)
-  marks = "#..0123456789999"
-  rows = List.filled_by(8, _ => List.filled_by(14, _ => "{Char(marks[dice.below(16)])}").join(""))
+  symbols = "#..0123456789999"
+  rows = List.filled_by(8, _ => List.filled_by(14, _ => "{Char(symbols[dice.below(16)])}").join(""))
   plot = plot_of([">444"] + rows.map(row => row[..]))
   wander = "lower walk right repeat if.hedge.ahead back right end walk end"
   var map = Harvest.of(plot.field)

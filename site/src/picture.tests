@@ -117,7 +117,7 @@ test "the trail and the ox show where the plow is down, and the clod flies to hi
   expect drawn(tab, ".clod", "cy").to_float()?.round() == 20.0
 }
 
-test "the key to the harvest map shows each mark beside its name" {
+test "the key to the harvest map shows each picture beside its name" {
   tab = open_tab("/")
   tab.click("Harvest")
   expect tab.texts(css(".map-key li:has(.missed)")) == ["Missed"]

@@ -15,10 +15,10 @@ pub fn Plot.read(plan: Str) -> Plot? {
   var squares = List.filled(grid.area, Square { ground: :hedge, depth: 0 })
   var gate: Spot? = none
   for row, line in plan.lines() {
-    for column, mark in line.bytes {
+    for column, symbol in line.bytes {
       spot = Spot { column: try grid.Column.of(column), row: try grid.Row.of(row) }
-      squares[spot.index()] = square_for(mark)
-      if mark == '>' { gate = spot }
+      squares[spot.index()] = square_for(symbol)
+      if symbol == '>' { gate = spot }
     }
   }
 
@@ -31,9 +31,9 @@ pub fn Plot.of(take squares: List<Square>, gate: Spot) -> Plot? {
   if field.is_open(gate) { Plot { field, gate } } else { none }
 }
 
-pub fn square_for(mark: u8) -> Square {
-  match mark {
-    '0'..='9' => Square { ground: :stubble, depth: mark - '0' }
+pub fn square_for(symbol: u8) -> Square {
+  match symbol {
+    '0'..='9' => Square { ground: :stubble, depth: symbol - '0' }
     '.' | '>' => Square { ground: :grass, depth: headland_depth }
     else => Square { ground: :hedge, depth: 0 }
   }

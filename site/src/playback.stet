@@ -87,7 +87,7 @@ pub live active_line: Size? = match @season.ending {
   else => @beat?.line
 }
 
-// What's been played is no longer true once the orders, the land or the years have changed.
+// What's been played is no longer true once the orders, the fields or the years have changed.
 task follow_the_desk {
   restart on current.farm.id, current.farm.fields, current.farm.years, desk.routine
 

@@ -48,7 +48,7 @@ pub fn Saved.restore(edit self, farm: Farm, left: Holding, other: Holding) -> Bo
 pub fn Saved.replace(edit self, farm: Farm, other: Routine) {
   spec before = (old self).routine_for(farm)
   spec is_given = before.cards() == farm.starter.cards()
-    or (farm.marks is not none and before.cards() == farm.example.cards())
+    or (farm.marks is not none and before.cards() == farm.plowman.cards())
   claim @routine_for(farm) == other
 
   // The player's own cards are never lost, and nothing else takes the spare's place.
@@ -76,7 +76,7 @@ pub fn Saved.forget(edit self, farm_id: Str) {
 // While there are no marks, the plowman's cards couldn't be borrowed back, so they're kept too.
 fn is_own(routine: Routine, farm: Farm) -> Bool {
   cards = routine.cards()
-  can_be_borrowed = farm.marks is not none and cards == farm.example.cards()
+  can_be_borrowed = farm.marks is not none and cards == farm.plowman.cards()
   not cards.is_empty() and cards != farm.starter.cards() and not can_be_borrowed
 }
 

@@ -8,8 +8,8 @@ pub type Depth = Int where 0 <= it <= 9
 
 pub type Paint = hedge | grass | cropland(Depth) | gate
 
-// The mark that stands for this paint in a plan.
-fn Paint.mark(self) -> Ascii {
+// The symbol that stands for this paint in a plan.
+fn Paint.symbol(self) -> Ascii {
   match self {
     :hedge => '#'
     :grass => '.'
@@ -18,9 +18,9 @@ fn Paint.mark(self) -> Ascii {
   }
 }
 
-fn paint_for(mark: u8) -> Paint {
-  match mark {
-    '0'..='9' => :cropland(mark - '0')
+fn paint_for(symbol: u8) -> Paint {
+  match symbol {
+    '0'..='9' => :cropland(symbol - '0')
     '.' => :grass
     '>' => :gate
     else => :hedge
@@ -34,28 +34,29 @@ pub fn Paint.square(self) -> Square {
     :cropland(depth) => Square { ground: :stubble, depth }
   }
 
-  plan.square_for(@mark())
+  plan.square_for(@symbol())
 }
 
-// A plan's marks, row after row. A sketch that's read from a save or a link has to meet these
+// A plan's symbols, row after row. A sketch that's read from a save or a link has to meet these
 // claims too, so it's always one that could have been drawn.
-pub type Sketch { marks: Text }
-  claim @marks.size == grid.area
+pub type Sketch { symbols: Text }
+  claim @symbols.size == grid.area
   // allow(slow-guard): a sketch is small.
-  claim every i in 0..grid.area { @marks[i] is '#' | '.' | '>' | '0'..='9' }
+  claim every i in 0..grid.area { @symbols[i] is '#' | '.' | '>' | '0'..='9' }
   // allow(slow-guard): a sketch is small.
-  claim every i in 0..grid.area { Spot.at(i).is_inner() or @marks[i] == '#' }
+  claim every i in 0..grid.area { Spot.at(i).is_inner() or @symbols[i] == '#' }
   // There's just one gate.
-  claim @marks.bytes.has('>') and @marks.bytes.find('>') == @marks.bytes.find_last('>')
+  claim @symbols.bytes.has('>') and @symbols.bytes.find('>') == @symbols.bytes.find_last('>')
 
-pub Sketch is Json
+// Saves and links have the symbols under an older name.
+pub Sketch is Json { symbols as "marks" }
 
 pub fn Sketch.of(plot: Plot) -> Sketch {
   // A copy keeps every square in its place.
   claim every spot: Spot { result.at(spot) == paint_of(plot, spot) }
 
-  marks = List.filled_by(grid.area, i => paint_of(plot, Spot.at(i)).mark())
-  Sketch { marks: Text.of(marks) }
+  symbols = List.filled_by(grid.area, i => paint_of(plot, Spot.at(i)).symbol())
+  Sketch { symbols: Text.of(symbols) }
 }
 
 fn paint_of(plot: Plot, spot: Spot) -> Paint {
@@ -68,18 +69,18 @@ fn paint_of(plot: Plot, spot: Spot) -> Paint {
   }
 }
 
-pub fn Sketch.at(self, spot: Spot) -> Paint { paint_for(@marks[spot.index()]) }
+pub fn Sketch.at(self, spot: Spot) -> Paint { paint_for(@symbols[spot.index()]) }
 
 pub fn Sketch.gate(self) -> Spot {
   claim every spot: Spot { (@at(spot) == :gate) == (spot == result) }
 
-  Spot.at(@marks.bytes.find('>') else panic("every sketch has a gate"))
+  Spot.at(@symbols.bytes.find('>') else panic("every sketch has a gate"))
 }
 
 pub fn Sketch.has_cropland(self) -> Bool {
   claim result == any i in 0..grid.area { @at(Spot.at(i)) is :cropland(_) }
 
-  @marks.bytes.any(mark => mark.is_digit())
+  @symbols.bytes.any(symbol => symbol.is_digit())
 }
 
 // The field that's played is the one that was drawn.
@@ -88,7 +89,7 @@ pub fn Sketch.plot(self) -> Plot {
   claim every spot: Spot { result.field.at(spot) == @at(spot).square() }
   claim never panics
 
-  Plot.of(@marks.bytes.map(plan.square_for), @gate()) else panic("every sketch has its hedge")
+  Plot.of(@symbols.bytes.map(plan.square_for), @gate()) else panic("every sketch has its hedge")
 }
 
 // The outer ring and the gate take no paint. A gate that's put elsewhere leaves grass behind.
@@ -107,8 +108,8 @@ pub fn Sketch.paint(edit self, spot: Spot, paint: Paint) {
 
   gate = @gate()
   if not spot.is_inner() or spot == gate { return }
-  var marks = @marks.bytes.map(mark => Ascii(mark))
-  if paint == :gate { marks[gate.index()] = Paint.grass.mark() }
-  marks[spot.index()] = paint.mark()
-  @marks = Text.of(marks)
+  var symbols = @symbols.bytes.map(symbol => Ascii(symbol))
+  if paint == :gate { symbols[gate.index()] = Paint.grass.symbol() }
+  symbols[spot.index()] = paint.symbol()
+  @symbols = Text.of(symbols)
 }
