@@ -3,6 +3,7 @@ import widgets/menus
 import widgets/toasts
 import widgets/tooltips
 import ./board { Board }
+import ./clipboard { BrowserCopier, Copier, UncopiedLink }
 import ./controls { Controls }
 import ./current
 import ./drawing { Drawing }
@@ -16,7 +17,7 @@ import ./keys
 import ./my_farms
 import ./report { Report }
 import ./ribbons { Goals, Pips }
-import ./sharing { BrowserCopier, Copier, ShareButton, UncopiedLink }
+import ./sharing { ShareButton }
 import ./survey { Survey }
 import ./words
 

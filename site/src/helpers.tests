@@ -226,3 +226,17 @@ pub fn change_somehow(tab: BrowserTab, edit dice: random.Rng) {
     :add_walk | :clear => tab.click("Add Walk")
   }
 }
+
+// Every square of every field, as the board shows it.
+pub fn land_in(tab: BrowserTab) -> List<Text> {
+  tab.click("Redraw")
+  var squares = List<Text>()
+  for name in ["First field", "Second field", "Third field"] {
+    show_on_board(tab, name)
+    squares.append(tab.texts(css("#sketch .label")))
+    squares.push(tab.attribute(css("#sketch .ox"), "transform") else "")
+  }
+
+  tab.click("Cancel")
+  squares
+}

@@ -1,8 +1,8 @@
-import test_tabs { BrowserTab, css, open_tab, wait }
+import test_tabs { BrowserTab, css, open_tab }
 import ./helpers {
-  both_strips, bring_back, cards_in, copy_of, crops_in, drawn_id, give_orders, heading, is_inside,
-  link_from, link_to_dip, marks_in, my_farms_in, open_marked_farm, open_on, ribbons_in, routine_of,
-  screen_of, show_on_board, starting_cards,
+  both_strips, bring_back, cards_in, copy_of, crops_in, drawn_id, heading, land_in, link_from,
+  link_to_dip, marks_in, my_farms_in, open_marked_farm, open_on, ribbons_in, routine_of,
+  starting_cards,
 }
 
 with test_tabs
@@ -76,20 +76,6 @@ test "a link can hold 60 lines, and no more" {
   expect open_tab("/?farm=balks&orders={"walk+".repeat(60)}").is_visible("60 cards")
   tab = open_tab("/?farm=balks&orders={"walk+".repeat(61)}", browser: "friend")
   expect tab.is_visible("That link doesn’t hold a routine that the ox can read.")
-}
-
-// Every square of every field, as the board shows it.
-fn land_in(tab: BrowserTab) -> List<Text> {
-  tab.click("Redraw")
-  var squares = List<Text>()
-  for name in ["First field", "Second field", "Third field"] {
-    show_on_board(tab, name)
-    squares.append(tab.texts(css("#sketch .label")))
-    squares.push(tab.attribute(css("#sketch .ox"), "transform") else "")
-  }
-
-  tab.click("Cancel")
-  squares
 }
 
 test "a drawn farm's link gives a friend that farm, once" {
@@ -235,71 +221,4 @@ test "a puddle test that's built from the menus is saved, followed and shared" {
   expect cards_in(friend) == cards_in(tab)
   expect friend.value("Ground for Until, line 2") == "no puddle"
   expect friend.value("Direction for Until, line 2") == "ahead_right"
-}
-
-type RefusingCopier {}
-
-RefusingCopier is Copier {
-  fn write(self, _text: Str) -> Copier.write { :refused }
-}
-
-const any_message = ":is(dialog, [data-kind])"
-
-test "the message with a link that can't be copied can be closed" with Copier = RefusingCopier {} {
-  tab = open_on([copy_of(4)])
-  tab.resize(1400, 900)
-  tab.click("Share this farm")
-  button = tab.bounding_box(css("{any_message} button"))
-  expect button.x + button.width <= 1400.0 and not tab.overflows_horizontally(css(any_message))
-}
-
-const screens: List<(Int, Int)> = [(1400, 900), (390, 844), (667, 375), (320, 568), (568, 320)]
-
-// It has 60 lines, and the longest words that there are.
-const long_orders = "until.no.stubble.ahead_right end ".repeat(30)
-
-// Nothing in the message sticks out sideways, and it and its buttons are all on the screen.
-fn expect_message_to_fit(tab: BrowserTab, width: Int, height: Int) {
-  expect not tab.overflows_horizontally(css("{any_message}, {any_message} :is(h2, p, textarea)"))
-  for box in tab.bounding_boxes(css("{any_message}, {any_message} button")) {
-    expect is_inside(box, screen_of(width, height))
-  }
-}
-
-test "every message that quotes the player fits the screen" with Copier = RefusingCopier {} {
-  set_time_limit(2m)
-  (width, height) = screens[each(0..screens.size)]
-  drawing = copy_of(4, name: "W".repeat(30))
-  tab = open_on([drawing])
-  tab.resize(width, height)
-  tab.store(:local, "ox.routines", "\{\"routines\":\{\"{drawn_id(0)}\":7\}\}")
-  tab.reload()
-  wait(1s)
-  expect_message_to_fit(tab, width, height)
-
-  give_orders(tab, long_orders)
-  tab.visit("/?drawn={drawing.packed()}&orders=walk")
-  for button in ["", "Delete", "Share this farm", "Copy a link to this routine"] {
-    if button != "" { tab.click(button) }
-    wait(1s)
-    expect_message_to_fit(tab, width, height)
-    tab.press("escape")
-  }
-}
-
-test "a link that can't be copied is shown whole, and works for a friend"
-    with Copier = RefusingCopier {} {
-  set_time_limit(2m)
-  tab = open_on([copy_of(4)])
-  give_orders(tab, long_orders)
-  (button, cards) =
-    each(("Share this farm", "0 cards"), ("Copy a link to this routine", "30 cards"))
-  tab.click(button)
-  shown = tab.value("Link")
-  expect tab.is_focused("Link") and shown.starts_with("http")
-  tab.click("Dismiss")
-  expect not tab.is_visible("Link") and tab.is_focused(button)
-
-  friend = open_tab("/?{shown.cut('?').1 else ""}", browser: "friend")
-  expect land_in(friend) == land_in(tab) and friend.is_visible(cards)
 }
