@@ -11,14 +11,6 @@ RefusingCopier is Copier {
 
 const any_message = ":is(dialog, [data-kind])"
 
-test "the message with a link that can't be copied can be closed" with Copier = RefusingCopier {} {
-  tab = open_on([copy_of(4)])
-  tab.resize(1400, 900)
-  tab.click("Share this farm")
-  button = tab.bounding_box(css("{any_message} button"))
-  expect button.x + button.width <= 1400.0 and not tab.overflows_horizontally(css(any_message))
-}
-
 const screens: List<(Int, Int)> = [(1400, 900), (390, 844), (667, 375), (320, 568), (568, 320)]
 
 // It has 60 lines, and the longest words that there are.

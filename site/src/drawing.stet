@@ -137,7 +137,7 @@ fn marks_for(fields: [Acre], plowman: Routine, years: Years) -> Marks? {
   Marks { rent: prize - rent_below_prize, prize, par: plowman.card_count() }
 }
 
-// These two plow every year of the lease, so they're only for the farm that's being played.
+// This plows every year of the lease, and so does `farm`. Neither is for a whole list of farms.
 pub fn Drawing.marks(self) -> Marks? { marks_for(@fields(), farm.orders(@plowman), @years) }
 
 pub fn Drawing.farm(self, id: Str) -> Farm {

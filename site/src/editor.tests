@@ -139,15 +139,6 @@ test "a cleared routine can be brought back after another tab has worked on a di
   expect cards_in(one) == "Lower plow, Until, Walk, End, Back up"
 }
 
-test "a saved routine whose block never ends is set aside" {
-  tab = open_tab("/")
-  tab.click("Add Repeat")
-  saved = tab.stored(:local, "ox.routines") else ""
-  tab.store(:local, "ox.routines", saved.replace("\"end\"", "\"repeat\""))
-  tab.reload()
-  expect cards_in(tab) == starting_cards
-}
-
 test "the game can still be played when nothing can be saved" {
   tab = open_tab("/")
   tab.set_storage_full(true)

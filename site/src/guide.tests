@@ -21,15 +21,7 @@ test "the old plowman's routine pays the rent on every farm, and wins just what 
   }
 }
 
-test "Undo brings back the routine that his replaced" {
-  tab = open_tab("/")
-  borrow(tab)
-  expect tab.is_visible("7 cards")
-  tab.press("ctrl+z")
-  expect tab.is_visible("3 cards")
-}
-
-test "Undo still brings it back after a look at the next farm" {
+test "Undo brings back the routine that his replaced, even after a look at the next farm" {
   tab = open_tab("/")
   tab.click("Add Back up")
   borrow(tab)

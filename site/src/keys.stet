@@ -1,7 +1,6 @@
 // The keyboard's shortcuts.
 import widgets/shortcuts { Command }
 import ./current
-import ./grid { Heading }
 import ./history
 import ./playback
 
@@ -18,7 +17,10 @@ pub const commands: List<Command<Shortcut>> = [
 var listener = shortcuts.Listener()
 
 pub fn press(event: KeyEvent) {
-  // A closed menu has to leave the shortcuts' letters alone. An open one's never reach the page.
+  // The listener ignores letters that are typed in a text field, and a <select> counts as one. So
+  // it's told that a <select> is no text field. It then takes the key, which also stops the menu
+  // from jumping to a choice with that letter. An open menu keeps its keys, as they never reach the
+  // page.
   is_typing = event.in_text_field and Window.find("select:focus", "").is_empty()
   shortcut = @listener.press(KeyEvent { ..event, in_text_field: is_typing }, commands) else return
   match shortcut {
@@ -27,15 +29,5 @@ pub fn press(event: KeyEvent) {
     :harvest => playback.show_harvest(current.farm.years - 1)
     :undo => history.undo_step()
     :redo => history.redo_step()
-  }
-}
-
-pub fn arrow_heading(event: KeyEvent) -> Heading? {
-  match event.key {
-    "ArrowUp" => Heading.north
-    "ArrowDown" => Heading.south
-    "ArrowLeft" => Heading.west
-    "ArrowRight" => Heading.east
-    else => none
   }
 }

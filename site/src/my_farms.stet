@@ -8,7 +8,6 @@ import ./drawing { Draft, Drawing, Fault, Swap }
 import ./estate { Estate }
 import ./ribbons
 import ./routine { Routine }
-import ./words
 
 const id_prefix = "ox.drawn/"
 

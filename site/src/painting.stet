@@ -1,12 +1,12 @@
 // The board's fields, and the paints to put on them.
 import widgets/tabs
+import ./arrows { arrow_heading }
 import ./drawing { FieldNumber, field_names }
 import ./easel { Easel, Place }
 import ./field_map { Tile }
 import ./figures { OxFigure }
 import ./frame { center_x, center_y, onto, square_size }
 import ./grid { Spot }
-import ./keys { arrow_heading }
 import ./motion { Pose }
 import ./scenery { Hedge }
 import ./sketch { Paint, Sketch }

@@ -3,7 +3,7 @@ import ./field { Field, Square }
 import ./grid { Spot }
 
 // Headlands are worn lower than the cropland, so a shallow hollow can still drain across them.
-pub const headland_depth = 2
+const headland_depth = 2
 
 // A field before its first year, and the gate where the ox comes in.
 pub type Plot { pub readonly field: Field, pub readonly gate: Spot }

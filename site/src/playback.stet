@@ -22,7 +22,7 @@ const lapse_ms = 1300
 const harvest_pause = 1100ms
 
 // Every year of every field. It's empty until the ox is set going.
-pub var leases: List<List<Year>> = []
+var leases: List<List<Year>> = []
 pub var year: Size = 0
 pub var tick = 0
 pub var is_playing = false
@@ -88,7 +88,7 @@ pub live active_line: Size? = match @season.ending {
 }
 
 // What's been played is no longer true once the orders, the fields or the years have changed.
-task follow_the_desk {
+task rewind_after_a_change {
   restart on current.farm.id, current.farm.fields, current.farm.years, desk.routine
 
   rewind()

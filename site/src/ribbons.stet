@@ -9,7 +9,7 @@ Won is Json
 
 live won = storage.slot("ox.ribbons", Won {})
 
-pub fn best_for(id: Str) -> Ribbons { @won.value.by_farm.get(id) else 0 }
+fn best_for(id: Str) -> Ribbons { @won.value.by_farm.get(id) else 0 }
 
 pub fn record(id: Str, count: Ribbons) {
   if count <= best_for(id) { return }

@@ -34,7 +34,7 @@ test "a loop with nothing to do is given up, but a long row of checks isn't" {
   expect season_of([">4"], "if.no.hedge.ahead end ".repeat(29) + "walk").ending == :finished
 }
 
-test "a puddle test is answered afresh after each order" {
+test "a puddle test is answered from where he now stands" {
   look = "if.puddle.ahead end "
   season = season_of([".44.", ">324", ".44."], "{look}{look}lower walk {look}{look}back {look}")
   answers = season.beats.filter_map(it => if it.deed is :checked(_, seen) { seen } else { none })

@@ -1,5 +1,5 @@
-// Set the marks makes the player's routine a drawn farm's plowman's. The marks then follow from it,
-// as drawing.stet works out.
+// On a drawn farm, Set the marks hands the player's routine to the plowman. The marks then follow
+// from that routine, as drawing.stet works out.
 import icons { Icon }
 import widgets/dialog
 import widgets/toasts

@@ -1,4 +1,4 @@
-import test_tabs { BrowserTab, css, open_tab }
+import test_tabs { css, open_tab }
 import ./helpers {
   both_strips, bring_back, cards_in, copy_of, crops_in, drawn_id, heading, land_in, link_from,
   link_to_dip, marks_in, my_farms_in, open_marked_farm, open_on, ribbons_in, routine_of,

@@ -1,9 +1,9 @@
 // A close look at the soil: one square in words, and a cut through the field from north to south.
+import ./arrows { arrow_heading }
 import ./current
 import ./frame { center_x, onto, open_spots }
 import ./grid { Spot }
 import ./harvest { Patch }
-import ./keys { arrow_heading }
 import ./playback
 import ./scene { Stage }
 import ./timeline

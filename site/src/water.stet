@@ -127,7 +127,7 @@ pub proof fn like_soil_holds_like_water(one: Field, other: Field) {
   }
 }
 
-pub spec fn have_like_soil(one: Field, other: Field) -> Bool {
+spec fn have_like_soil(one: Field, other: Field) -> Bool {
   every spot: Spot {
     one.at(spot).depth == other.at(spot).depth and one.is_open(spot) == other.is_open(spot)
   }

@@ -7,7 +7,7 @@ import ./routine { Card, Refusal }
 import ./season { Beat, Ending, orders_in_a_day }
 import ./sketch { Paint }
 
-pub table order_title(order: Order) -> Str {
+table order_title(order: Order) -> Str {
   :walk  => "Walk"
   :left  => "Turn left"
   :right => "Turn right"
