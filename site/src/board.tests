@@ -1,7 +1,7 @@
 import test_tabs { BrowserTab, css, open_blank_tab, open_tab }
 import ./helpers {
   cards_in, center_of, crops_in, drag_paint, every_strip, give_orders, is_inside, is_ox_at,
-  screen_of, show_on_board,
+  missed_in, screen_of, show_on_board,
 }
 
 with test_tabs
@@ -90,7 +90,7 @@ test "the gate can be moved by keys alone, and the ox then starts there" {
   give_orders(tab, every_strip)
   tab.click("Harvest")
   expect crops_in(tab) == ["66%", "100%", "100%"]
-  expect tab.texts(css(".ledger td:nth-child(4)")) == ["20", "0", "0"]
+  expect missed_in(tab) == ["20", "0", "0"]
 }
 
 test "Space that's held makes one stroke, and the board's keys don't reach the game" {

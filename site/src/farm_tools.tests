@@ -2,7 +2,8 @@ import json
 import test_tabs { BrowserTab, css, open_tab }
 import ./helpers {
   both_strips, bring_back, cards_in, copy_of, crops_in, drawn_id, every_strip, go_to_mine, heading,
-  make_farm, marks_in, open_marked_farm, open_on, redraw_square, ribbons_in, set_marks_with,
+  ledger_in, make_farm, marks_in, open_marked_farm, open_on, redraw_square, ribbons_in,
+  set_marks_with,
 }
 
 with test_tabs
@@ -20,8 +21,7 @@ test "different land takes back the ribbons, and the marks follow it" {
   redraw_square(tab, "First field", "Cropland 0 deep", (6, 3))
   expect ribbons_in(tab) == 0 and cards_in(tab) == plowman and marks_in(tab) == "84%, 94%, 7 cards"
   tab.click("Harvest")
-  expect tab.texts(css(".ledger tbody tr:first-child > *"))
-    == ["First field", "94%", "68 of 72", "0", "1", "1", "0"]
+  expect ledger_in(tab)[0] == "First field | 94% | 68 of 72 | 0 | 1 | 1 | 0"
   expect tab.has_text(css(".soil-total"), "170 units of soil") and ribbons_in(tab) == 3
 
   redraw_square(tab, "First field", "Hedge", (6, 3))

@@ -118,6 +118,14 @@ pub fn solve_the_first_farm(tab: BrowserTab) {
 // The percentages on the three small maps.
 pub fn crops_in(tab: BrowserTab) -> List<Text> { tab.texts(css(".field-crop")) }
 
+pub fn ledger_in(tab: BrowserTab) -> List<Text> {
+  tab.texts(css(".ledger tbody :is(th, td)")).chunks(7).map(row => row.join(" | "))
+}
+
+pub fn missed_in(tab: BrowserTab) -> List<Text> { tab.texts(css(".ledger td:nth-child(4)")) }
+pub fn puddled_in(tab: BrowserTab) -> List<Text> { tab.texts(css(".ledger td:nth-child(6)")) }
+pub fn verdict_in(tab: BrowserTab) -> Text { tab.texts(css(".verdict p > *")).join(" ") }
+
 // Gives the drawn farm that the tab is on these cards, as another tab might.
 pub fn give_orders(tab: BrowserTab, orders: Str) {
   id = json.try_decode<Text>(tab.stored(:session, "ox.drawn_farm") else "") else panic("not drawn")

@@ -1,7 +1,7 @@
 import test_tabs { BrowserTab, css, open_tab }
 import ./drawing { Draft, Drawing }
 import ./farms
-import ./helpers { borrow, crops_in, give_orders, is_ox_at, link_to, open_on, plot_of }
+import ./helpers { borrow, crops_in, give_orders, is_ox_at, link_to, open_on, plot_of, puddled_in }
 import ./sketch { Sketch }
 
 with test_tabs
@@ -51,7 +51,7 @@ test "a puddle on grass is drawn, but the ledger counts only those on the crop" 
   borrow(tab)
   tab.click("Harvest")
   expect puddles(tab, small_map(2)) == [(7, 3), (7, 4)]
-  expect tab.texts(css(".ledger tbody tr > :nth-child(6)")) == ["0", "0", "0"]
+  expect puddled_in(tab) == ["0", "0", "0"]
 }
 
 test "each small map shows its own field, whichever is on the large map" {
@@ -207,7 +207,7 @@ test "he plows along a puddle that his own soil is filling" {
   tab = open_tab(link_to("old-ridges", "lower walk until.no.puddle.right walk end"))
   _ = step_through_year(tab, strip(2, 12) + strip(3, 12))
   expect crops_in(tab) == ["25%", "10%", "15%"]
-  expect tab.texts(css(".ledger tbody tr > :nth-child(6)")) == ["12", "24", "25"]
+  expect puddled_in(tab) == ["12", "24", "25"]
 
   _ = step_through_year(tab, strip(3, 12))
   expect crops_in(tab) == ["2%", "1%", "1%"]

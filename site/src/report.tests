@@ -1,25 +1,21 @@
 import test_tabs { BrowserTab, css, open_tab }
 import ./helpers {
-  borrow, both_strips, crops_in, every_strip_if_dry, link_to, ribbons_in, solve_the_first_farm,
+  borrow, both_strips, crops_in, every_strip_if_dry, ledger_in, link_to, missed_in, ribbons_in,
+  solve_the_first_farm, verdict_in,
 }
 
 with test_tabs
 
-fn ledger(tab: BrowserTab) -> List<Text> {
-  tab.texts(css(".ledger tbody :is(th, td)")).chunks(7).map(row => row.join(" | "))
-}
-
-fn verdict(tab: BrowserTab) -> Text { tab.texts(css(".verdict p > *")).join(" ") }
-
 test "half a job leaves the rent short, and the map and the ledger show what was missed" {
   tab = open_tab("/")
   tab.click("Harvest")
-  expect ledger(tab) == [
+  expect ledger_in(tab) == [
     "Home Piece | 50% | 36 of 72 | 9 | 0 | 0 | 0",
     "The Pightle | 60% | 24 of 40 | 4 | 0 | 0 | 0",
     "Long Tongue | 45% | 40 of 88 | 12 | 0 | 0 | 0",
   ]
-  expect verdict(tab) == "The rent is short. Long Tongue gave 45%, and every field has to give 90%."
+  expect verdict_in(tab)
+    == "The rent is short. Long Tongue gave 45%, and every field has to give 90%."
   expect crops_in(tab) == ["50%", "60%", "45%"]
   expect tab.count(css(".big-map .missed")) == 9 and tab.count(css(".big-map .ear")) == 36
   expect ribbons_in(tab) == 0 and not tab.is_visible("Next farm")
@@ -32,11 +28,11 @@ test "the years add up, into thin soil and then puddles" {
   tab = open_tab("/")
   tab.click("Farm 4: Broad Acre")
   tab.click("Harvest of year 2")
-  expect ledger(tab)[0] == "Great Flat | 25% | 60 of 240 | 30 | 30 | 0 | 0"
+  expect ledger_in(tab)[0] == "Great Flat | 25% | 60 of 240 | 30 | 30 | 0 | 0"
   expect tab.texts(css(".years strong")) == ["16%", "11%", "·", "·"]
   expect tab.count(css(".verdict")) == 0
   tab.click("Harvest of year 3")
-  expect ledger(tab)[0] == "Great Flat | 4% | 10 of 240 | 30 | 30 | 20 | 0"
+  expect ledger_in(tab)[0] == "Great Flat | 4% | 10 of 240 | 30 | 30 | 20 | 0"
 }
 
 test "backing over the crop shows as trampling" {
@@ -44,7 +40,7 @@ test "backing over the crop shows as trampling" {
   tab.click("Add Back up")
   tab.click("Add Back up")
   tab.click("Harvest")
-  expect ledger(tab)[0] == "Home Piece | 47% | 34 of 72 | 9 | 0 | 0 | 2"
+  expect ledger_in(tab)[0] == "Home Piece | 47% | 34 of 72 | 9 | 0 | 0 | 2"
   expect tab.count(css(".big-map .hoofprints")) == 2
 }
 
@@ -54,7 +50,7 @@ test "ribbons are won at the last harvest, and are kept" {
   tab.click("Harvest of year 1")
   expect ribbons_in(tab) == 0
   tab.click("Harvest")
-  expect verdict(tab) == "All three ribbons! A prize crop in every field, with 7 cards."
+  expect verdict_in(tab) == "All three ribbons! A prize crop in every field, with 7 cards."
 
   tab.click("Add Lift plow")
   tab.click("Harvest")
@@ -67,11 +63,11 @@ test "a long routine wins the prize but not the last ribbon, and opens the way o
   solve_the_first_farm(tab)
   tab.click("Add Lower plow")
   tab.click("Harvest")
-  expect verdict(tab) == "A prize crop! It took 8 cards. Can you do it in 7?"
+  expect verdict_in(tab) == "A prize crop! It took 8 cards. Can you do it in 7?"
   expect ribbons_in(tab) == 2
   tab.click("Next farm")
   expect tab.has_text(css(".brief"), "The Balks") and ribbons_in(tab) == 0
-  expect tab.count(css(".verdict")) == 0 and ledger(tab).is_empty()
+  expect tab.count(css(".verdict")) == 0 and ledger_in(tab).is_empty()
 }
 
 test "the goals and the verdict give the rent and the prize, which differ" {
@@ -81,14 +77,14 @@ test "the goals and the verdict give the rent and the prize, which differ" {
     == ["75% in each field", "88% in each field", "the prize in 12 cards"]
   borrow(tab)
   tab.click("Harvest")
-  expect verdict(tab) == "The rent is paid. Slant Acre gave 83%, and the prize takes 88%."
+  expect verdict_in(tab) == "The rent is paid. Slant Acre gave 83%, and the prize takes 88%."
   expect ribbons_in(tab) == 1
 }
 
 test "a year's figures aren't shown until it has been reaped" {
   tab = open_tab("/")
   tab.click("Step")
-  expect ledger(tab).is_empty() and tab.texts(css(".years strong")) == ["·", "·"]
+  expect ledger_in(tab).is_empty() and tab.texts(css(".years strong")) == ["·", "·"]
   tab.click("Harvest of year 1")
   tab.click("Step")
   expect tab.texts(css(".ledger thead th"))[0] == "Year 1"
@@ -102,7 +98,7 @@ const shuffle = link_to("there-and-back", "{both_strips} lift back back walk wal
 test "a square that's trampled twice loses two sheaves, and is counted and marked once" {
   tab = open_tab(shuffle)
   tab.click("Harvest")
-  expect ledger(tab) == [
+  expect ledger_in(tab) == [
     "Home Piece | 94% | 68 of 72 | 0 | 0 | 0 | 3",
     "The Pightle | 90% | 36 of 40 | 0 | 0 | 0 | 3",
     "Long Tongue | 95% | 84 of 88 | 0 | 0 | 0 | 3",
@@ -210,7 +206,7 @@ test "an ox who goes to and fro until dusk wears out one square, and misses the 
   expect tab.is_visible("The plan") and tab.is_visible(dusk)
   tab.click("Harvest")
   expect tab.is_visible("Harvest 2 of 2") and tab.is_visible(dusk)
-  expect ledger(tab) == [
+  expect ledger_in(tab) == [
     "Home Piece | 0% | 0 of 72 | 17 | 1 | 1 | 1",
     "The Pightle | 0% | 0 of 40 | 9 | 1 | 0 | 1",
     "Long Tongue | 0% | 0 of 88 | 21 | 1 | 0 | 1",
@@ -222,6 +218,6 @@ test "with no cards, every square is missed, and the verdict names the first fie
   tab = open_tab("/")
   for label in ["Farm 5: The Deep Side", "Harvest"] { tab.click(label) }
   expect tab.is_visible("Harvest 5 of 5")
-  expect tab.texts(css(".ledger td:nth-child(4)")) == ["36", "35", "63"]
-  expect verdict(tab) == "The rent is short. The Slip gave 0%, and every field has to give 90%."
+  expect missed_in(tab) == ["36", "35", "63"]
+  expect verdict_in(tab) == "The rent is short. The Slip gave 0%, and every field has to give 90%."
 }

@@ -4,7 +4,7 @@ import ./drawing { Draft, Drawing }
 import ./helpers {
   borrow, both_strips, cards_in, copy_of, crops_in, drag_paint, drawn_id, give_orders, go_to_mine,
   link_from, link_to_dip, make_farm, marks_in, open_marked_farm, open_on, plot_of, redraw_square,
-  ribbons_in, routine_of, set_marks_with, starting_cards, strip_and_a_bit,
+  ribbons_in, routine_of, set_marks_with, starting_cards, strip_and_a_bit, verdict_in,
 }
 import ./sketch { Sketch }
 
@@ -57,7 +57,7 @@ test "a copy of a friend's farm gets marks of its own, once there's room to save
   expect tab.is_visible("No marks yet.")
   give_orders(tab, "lower walk walk")
   tab.click("Harvest")
-  expect tab.texts(css(".verdict p > *")) == ["The harvest is in.", "The poorest field gave 100%."]
+  expect verdict_in(tab) == "The harvest is in. The poorest field gave 100%."
 
   tab.set_storage_full(true)
   tab.click("Set the marks")

@@ -1,7 +1,7 @@
 import test_tabs { css, open_tab }
 import ./helpers {
   both_strips, bring_back, cards_in, copy_of, crops_in, drawn_id, heading, land_in, link_from,
-  link_to_dip, marks_in, my_farms_in, open_marked_farm, open_on, ribbons_in, routine_of,
+  link_to_dip, marks_in, my_farms_in, open_marked_farm, open_on, puddled_in, ribbons_in, routine_of,
   starting_cards,
 }
 
@@ -208,7 +208,7 @@ test "a puddle test that's built from the menus is saved, followed and shared" {
 
   tab.click("Harvest of year 1")
   expect crops_in(tab) == ["25%", "10%", "15%"]
-  expect tab.texts(css(".ledger tbody tr > :nth-child(6)")) == ["12", "24", "25"]
+  expect puddled_in(tab) == ["12", "24", "25"]
   for year in [2, 3] {
     tab.click("Harvest of year {year}")
     expect crops_in(tab) == ["0%", "0%", "0%"]
