@@ -7,13 +7,14 @@ import ./playback
 import ./timeline
 
 pub view Picture(number: Size, children: view(), ...svg) {
-  live season = playback.seasons[number]
-  live progress = timeline.progress(@season, playback.tick)
+  // The season has no live value of its own here, since that slows each edit of a long routine.
+  live progress = timeline.progress(playback.seasons[number], playback.tick)
 
   // These change once a beat, so the scene isn't worked out again for every frame.
   live done = @progress.done
-  live before = @season.team_after(@done)
-  live after = @season.team_after(min(@done + 1, @season.beats.size))
+  live before = playback.seasons[number].team_after(@done)
+  live after =
+    playback.seasons[number].team_after(min(@done + 1, playback.seasons[number].beats.size))
   live scene = playback.scene_of(@before)
   live stride = Stride.between(@before.ox, @after.ox)
   live throws = motion.throws(@before.field, @after.field)
@@ -25,8 +26,9 @@ pub view Picture(number: Size, children: view(), ...svg) {
     ...
   >
     children()
-    if playback.stage == :planning { <Trail season={@season}/> }
-    if not playback.is_playing and timeline.beat_at(@season, playback.tick) is some(beat) {
+    if playback.stage == :planning { <Trail season={playback.seasons[number]}/> }
+    if not playback.is_playing
+        and timeline.beat_at(playback.seasons[number], playback.tick) is some(beat) {
       if beat.deed is :checked(check, answer) {
         <Glance
           spot={@before.looks_at(check.look)}
