@@ -5,7 +5,7 @@
 .verdict.paid { background: light-dark(#fbe8a6, #4a3c10) }
 .verdict.unjudged { background: var(--paper) }
 .verdict strong { display: block; font: 700 1.15rem var(--font-heading) }
-.verdict button { flex: none }
+.verdict :global(button) { flex: none }
 
 /* Each year's button fills from the bottom, so that the row is also a bar chart. */
 .years { display: flex; gap: 4px }
